@@ -1,0 +1,104 @@
+// The outings that have been chosen, and which of them are pinned.
+import ./reach { Outing }
+
+pub const max_places = 10
+
+pub type Places = Int where 1 <= it <= max_places
+
+pub type Season {
+  pub readonly places: Places,
+  pub readonly outings: List<Outing>,
+  pub readonly pins: List<Int>,  // These are the ids of the pinned outings.
+}
+  claim @outings.size <= @places
+  claim has_distinct_ids(@outings)
+  claim every id in @pins { @outings.any(outing => outing.id == id) }
+
+pub fn has_distinct_ids(outings: [Outing]) -> Bool {
+  every later in 0..outings.size {
+    every earlier in 0..later { outings[earlier].id != outings[later].id }
+  }
+}
+
+// Whether every outing that was pinned is still there, unchanged and still pinned.
+pub spec fn keeps_pins(before: Season, after: Season) -> Bool {
+  after.pins == before.pins and every outing in before.outings {
+    if before.pins.has(outing.id) { after.outings.has(outing) }
+  }
+}
+
+pub fn Season.new(places: Places) -> Season { Season { places, outings: [], pins: [] } }
+
+pub fn Season.has(self, id: Int) -> Bool { @outings.any(outing => outing.id == id) }
+
+pub fn Season.is_pinned(self, id: Int) -> Bool { @pins.has(id) }
+
+pub fn Season.has_room(self) -> Bool { @outings.size < @places }
+
+// The outings in the season, apart from the one with this id.
+pub fn Season.others(self, id: Int) -> List<Outing> { @outings.filter(outing => outing.id != id) }
+
+// Returns false if the season is full, or already has the outing.
+pub fn Season.add(edit self, outing: Outing) -> ignorable Bool {
+  claim result == (old @has_room() and not old @has(outing.id))
+  claim if result { @outings == old @outings + [outing] } else { identical(self, old self) }
+  claim keeps_pins(old self, self) and @places == old @places
+
+  if not @has_room() or @has(outing.id) { return false }
+  @outings.push(outing)
+  true
+}
+
+// A pinned outing stays.
+pub fn Season.remove(edit self, id: Int) {
+  claim keeps_pins(old self, self) and @places == old @places
+  claim @outings == if @is_pinned(id) { old @outings } else { old @others(id) }
+
+  if not @is_pinned(id) { @outings = @others(id) }
+}
+
+// Puts one outing in the place of another. Returns false if that other is pinned or isn't there, or
+// if the season already has the new one.
+pub fn Season.swap(edit self, outgoing_id: Int, incoming: Outing) -> ignorable Bool {
+  claim result == old (@has(outgoing_id) and not @is_pinned(outgoing_id) and not @has(incoming.id))
+  claim if not result { identical(self, old self) }
+  claim if result {
+    @outings == (old @outings).map(it => if it.id == outgoing_id { incoming } else { it })
+  }
+
+  claim keeps_pins(old self, self) and @places == old @places
+
+  if @is_pinned(outgoing_id) or @has(incoming.id) { return false }
+  at = @outings.find_where(outing => outing.id == outgoing_id) else return false
+  @outings[at] = incoming
+  true
+}
+
+// Takes out everything that isn't pinned.
+pub fn Season.clear(edit self) {
+  claim keeps_pins(old self, self) and @places == old @places
+  claim @outings == (old @outings).filter(outing => @pins.has(outing.id))
+
+  @outings = @outings.filter(outing => @pins.has(outing.id))
+}
+
+// Only an outing that's in the season can be pinned.
+pub fn Season.toggle_pin(edit self, id: Int) {
+  claim @is_pinned(id) == (@has(id) and not old @is_pinned(id))
+  claim every other: Int { other == id or @is_pinned(other) == old @is_pinned(other) }
+  claim @outings == old @outings
+
+  if @is_pinned(id) { @pins.retain(other => other != id) } else if @has(id) { @pins.push(id) }
+}
+
+pub fn Season.can_resize(self, places: Int) -> Bool {
+  max(1, @outings.size) <= places <= max_places
+}
+
+// The season never shrinks so far that an outing would have to go.
+pub fn Season.resize(edit self, places: Int) {
+  claim @places == if old @can_resize(places) { places } else { old @places }
+  claim @outings == old @outings and @pins == old @pins
+
+  if @can_resize(places) { @places = places }
+}
