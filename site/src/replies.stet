@@ -1,0 +1,132 @@
+// The members' replies as a CSV file, such as a spreadsheet saves.
+import csv
+import unicode
+import ./reach { Interest, Member, Metres, Pounds, Price, Weekday }
+
+// Every member is drawn, and the suggestions are worked out again at each click.
+pub const max_replies = 1000
+
+table Column | heading: Str {
+  member     | "Name"
+  interests  | "Interests"
+  free_days  | "Free days"
+  budget     | "Budget"
+  walk       | "Longest walk"
+}
+
+// Why a file was refused, in a sentence for the secretary.
+pub data Unreadable { message: Text }
+
+// A file with any fault is refused whole, since a skipped row would leave someone out unseen.
+pub fn read(text: Str) -> List<Member> fails Unreadable {
+  members = read_rows(text) catch csv.ParseError(problem) {
+    fail Unreadable { message: "Line {problem.line} isn’t valid CSV: {problem.kind.message()}." }
+  }
+
+  if members.is_empty() { fail Unreadable { message: "There are no replies in it." } }
+  members
+}
+
+pub fn write(members: [Member]) -> Text {
+  var writer = csv.Writer.for_people(',')
+  writer.write_row(Column.all.map(column => Text(column.heading)))
+  for member in members {
+    writer.write_row([
+      member.name,
+      member.interests.map(interest => interest.label).join(" "),
+      member.free_days.map(day => day.short).join(" "),
+      "{member.budget}",
+      "{member.longest_walk}",
+    ])
+  }
+
+  // Excel needs this mark to read the file as UTF-8.
+  "\u{feff}{writer.take_text()}"
+}
+
+fn read_rows(text: Str) -> List<Member> {
+  separator = csv.guess_separator(text)
+  repaired = csv.repair(text, separator)
+  var reader = csv.named_reader(repaired, separator)
+  reader.rename_columns(name => unicode.name_key(name))
+  if Column.all.first_where(it => not reader.names.has(it.heading.lower_ascii())) is some(missing) {
+    fail Unreadable { message: "The first line has no “{missing.heading}” column." }
+  }
+
+  var members = List<Member>(), lines_by_name = Map<Text, Int>()
+  while reader.next() {
+    if reader.row.all(it => it.is_blank()) { continue }
+    if members.size == max_replies {
+      fail Unreadable { message: "There are more than {max_replies.with_commas()} replies in it." }
+    }
+
+    member = read_member(reader)
+    name_key = unicode.name_key(member.name)
+    if lines_by_name.get(name_key) is some(earlier) {
+      refuse(reader, "{member.name} has already replied on line {earlier}, and can only count once")
+    }
+
+    lines_by_name[name_key] = reader.line
+    members.push(member)
+  }
+
+  members
+}
+
+fn read_member(row: csv.Reader) -> Member {
+  name = csv.unescape_formula(cell(row, :member)).words().list().join(" ")
+  if name.is_empty() { refuse(row, "there’s no name") }
+  (budget, walk) = (cell(row, :budget), cell(row, :walk))
+  Member {
+    name,
+    interests: read_interests(row),
+    free_days: read_days(row),
+    budget: parse_price(budget) else refuse(row, "“{budget}” isn’t a budget, such as 12.50"),
+    longest_walk: parse_metres(walk)
+      else refuse(row, "“{walk}” isn’t a walk in metres, such as 800"),
+  }
+}
+
+fn read_interests(row: csv.Reader) -> List<Interest> {
+  named = items(cell(row, :interests)).map(word => {
+    Interest.from_name(word.lower_ascii()) else refuse(row, "“{word}” isn’t one of the interests")
+  })
+
+  Interest.all.filter(interest => named.has(interest))
+}
+
+fn read_days(row: csv.Reader) -> List<Weekday> {
+  named = items(cell(row, :free_days)).map(word => {
+    parse_day(word) else refuse(row, "“{word}” isn’t a day from Monday to Friday")
+  })
+
+  Weekday.all.filter(day => named.has(day))
+}
+
+// Three letters or more will do, as in "Tue", "Tues" or "Tuesday".
+fn parse_day(word: Str) -> Weekday? {
+  if word.size < 3 { return none }
+  Weekday.all.first_where(day => day.name.starts_with(word.lower_ascii()))
+}
+
+fn parse_price(text: Str) -> Price? {
+  Price.of(try Pounds.read((text.strip_prefix("£") else text).trim()))
+}
+
+fn parse_metres(text: Str) -> Metres? {
+  Metres.of(try (text.strip_suffix("m") else text).trim().to_int())
+}
+
+fn cell(row: csv.Reader, column: Column) -> Text {
+  unicode.trim(row.get(column.heading.lower_ascii()) else panic("the headings were checked"))
+}
+
+// The items in a cell may be separated by spaces, commas or semicolons.
+fn items(text: Str) -> List<Text> {
+  spaced = text.replace(",", " ").replace(";", " ")
+  spaced.words().list().map(word => Text(word))
+}
+
+fn refuse(row: csv.Reader, reason: Str) -> never fails Unreadable {
+  fail Unreadable { message: "On line {row.line}, {reason}." }
+}

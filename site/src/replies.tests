@@ -1,0 +1,65 @@
+import ./tiny_club { ann, dot, members }
+
+const headings = "Name,Interests,Free days,Budget,Longest walk\n"
+
+fn complaint(text: Str) -> Text {
+  _ = read(text) catch e { return e.message }
+  "It was read."
+}
+
+test "replies are read as people write them" {
+  text = """
+    longest walk, NAME ,Phone,Budget,Free Days,Interests
+    3000 m, Ann ,0123,£40,"Tues, monday","History; gardens; Gardens"
+    ,,,,,
+    200,Dot,,10.00,Fri,Music Food
+    """
+  expect read(text) == [ann, dot]
+  expect read("Name;Interests;Free days;Budget;Longest walk\rDot;Music,Food;Fri;10;200\r") == [dot]
+}
+
+test "a member may have no interests and no free days" {
+  expect read("{headings}Ann,,,40,3000") == [Member { ..ann, interests: [], free_days: [] }]
+}
+
+test "what's written reads back" (budget: Price, longest_walk: Metres) {
+  awkward = Member { ..ann, name: `=O’Neil, "Zoë"`, budget, longest_walk }
+  expect read(write(members + [awkward])) == members + [awkward]
+}
+
+test "a second reply from the same member is refused, however it's spelled" {
+  expect complaint("{headings}Ann Lee,Art,Mon,5,5\nBob,Art,Mon,5,5\n ann  LEE,Food,Fri,9,9")
+    == "On line 4, ann LEE has already replied on line 2, and can only count once."
+}
+
+test "a fault in a row is named with its line" {
+  for (row, reason) in [
+    (" ,Art,Mon,5,5", "there’s no name"),
+    ("Ann,Golf,Mon,5,5", "“Golf” isn’t one of the interests"),
+    ("Ann,Art,Sat,5,5", "“Sat” isn’t a day from Monday to Friday"),
+    ("Ann,Art,T,5,5", "“T” isn’t a day from Monday to Friday"),
+    ("Ann,Art,Mon,-5,5", "“-5” isn’t a budget, such as 12.50"),
+    ("Ann,Art,Mon,,5", "“” isn’t a budget, such as 12.50"),
+    ("Ann,Art,Mon,5,2 km", "“2 km” isn’t a walk in metres, such as 800"),
+  ] {
+    expect complaint("{headings}{row}") == "On line 2, {reason}."
+  }
+}
+
+test "a file that isn't a list of replies is refused" {
+  expect complaint("Name,Interests\nAnn,Art") == "The first line has no “Free days” column."
+  expect complaint("") == "The first line has no “Name” column."
+  expect complaint(headings) == "There are no replies in it."
+  expect complaint("{headings}Ann,Art").starts_with("Line 2 isn’t valid CSV")
+}
+
+test "a thousand replies are read, and no more" {
+  rows = List.filled_by(1000, i => "Member {i},Art,Mon,5,5\n").join("")
+  expect read("{headings}{rows}").size == 1000
+  expect complaint("{headings}{rows}Ann,Art,Mon,5,5") == "There are more than 1,000 replies in it."
+}
+
+test "no text makes the reader panic" (text: Text) {
+  _ = complaint(text)
+  _ = complaint("{headings}{text}")
+}
