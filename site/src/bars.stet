@@ -1,0 +1,36 @@
+// The figures behind each outing's bar.
+import ./reach { Member, Outing, headcount, is_reached, newcomers, popularity, suits }
+import ./season { Season }
+
+pub data Bar {
+  outing: Outing,
+  fans: Size,       // This is everyone whom the outing suits.
+  only_here: Size,  // These are the fans who have nothing else in the season.
+}
+
+pub fn bar_for(members: [Member], season: Season, outing: Outing) -> Bar {
+  claim result.outing == outing and result.only_here <= result.fans
+  claim result.fans == members.count(member => suits(outing, member))
+
+  // For an outing that isn't in the season, the bar promises just what adding it would give.
+  claim if not season.has(outing.id) {
+    headcount(members, season.outings) + result.only_here
+      == headcount(members, season.outings + [outing])
+  }
+
+  Bar {
+    outing,
+    fans: popularity(members, outing),
+    only_here: newcomers(members, season.others(outing.id), outing).size,
+  }
+}
+
+// The order doesn't depend on the season, so no bar moves away from under the pointer.
+pub fn most_popular_first(members: [Member], outings: [Outing]) -> List<Outing> {
+  claim is_permutation(result, outings)
+  claim every i in 1..result.size {
+    popularity(members, result[i - 1]) >= popularity(members, result[i])
+  }
+
+  outings.sorted_by(outing => -popularity(members, outing))
+}

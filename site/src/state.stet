@@ -1,0 +1,32 @@
+// The club as it stands, and the changes that the secretary can make to it.
+import widgets/toasts
+import ./reach { Outing }
+import ./sample { sample_club }
+import ./season { Season }
+
+pub var club = sample_club
+
+pub live members = @club.members
+pub live season = @club.season
+pub live reached = reach.reached(@members, @season.outings)
+pub live left_out = reach.left_out(@members, @season.outings)
+
+fn change_season(make_change: fn(edit Season)) {
+  var changed = copy @season
+  make_change(edit changed)
+  @club.set_season(changed)
+}
+
+pub fn toggle(outing: Outing) {
+  if @season.is_pinned(outing.id) {
+    toasts.show("{outing.name} is pinned. Unpin it to take it out.")
+  } else if @season.has(outing.id) {
+    remove(outing.id)
+  } else if @season.has_room() {
+    change_season(it => it.add(outing))
+  } else {
+    toasts.show("The season is full.")
+  }
+}
+
+pub fn remove(id: Int) { change_season(it => it.remove(id)) }

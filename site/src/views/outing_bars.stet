@@ -1,0 +1,68 @@
+// A bar for each outing, which a click puts into the season or takes out.
+import icons { Icon }
+import ../bars { Bar, bar_for, most_popular_first }
+import ../state
+import ../words
+import ./interest_icon { InterestIcon }
+
+pub view OutingBars() {
+  live outings = most_popular_first(state.members, state.club.outings)
+  live rows = @outings.map(outing => bar_for(state.members, state.season, outing))
+  live longest = max(1, @rows.first()?.fans else 0)
+
+  <section class="panel outings" aria-labelledby="outings-title">
+    <header>
+      <h2 id="outings-title">"Outings on offer"</h2>
+      <p>"Most popular first. Click one in, and watch the other bars."</p>
+    </header>
+    <ul class="key">
+      <li><i class="new"></i>"New people"</li>
+      <li><i class="again"></i>"Already have an outing"</li>
+      <li><i class="going"></i>"In the season"</li>
+    </ul>
+    <ul class="bars">
+      for bar in @rows key bar.outing.id { <BarRow bar={bar} longest={@longest}/> }
+    </ul>
+  </section>
+}
+
+view BarRow(bar: Bar, longest: Int) {
+  live outing = bar.outing
+  live is_chosen = state.season.has(@outing.id)
+  live filled = if @is_chosen { bar.fans } else { bar.only_here }
+
+  <li>
+    <button
+      class="plain bar"
+      aria-label={@outing.name}
+      aria-describedby="particulars-{@outing.id} figure-{@outing.id}"
+      aria-pressed={@is_chosen}
+      on.click={state.toggle(@outing)}
+    >
+      <span class="mark">
+        if state.season.is_pinned(@outing.id) {
+          <Icon name={icons.pin}/>
+        } else if @is_chosen {
+          <Icon name={icons.check}/>
+        } else {
+          <InterestIcon interest={@outing.interest}/>
+        }
+      </span>
+      <span class="words">
+        <span class="outing-name">{@outing.name}</span>
+        <small id="particulars-{@outing.id}">{words.particulars(@outing)}</small>
+      </span>
+      <span class="track">
+        <span class="fans" style.width="{bar.fans * 100 / longest}%"></span>
+        <span class="fill" style.width="{@filled * 100 / longest}%"></span>
+      </span>
+      <span class="figure" class.nobody={@filled == 0} id="figure-{@outing.id}">
+        if @is_chosen {
+          <b>"{bar.fans}"</b><small>" going"</small>
+        } else {
+          <b>"+{bar.only_here}"</b><small>" of {bar.fans}"</small>
+        }
+      </span>
+    </button>
+  </li>
+}

@@ -1,0 +1,21 @@
+// How amounts are put into words.
+import ./reach { Metres, Outing, Pounds }
+
+pub fn money(amount: Pounds) -> Text {
+  if amount.units % 100 == 0 { "£{(amount.units / 100).with_commas()}" } else { "£{amount}" }
+}
+
+// A distance is never rounded, since a few metres can decide whether someone comes.
+pub fn distance(metres: Metres) -> Text {
+  if metres < 1000 or metres % 100 != 0 { return "{metres.with_commas()} m" }
+  if metres % 1000 == 0 { "{metres / 1000} km" } else { "{metres / 1000}.{metres % 1000 / 100} km" }
+}
+
+pub fn particulars(outing: Outing) -> Text {
+  price = if outing.price == 0 { "Free" } else { money(outing.price) }
+  "{outing.day.short} · {price} · {distance(outing.walk)}"
+}
+
+expect money(12) == "£12" and money(7.5) == "£7.50" and money(0) == "£0"
+expect distance(950) == "950 m" and distance(1250) == "1,250 m"
+expect distance(1000) == "1 km" and distance(2500) == "2.5 km"
