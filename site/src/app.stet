@@ -1,7 +1,9 @@
 import icons { Icon }
 import widgets/toasts
+import widgets/tooltips
 import ./views/headline { Headline }
 import ./views/outing_bars { OutingBars }
+import ./views/tickets { Tickets }
 
 view Page() {
   <div class="app">
@@ -9,9 +11,13 @@ view Page() {
       <h1><Icon name={icons.bus}/>"An Outing for Everyone"</h1>
     </header>
     <main>
-      <section class="overview dark" aria-label="The season"><Headline/></section>
+      <section class="overview dark" aria-label="The season">
+        <Headline/>
+        <Tickets/>
+      </section>
       <div class="dashboard"><OutingBars/></div>
     </main>
     <toasts.ToastList/>
+    <tooltips.Tooltips/>
   </div>
 }

@@ -30,3 +30,9 @@ pub fn toggle(outing: Outing) {
 }
 
 pub fn remove(id: Int) { change_season(it => it.remove(id)) }
+
+pub fn toggle_pin(id: Int) { change_season(it => it.toggle_pin(id)) }
+
+pub fn resize(places: Int) { change_season(it => it.resize(places)) }
+
+pub fn clear() { change_season(it => it.clear()) }

@@ -1,0 +1,36 @@
+.season { display: flex; align-items: center; gap: 0.6rem 1rem }
+
+.tickets { flex: 1; display: grid; grid-template-columns: repeat(auto-fill, minmax(14.5rem, 1fr)); gap: 0.55rem; margin: 0; padding: 0; list-style: none; outline: none }
+.tickets > li { min-height: 4.7rem; margin: 0; border-radius: 0.55rem }
+
+.blank { display: grid; place-items: center; border: 1.5px dashed #ffffff45; color: #ffffffb3; font-size: 0.87rem }
+
+.ticket { position: relative; display: flex; background: #fdf8ec; color: #25221c; animation: arrive 0.4s var(--glide) }
+.ticket.pinned { background: #ffe9b8 }
+
+/* These are the notches at each end of the perforation. */
+.ticket::before, .ticket::after { content: ""; position: absolute; inset-inline-end: calc(2.2rem - 5px); width: 10px; height: 10px; border-radius: 50%; background: var(--band) }
+.ticket::before { top: -5px }
+.ticket::after { bottom: -5px }
+
+.face { flex: 1; min-width: 0; display: grid; align-content: center; gap: 0.1rem; padding: 0.45rem 0.3rem 0.45rem 0.65rem }
+.face h3 { display: flex; gap: 0.35rem; margin: 0; font-size: 0.9rem; line-height: 1.2; overflow-wrap: anywhere }
+.face h3 :global(svg) { flex: none; color: var(--going) }
+.face small { font-size: 0.78rem; color: #5f584a }
+.tally b { color: var(--going) }
+.tally b.nobody { color: inherit; font-weight: 400 }
+
+.stub { flex: none; display: grid; place-content: space-evenly center; width: 2.2rem; border-inline-start: 1.5px dashed #c4bba8 }
+.stub [aria-pressed="true"] { background: #25221c; color: #ffe9b8 }
+
+.controls { display: grid; gap: 0.3rem }
+.places { display: flex; align-items: center; justify-content: space-between; gap: 0.4rem }
+.places span { min-width: 4.2rem; text-align: center; font-weight: 600 }
+
+@keyframes arrive { from { opacity: 0; transform: translateY(0.7rem) rotate(-2deg) } }
+
+@media (max-width: 700px) {
+  .season { flex-direction: column; align-items: stretch }
+  .controls { display: flex; justify-content: space-between }
+  .tickets > .blank { min-height: 2.4rem }
+}

@@ -1,0 +1,84 @@
+// The season as a row of tickets, with a blank for each place that's still open.
+import icons { Icon }
+import ../bars { bar_for }
+import ../reach { Outing }
+import ../state
+import ../words
+import ./interest_icon { InterestIcon }
+
+pub view Tickets() {
+  live season = state.season
+
+  <div class="season">
+    <ol class="tickets" aria-label="Outings in the season" tabindex="-1">
+      for outing in @season.outings { <Ticket outing={outing}/> }
+      for _ in @season.outings.size..@season.places {
+        <li class="blank">"Room for an outing"</li>
+      }
+    </ol>
+    <div class="controls">
+      <div class="places">
+        <button
+          class="icon small"
+          aria-label="One place fewer"
+          disabled={not @season.can_resize(@season.places - 1)}
+          on.click={state.resize(@season.places - 1)}
+        >
+          <Icon name={icons.minus}/>
+        </button>
+        <span>{@season.places.with_noun("place", "places")}</span>
+        <button
+          class="icon small"
+          aria-label="One place more"
+          disabled={not @season.can_resize(@season.places + 1)}
+          on.click={state.resize(@season.places + 1)}
+        >
+          <Icon name={icons.plus}/>
+        </button>
+      </div>
+      <button
+        class="ghost small"
+        disabled={@season.outings.all(outing => @season.is_pinned(outing.id))}
+        on.click={state.clear()}
+      >
+        if @season.pins.is_empty() { "Clear the season" } else { "Clear all but pins" }
+      </button>
+    </div>
+  </div>
+}
+
+view Ticket(outing: Outing) {
+  live is_pinned = state.season.is_pinned(outing.id)
+  live bar = bar_for(state.members, state.season, outing)
+
+  <li class="ticket light" class.pinned={@is_pinned}>
+    <div class="face">
+      <h3><InterestIcon interest={outing.interest}/><span>{outing.name}</span></h3>
+      <small>{words.particulars(outing)}</small>
+      <small class="tally">
+        "{@bar.fans} going · "
+        <b class.nobody={@bar.only_here == 0}>"{@bar.only_here} only have this"</b>
+      </small>
+    </div>
+    <div class="stub">
+      <button
+        class="ghost icon small"
+        aria-label="Pin {outing.name}"
+        aria-pressed={@is_pinned}
+        data-tip={if @is_pinned { "Unpin" } else { "Pin it, so that every suggestion keeps it" }}
+        on.click={state.toggle_pin(outing.id)}
+      >
+        <Icon name={icons.pin}/>
+      </button>
+      // The next ticket slides under the pointer, so a double click would take that out too.
+      <button
+        class="ghost icon small"
+        aria-label="Take out {outing.name}"
+        disabled={@is_pinned}
+        on.click={if event.click_count < 2 { state.remove(outing.id) }}
+      >
+        <Icon name={icons.x}/>
+      </button>
+    </div>
+  </li>
+}

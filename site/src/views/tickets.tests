@@ -1,0 +1,48 @@
+import test_tabs { BrowserTab, css, open_tab }
+
+with test_tabs
+
+fn tickets(tab: BrowserTab) -> List<Text> { tab.texts(css(".ticket h3")) }
+
+test "each ticket says who's going, and who has nothing else" {
+  tab = open_tab("/")
+  expect tickets(tab) == ["Harcombe House gardens", "West End matinée", "Castle ramparts tour"]
+  expect tab.count(css(".blank")) == 2
+  tab.click("Walled garden by minibus")
+  expect tab.texts(css(".tally")) == [
+    "27 going · 0 only have this",
+    "27 going · 1 only have this",
+    "26 going · 0 only have this",
+    "20 going · 15 only have this",
+  ]
+  expect tab.count(css(".blank")) == 1
+}
+
+test "a pinned outing stays through a click on its bar, and through clearing" {
+  tab = open_tab("/")
+  tab.click("Pin West End matinée")
+  expect tab.is_disabled("Take out West End matinée")
+  tab.click(css(`.bar[aria-label="West End matinée"]`))
+  expect tab.is_visible("West End matinée is pinned. Unpin it to take it out.")
+  tab.click("Clear all but pins")
+  expect tickets(tab) == ["West End matinée"] and tab.is_disabled("Clear all but pins")
+  tab.click("Pin West End matinée")
+  tab.click("Take out West End matinée")
+  expect tickets(tab) == []
+  expect tab.texts(css(".headline h2")) == ["0 of 96 members have an outing"]
+}
+
+test "the places go no lower than the outings chosen, and no higher than ten" {
+  tab = open_tab("/")
+  for _ in 0..2 { tab.click("One place fewer") }
+  expect tab.is_visible("3 places") and tab.is_disabled("One place fewer")
+  for _ in 0..7 { tab.click("One place more") }
+  expect tab.is_visible("10 places") and tab.is_disabled("One place more")
+  expect tab.count(css(".blank")) == 7
+}
+
+test "a double click takes out one ticket, and not its neighbour too" {
+  tab = open_tab("/")
+  tab.double_click("Take out Harcombe House gardens")
+  expect tickets(tab) == ["West End matinée", "Castle ramparts tour"]
+}
