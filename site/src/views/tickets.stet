@@ -70,12 +70,11 @@ view Ticket(outing: Outing) {
       >
         <Icon name={icons.pin}/>
       </button>
-      // The next ticket slides under the pointer, so a double click would take that out too.
       <button
         class="ghost icon small"
         aria-label="Take out {outing.name}"
         disabled={@is_pinned}
-        on.click={if event.click_count < 2 { state.remove(outing.id) }}
+        on.click={state.remove(outing.id)}
       >
         <Icon name={icons.x}/>
       </button>
