@@ -1,6 +1,7 @@
 import icons { Icon }
 import widgets/toasts
 import widgets/tooltips
+import ./views/crowd { Crowd }
 import ./views/headline { Headline }
 import ./views/outing_bars { OutingBars }
 import ./views/tickets { Tickets }
@@ -15,7 +16,10 @@ view Page() {
         <Headline/>
         <Tickets/>
       </section>
-      <div class="dashboard"><OutingBars/></div>
+      <div class="dashboard">
+        <OutingBars/>
+        <Crowd/>
+      </div>
     </main>
     <toasts.ToastList/>
     <tooltips.Tooltips/>

@@ -6,6 +6,9 @@ import ./season { Season }
 
 pub var club = sample_club
 
+// What the season would hold after a press of the control that's being pointed at.
+pub var preview: List<Outing>? = none
+
 pub live members = @club.members
 pub live season = @club.season
 pub live reached = reach.reached(@members, @season.outings)
@@ -15,7 +18,12 @@ fn change_season(make_change: fn(edit Season)) {
   var changed = copy @season
   make_change(edit changed)
   @club.set_season(changed)
+  @preview = none
 }
+
+pub fn show_preview(outings: [Outing]) { @preview = outings }
+
+pub fn end_preview() { @preview = none }
 
 pub fn toggle(outing: Outing) {
   if @season.is_pinned(outing.id) {

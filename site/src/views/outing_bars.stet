@@ -4,6 +4,7 @@ import ../bars { Bar, bar_for, most_popular_first }
 import ../state
 import ../words
 import ./interest_icon { InterestIcon }
+import ./preview_button { PreviewButton }
 
 pub view OutingBars() {
   live outings = most_popular_first(state.members, state.club.outings)
@@ -30,9 +31,15 @@ view BarRow(bar: Bar, longest: Int) {
   live outing = bar.outing
   live is_chosen = state.season.has(@outing.id)
   live filled = if @is_chosen { bar.fans } else { bar.only_here }
+  live outcome = if @is_chosen {
+    state.season.others(@outing.id)
+  } else {
+    state.season.outings + [@outing]
+  }
 
   <li>
-    <button
+    <PreviewButton
+      outcome={@outcome}
       class="plain bar"
       aria-label={@outing.name}
       aria-describedby="particulars-{@outing.id} figure-{@outing.id}"
@@ -63,6 +70,6 @@ view BarRow(bar: Bar, longest: Int) {
           <b>"+{bar.only_here}"</b><small>" of {bar.fans}"</small>
         }
       </span>
-    </button>
+    </PreviewButton>
   </li>
 }
