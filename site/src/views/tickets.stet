@@ -56,8 +56,8 @@ view Ticket(outing: Outing) {
       <h3><InterestIcon interest={outing.interest}/><span>{outing.name}</span></h3>
       <small>{words.particulars(outing)}</small>
       <small class="tally">
-        "{@bar.fans} going · "
-        <b class.nobody={@bar.only_here == 0}>"{@bar.only_here} only have this"</b>
+        "{@bar.fans} going, "
+        <b class.nobody={@bar.only_here == 0}>"{@bar.only_here} with no other"</b>
       </small>
     </div>
     <div class="stub">

@@ -10,10 +10,10 @@ test "each ticket says who's going, and who has nothing else" {
   expect tab.count(css(".blank")) == 2
   tab.click("Walled garden by minibus")
   expect tab.texts(css(".tally")) == [
-    "27 going · 0 only have this",
-    "27 going · 1 only have this",
-    "26 going · 0 only have this",
-    "20 going · 15 only have this",
+    "27 going, 0 with no other",
+    "27 going, 1 with no other",
+    "26 going, 0 with no other",
+    "20 going, 15 with no other",
   ]
   expect tab.count(css(".blank")) == 1
 }
