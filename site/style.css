@@ -11,12 +11,15 @@
   --band: #12403b;
 }
 
-/* Green is for people who have an outing, amber for those who'd gain one, and red for a loss. */
+/* Green is for people who have an outing, amber for those who'd gain one, red for a loss, and violet
+   for the selection. */
 :root, .light {
   --going: #17756a;
   --new: #eb9a22;
   --new-text: #9a5400;
   --loss: #bb3e2e;
+  --picked: #5553a8;
+  --picked-soft: #e9e8f8;
   --outline: #c4bba8;
   --paper: #f6f0e3;
 }
@@ -29,6 +32,8 @@
     --new: #f5b04a;
     --new-text: #f5b04a;
     --loss: #ff9483;
+    --picked: #aaa8f5;
+    --picked-soft: #2d2c4d;
     --outline: #5b5850;
     --paper: #0f1211;
   }
@@ -52,6 +57,8 @@ h1, h2 { font-family: var(--font-heading) }
   gap: 1rem;
   padding: 1rem var(--gutter) 2rem;
 }
+
+.advice { display: grid; grid-template-columns: minmax(0, 1fr); gap: 1rem }
 
 .panel { display: grid; grid-template-columns: minmax(0, 1fr); gap: 0.6rem; padding: 0.9rem 1.1rem 1rem; border-radius: 0.9rem; background: var(--card); box-shadow: 0 0 0 1px var(--border), 0 2px 8px #0000000a }
 .panel h2 { margin: 0; font-size: 1.25rem }

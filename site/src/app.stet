@@ -4,6 +4,7 @@ import widgets/tooltips
 import ./views/crowd { Crowd }
 import ./views/headline { Headline }
 import ./views/outing_bars { OutingBars }
+import ./views/reasons { Reasons }
 import ./views/tickets { Tickets }
 
 view Page() {
@@ -19,6 +20,7 @@ view Page() {
       <div class="dashboard">
         <OutingBars/>
         <Crowd/>
+        <div class="advice"><Reasons/></div>
       </div>
     </main>
     <toasts.ToastList/>

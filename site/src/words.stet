@@ -1,5 +1,6 @@
-// How amounts are put into words.
-import ./reach { Metres, Outing, Pounds }
+// How amounts and reasons are put into words.
+import ./barriers { barriers_to }
+import ./reach { Member, Metres, Outing, Pounds }
 
 pub fn money(amount: Pounds) -> Text {
   if amount.units % 100 == 0 { "£{(amount.units / 100).with_commas()}" } else { "£{amount}" }
@@ -16,6 +17,23 @@ pub fn particulars(outing: Outing) -> Text {
   "{outing.day.short} · {price} · {distance(outing.walk)}"
 }
 
+// Joins the items as a sentence would, as in "tea, cake and jam".
+pub fn listed(items: [Text]) -> Text {
+  last = items.last() else return ""
+  if items.size == 1 { last } else { "{items[..items.size - 1].join(", ")} and {last}" }
+}
+
+// Says what keeps a member from an outing, and by how much.
+pub fn obstacles(outing: Outing, member: Member) -> Text {
+  listed(barriers_to(outing, member).map(barrier => match barrier {
+    :interest => "not keen on {outing.interest.name}"
+    :day => "not free on {outing.day.label}s"
+    :price => "{money(outing.price - member.budget)} over budget"
+    :walk => "{distance(outing.walk - member.longest_walk)} too far"
+  }))
+}
+
+expect listed([]) == "" and listed(["a"]) == "a" and listed(["a", "b", "c"]) == "a, b and c"
 expect money(12) == "£12" and money(7.5) == "£7.50" and money(0) == "£0"
 expect distance(950) == "950 m" and distance(1250) == "1,250 m"
 expect distance(1000) == "1 km" and distance(2500) == "2.5 km"

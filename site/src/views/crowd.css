@@ -11,6 +11,15 @@
 .people > li { margin: 0; animation: step-in 0.45s var(--glide) }
 .people [role="img"] { display: block; padding: 1px }
 
+.left-out button { display: block; width: 100%; min-height: 0; padding: 1px 1px 0; border-radius: 0.4rem }
+.left-out button:hover { background: var(--accent) }
+.left-out [aria-pressed="true"], .left-out [aria-pressed="true"]:hover {
+  --waiting-coat: var(--picked);
+  --waiting-head: #fbefd9;
+  background: var(--picked-soft);
+  box-shadow: inset 0 0 0 1.5px var(--picked);
+}
+
 .dots { display: flex; flex-wrap: wrap; justify-content: center; gap: 2px; padding-top: 2px }
 .dots i { width: 4px; height: 4px; border-radius: 50%; background: var(--going) }
 

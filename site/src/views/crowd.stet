@@ -1,4 +1,5 @@
 // Every member, drawn once, among those who have an outing or those who are left out.
+import widgets/list_keys
 import ../reach { Member, is_reached, suits }
 import ../state
 import ./portrait { Mood, Portrait }
@@ -17,16 +18,66 @@ pub view Crowd() {
     </ul>
     <header>
       <h2>"Still left out " <span class="count">"{state.left_out.size}"</span></h2>
+      if not state.left_out.is_empty() { <SelectAll/> }
     </header>
     if state.left_out.is_empty() {
       <p class="nobody">"Nobody. There’s an outing for everyone!"</p>
+    } else {
+      <LeftOut/>
     }
-    <ul class="people left-out">
-      for member in state.left_out {
-        <li data-tip={member.name}><Portrait name={member.name} mood={mood_of(member)}/></li>
-      }
-    </ul>
   </section>
+}
+
+view SelectAll() {
+  live has_selection = not state.selected.is_empty()
+
+  <p>
+    if @has_selection { "{state.selected.size} selected. " } else { "Click people to see why, or " }
+    <button
+      class="link"
+      on.click={if @has_selection { state.select([]) } else { state.select(state.left_out) }}
+    >
+      if @has_selection { "Clear the selection" } else { "select them all" }
+    </button>
+  </p>
+}
+
+// The whole group is one stop for the Tab key, and the arrow keys move within it.
+view LeftOut() {
+  var last_focused = 0
+  live tab_stop = min(@last_focused, state.left_out.size - 1)
+
+  fn move_focus(key: KeyEvent) {
+    move = list_keys.move_for(key.key, :row) else list_keys.move_for(key.key, :column) else return
+    next = list_keys.item_after(move, @tab_stop, state.left_out.size, :stop, _ => true) else return
+    key.prevent_default()
+    Window.focus("left-out-{next}")
+  }
+
+  <ul
+    class="people left-out"
+    role="toolbar"
+    aria-label="Members who are left out"
+    on.keydown={move_focus(event)}
+    on.keydown.escape={state.select([])}
+  >
+    for i, member in state.left_out {
+      <li role="none">
+        <button
+          class="plain"
+          id="left-out-{i}"
+          tabindex={if i == @tab_stop { 0 } else { -1 }}
+          aria-label={member.name}
+          aria-pressed={state.selected_names.has(member.name)}
+          data-tip={member.name}
+          on.focus={@last_focused = i}
+          on.click={state.toggle_selected(member.name)}
+        >
+          <Portrait name={member.name} mood={mood_of(member)}/>
+        </button>
+      </li>
+    }
+  </ul>
 }
 
 view Goer(member: Member) {

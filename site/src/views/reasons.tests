@@ -1,0 +1,72 @@
+import test_tabs { BrowserTab, css, open_tab }
+
+with test_tabs
+
+fn title(tab: BrowserTab) -> Text { tab.texts(css(".reasons h2")).join("") }
+
+fn counts(tab: BrowserTab) -> Text { tab.texts(css(".barrier b")).join(" ") }
+
+test "the reasons are for everyone left out, until a reason is clicked" {
+  tab = open_tab("/")
+  expect title(tab) == "What stops the 66 left out" and counts(tab) == "30 21 29 24"
+  expect tab.texts(css(".reasons .note b")) == ["music (30)", "Monday (48)"]
+  expect tab.attribute(css(".barrier:nth-child(2) i"), "style") == "width: 31%;"
+
+  tab.click("Costs too much: select these 29")
+  expect title(tab) == "What stops these 29" and counts(tab) == "0 15 29 20"
+  expect tab.texts(css(".reasons .note b"))[..2] == ["gardens (20)", "Monday (24)"]
+  expect tab.count(css(`.left-out [aria-pressed="true"]`)) == 29
+  tab.click("Clear the selection")
+  expect title(tab) == "What stops the 66 left out"
+}
+
+test "one person's reasons say by how much each outing misses" {
+  tab = open_tab("/")
+  tab.click("Barbara Nowak")
+  expect title(tab) == "What stops Barbara Nowak"
+  expect tab.texts(css(".reply li"))
+    == ["Likes gardens, theatre, food and boats", "Free Mon, Tue, Wed", "Up to £40", "Walks 200 m"]
+  expect tab.texts(css(".obstacles li")) == [
+    "Harcombe House gardens: 2.3 km too far.",
+    "West End matinée: £8 over budget and 600 m too far.",
+  ]
+  expect tab.texts(css(".options")) == ["Could go on: Canal boat cruise."]
+}
+
+test "several people are summed up, and listed one by one" {
+  tab = open_tab("/")
+  tab.click("Ada Whitlock")
+  tab.click("Beryl Hume")
+  expect title(tab) == "What stops these 2" and counts(tab) == "1 1 1 1"
+  tab.click("One by one")
+  expect tab.texts(css(".obstacles li")) == [
+    "Harcombe House gardens: not free on Tuesdays, £9 over budget and 1.5 km too far.",
+    "Nothing in the season appeals.",
+  ]
+  expect tab.texts(css(".options"))
+    == ["None of the outings on offer would suit.", "Could go on: Afternoon tea dance."]
+  tab.click(css(`button[aria-label="Ada Whitlock"]`))
+  expect title(tab) == "What stops Beryl Hume"
+}
+
+test "whoever gets an outing leaves the selection, and doesn't come back into it" {
+  tab = open_tab("/")
+  tab.click("select them all")
+  expect title(tab) == "What stops these 66"
+  tab.click("Brass band in the park")
+  expect title(tab) == "What stops these 45"
+  tab.click("Take out Brass band in the park")
+  expect title(tab) == "What stops these 45"
+}
+
+test "the arrow keys move among those left out, and Escape clears the selection" {
+  tab = open_tab("/")
+  tab.focus("Ada Whitlock")
+  tab.press("right")
+  tab.press("down")
+  tab.press("space")
+  expect title(tab) == "What stops Audrey Lamb"
+  expect tab.count(css(`.left-out [tabindex="0"]`)) == 1
+  tab.press("escape")
+  expect title(tab) == "What stops the 66 left out"
+}
