@@ -27,6 +27,10 @@ pub spec fn keeps_pins(before: Season, after: Season) -> Bool {
   }
 }
 
+pub spec fn swapped(outings: [Outing], outgoing_id: Int, incoming: Outing) -> [Outing] {
+  outings.map(outing => if outing.id == outgoing_id { incoming } else { outing })
+}
+
 pub fn Season.new(places: Places) -> Season { Season { places, outings: [], pins: [] } }
 
 pub fn Season.has(self, id: Int) -> Bool { @outings.any(outing => outing.id == id) }
@@ -62,9 +66,7 @@ pub fn Season.remove(edit self, id: Int) {
 pub fn Season.swap(edit self, outgoing_id: Int, incoming: Outing) -> ignorable Bool {
   claim result == old (@has(outgoing_id) and not @is_pinned(outgoing_id) and not @has(incoming.id))
   claim if not result { identical(self, old self) }
-  claim if result {
-    @outings == (old @outings).map(it => if it.id == outgoing_id { incoming } else { it })
-  }
+  claim if result { @outings == swapped(old @outings, outgoing_id, incoming) }
 
   claim keeps_pins(old self, self) and @places == old @places
 

@@ -1,0 +1,135 @@
+// The addition and the swap that would include the most people.
+import ./reach { Member, Outing, headcount, is_reached, reach }
+import ./season { Season, keeps_pins, swapped }
+
+// One change to the season, and the season that it leads to.
+pub data Suggestion { incoming: Outing, outgoing: Outing?, season: Season }
+
+// Who would get their first outing if the season went from `before` to `after`.
+pub fn gained(members: [Member], before: [Outing], after: [Outing]) -> List<Member> {
+  members.filter(member => is_reached(member, after) and not is_reached(member, before))
+}
+
+pub fn lost(members: [Member], before: [Outing], after: [Outing]) -> List<Member> {
+  gained(members, after, before)
+}
+
+pub proof fn gains_and_losses_add_up(members: [Member], before: [Outing], after: [Outing]) {
+  claim headcount(members, after)
+    == headcount(members, before)
+      + gained(members, before, after).size
+      - lost(members, before, after).size
+}
+
+spec fn total_after(members: [Member], season: Season, suggestion: Suggestion?) -> Int {
+  headcount(members, if suggestion is some(it) { it.season.outings } else { season.outings })
+}
+
+// If anyone is `selected`, the addition is the one that reaches the most of them.
+pub fn best_addition(
+  members: [Member],
+  on_offer: [Outing],
+  season: Season,
+  selected: [Member],
+) -> Suggestion? {
+  claim if result is some(it) {
+    headcount(members, it.season.outings) > headcount(members, season.outings)
+      and it.season.outings == season.outings + [it.incoming]
+      and keeps_pins(season, it.season)
+      and it.season.places == season.places
+  }
+
+  // No addition does better, and there's a suggestion whenever one would help.
+  claim if selected.is_empty() and season.has_room() {
+    every outing in on_offer {
+      season.has(outing.id)
+        or headcount(members, season.outings + [outing]) <= total_after(members, season, result)
+    }
+  }
+
+  best_of(additions(on_offer, season), members, season, selected)
+}
+
+// If anyone is `selected`, the swap is the one that reaches the most of them, among those that also
+// raise the total.
+pub fn best_swap(
+  members: [Member],
+  on_offer: [Outing],
+  season: Season,
+  selected: [Member],
+) -> Suggestion? {
+  claim if result is some(it) {
+    headcount(members, it.season.outings) > headcount(members, season.outings)
+      and keeps_pins(season, it.season)
+      and it.season.outings.size == season.outings.size
+      and it.season.places == season.places
+  }
+
+  // No swap does better, and there's a suggestion whenever one would help.
+  claim if selected.is_empty() {
+    every incoming in on_offer {
+      every outgoing in season.outings {
+        season.has(incoming.id)
+          or season.is_pinned(outgoing.id)
+          or headcount(members, swapped(season.outings, outgoing.id, incoming))
+            <= total_after(members, season, result)
+      }
+    }
+  }
+
+  best_of(on_offer.flat_map(incoming => swaps_for(incoming, season)), members, season, selected)
+}
+
+fn additions(on_offer: [Outing], season: Season) -> List<Suggestion> {
+  on_offer.filter_map(incoming => {
+    var after = copy season
+    if after.add(incoming) { Suggestion { incoming, outgoing: none, season: after } } else { none }
+  })
+}
+
+// Every way to bring an outing in by taking out one that isn't pinned.
+pub fn swaps_for(incoming: Outing, season: Season) -> List<Suggestion> {
+  claim every it in result {
+    keeps_pins(season, it.season)
+      and it.season.places == season.places
+      and it.season.outings.size == season.outings.size
+  }
+
+  season.outings.filter_map(outgoing => {
+    var after = copy season
+    if after.swap(outgoing.id, incoming) {
+      Suggestion { incoming, outgoing, season: after }
+    } else {
+      none
+    }
+  })
+}
+
+// The selected people come first, then the total. Between equals, the fewest lose their outing.
+fn best_of(
+  choices: [Suggestion],
+  members: [Member],
+  season: Season,
+  selected: [Member],
+) -> Suggestion? {
+  claim if result is some(it) {
+    choices.has(it) and headcount(members, it.season.outings) > headcount(members, season.outings)
+  }
+
+  claim if selected.is_empty() {
+    every it in choices {
+      headcount(members, it.season.outings) <= total_after(members, season, result)
+    }
+  }
+
+  total = reach(members, season.outings)
+  helpful = choices.filter(it => {
+    reach(members, it.season.outings) > total
+      and (selected.is_empty() or reach(selected, it.season.outings) > 0)
+  })
+
+  helpful.max_by(it => {
+    after = it.season.outings
+    (reach(selected, after), reach(members, after), -lost(members, season.outings, after).size)
+  })
+}
