@@ -5,6 +5,7 @@ import ./views/crowd { Crowd }
 import ./views/headline { Headline }
 import ./views/outing_bars { OutingBars }
 import ./views/reasons { Reasons }
+import ./views/suggestions { Suggestions }
 import ./views/tickets { Tickets }
 
 view Page() {
@@ -20,7 +21,7 @@ view Page() {
       <div class="dashboard">
         <OutingBars/>
         <Crowd/>
-        <div class="advice"><Reasons/></div>
+        <div class="advice"><Reasons/><Suggestions/></div>
       </div>
     </main>
     <toasts.ToastList/>

@@ -60,3 +60,5 @@ pub fn toggle_pin(id: Int) { change_season(it => it.toggle_pin(id)) }
 pub fn resize(places: Int) { change_season(it => it.resize(places)) }
 
 pub fn clear() { change_season(it => it.clear()) }
+
+pub fn adopt(season: Season) { change_season(it => it = season) }

@@ -23,6 +23,12 @@ pub fn listed(items: [Text]) -> Text {
   if items.size == 1 { last } else { "{items[..items.size - 1].join(", ")} and {last}" }
 }
 
+// A few people are named, and more than that are counted.
+pub fn who(people: [Member]) -> Text {
+  if people.is_empty() { return "nobody" }
+  if people.size <= 3 { listed(people.map(member => member.name)) } else { "{people.size} people" }
+}
+
 // Says what keeps a member from an outing, and by how much.
 pub fn obstacles(outing: Outing, member: Member) -> Text {
   listed(barriers_to(outing, member).map(barrier => match barrier {

@@ -1,0 +1,70 @@
+import test_tabs { BrowserTab, css, open_tab }
+
+with test_tabs
+
+fn offer(tab: BrowserTab, kind: Str) -> List<Text> {
+  tab.texts(css(".{kind} .gain, .{kind} h3, .{kind} p"))
+}
+
+fn total(tab: BrowserTab) -> Text { tab.texts(css(".headline strong")).join("") }
+
+test "a suggestion previews and then gives just what it promised" {
+  tab = open_tab("/")
+  expect offer(tab, "addition")
+    == ["+21", "Add Brass band in the park", "Brings in 21 people. That makes 51."]
+  expect offer(tab, "swap") == [
+    "+21",
+    "Swap Harcombe House gardens for Brass band in the park",
+    "Brings in 21 people, and loses nobody. That makes 51.",
+  ]
+  tab.hover("Swap them")
+  expect tab.count(css(".crowd .gaining")) == 21
+  tab.click("Swap them")
+  expect total(tab) == "51"
+  expect tab.texts(css(".ticket h3"))
+    == ["Brass band in the park", "West End matinée", "Castle ramparts tour"]
+}
+
+test "a swap keeps what's pinned, and names whoever would lose out" {
+  tab = open_tab("/")
+  tab.click("Pin Harcombe House gardens")
+  tab.click("Pin Castle ramparts tour")
+  expect offer(tab, "swap") == [
+    "+20",
+    "Swap West End matinée for Brass band in the park",
+    "Brings in 21 people, but leaves out Elsie Tate. That makes 50.",
+  ]
+  tab.click("Pin West End matinée")
+  expect offer(tab, "swap") == []
+  for _ in 0..2 { tab.click("One place fewer") }
+  expect tab.is_visible(
+    "The season is full, and with these pins no single swap reaches more people."
+  )
+}
+
+test "the suggestions follow the selection" {
+  tab = open_tab("/")
+  tab.click("Barbara Nowak")
+  expect tab.is_visible("To include Barbara Nowak")
+  expect offer(tab, "addition")
+    == ["+13", "Add Canal boat cruise", "Brings in 13 people. That makes 43."]
+  tab.click("Beryl Hume")
+  tab.click("Betty Crane")
+  expect offer(tab, "addition")
+    == ["+15", "Add Afternoon tea dance", "Brings in 15 people (2 of the selected). That makes 45."]
+  tab.click("Add it")
+  expect total(tab) == "45" and tab.is_visible("To include Barbara Nowak")
+}
+
+test "someone whom nothing suits gets no suggestion, and is told why" {
+  tab = open_tab("/")
+  tab.click("Ada Whitlock")
+  expect tab.count(css(".offer")) == 0
+  expect tab.has_text(css(".no-offer"), "None of the outings on offer suits them.")
+}
+
+test "a double click accepts one suggestion" {
+  tab = open_tab("/")
+  tab.double_click("Add it")
+  expect total(tab) == "51"
+}
