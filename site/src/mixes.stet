@@ -1,0 +1,48 @@
+// Whole seasons to compare with. Each keeps what's pinned, and fills the other places.
+import ./bars { most_popular_first }
+import ./reach { Member, Outing, headcount, left_out }
+import ./search { is_choice, search }
+import ./season { Season, has_distinct_ids, keeps_pins }
+
+// This keeps a search to a fraction of a second, and is far more than the sample club needs.
+pub const usual_effort = 3_000_000
+
+// `is_certain` is false if the search ran out of effort, so that a better mix may exist.
+pub data BestMix { season: Season, is_certain: Bool }
+
+pub fn best_mix(
+  members: [Member],
+  on_offer: [Outing],
+  season: Season,
+  effort: Int = usual_effort,
+) -> BestMix {
+  require has_distinct_ids(on_offer), every outing in season.outings { on_offer.has(outing) }
+  spec pinned = season.outings.filter(outing => season.is_pinned(outing.id))
+  claim keeps_pins(season, result.season) and result.season.places == season.places
+
+  // No other way of filling the unpinned places reaches more.
+  tested claim if result.is_certain {
+    every rival: List<Outing> {
+      if is_choice(rival, on_offer, season.places - pinned.size) {
+        headcount(members, pinned + rival) <= headcount(members, result.season.outings)
+      }
+    }
+  }
+
+  var filled = copy season, effort_left = effort
+  filled.clear()
+  waiting = left_out(members, filled.outings)
+  mix = search(waiting, on_offer, filled.places - filled.outings.size, 0, edit effort_left)
+  for outing in mix { filled.add(outing) }
+  BestMix { season: filled, is_certain: effort_left > 0 }
+}
+
+// What a show of hands would choose.
+pub fn popular_mix(members: [Member], on_offer: [Outing], season: Season) -> Season {
+  claim keeps_pins(season, result) and result.places == season.places
+
+  var filled = copy season
+  filled.clear()
+  for outing in most_popular_first(members, on_offer) { filled.add(outing) }
+  filled
+}

@@ -1,0 +1,56 @@
+import ./reach { Interest, reach }
+import ./sample { sample_club }
+import ./tiny_club { ann, band, castle, lunch, members, outings, roses, season_of }
+
+// Tries every combination, with no cleverness.
+fn most_by_trying_all(people: [Member], chosen: [Outing], options: [Outing], places: Int) -> Int {
+  if places == 0 or options.is_empty() { return reach(people, chosen) }
+  max(
+    most_by_trying_all(people, chosen + [options[0]], options[1..], places - 1),
+    most_by_trying_all(people, chosen, options[1..], places),
+  )
+}
+
+test "the popular mix overlaps, and the best mix doesn't" {
+  expect popular_mix(members, outings, Season(2)).outings == [roses, castle]
+  expect best_mix(members, outings, Season(2)).season.outings == [roses, lunch]
+}
+
+test "both mixes replace everything but the pins" {
+  season = season_of(2, [lunch, band], pinned: [band])
+  expect popular_mix(members, outings, season).outings == [band, roses]
+  season_with_castle = season_of(2, [roses, castle], pinned: [castle])
+  expect best_mix(members, outings, season_with_castle).season.outings == [castle, band]
+}
+
+test "a place is left open if no outing would add anyone" {
+  expect best_mix(members, outings, Season(4)).season.outings == [roses, lunch]
+  expect best_mix([], outings, Season(4)).season.outings == []
+  expect best_mix(members, [], Season(4)).is_certain
+}
+
+test "the sample club's best mix is certain for any number of places" {
+  club = sample_club
+  mixes = List.filled_by(10, i => best_mix(club.members, club.outings, Season(i + 1)))
+  expect mixes.all(mix => mix.is_certain)
+  expect mixes.map(mix => reach(club.members, mix.season.outings))
+    == [27, 48, 59, 68, 74, 79, 83, 85, 86, 87]
+}
+
+test "with no effort to spare, the longest bar is taken each time, and that isn't certain" {
+  club = sample_club
+  hasty = best_mix(club.members, club.outings, Season(5), effort: 0)
+  expect reach(club.members, hasty.season.outings) == 73 and not hasty.is_certain
+}
+
+type FewPlaces = Int where 1 <= it <= 4
+
+test "the best mix matches a search of every combination" (
+  tastes: List<List<Interest>>,
+  places: FewPlaces,
+) {
+  people = tastes.map(interests => Member { ..ann, interests })
+  on_offer = Interest.all.map(interest => Outing { ..roses, id: Int(interest), interest })
+  found = best_mix(people, on_offer, Season(places))
+  expect reach(people, found.season.outings) == most_by_trying_all(people, [], on_offer, places)
+}
