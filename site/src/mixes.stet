@@ -1,7 +1,8 @@
 // Whole seasons to compare with. Each keeps what's pinned, and fills the other places.
 import ./bars { most_popular_first }
+import ./lemmas { is_choice, more_outings_reach_no_fewer, reach_in_two_parts }
 import ./reach { Member, Outing, headcount, left_out }
-import ./search { is_choice, search }
+import ./search { search }
 import ./season { Season, has_distinct_ids, keeps_pins }
 
 // This keeps a search to a fraction of a second, and is far more than the sample club needs.
@@ -21,7 +22,7 @@ pub fn best_mix(
   claim keeps_pins(season, result.season) and result.season.places == season.places
 
   // No other way of filling the unpinned places reaches more.
-  tested claim if result.is_certain {
+  claim if result.is_certain {
     every rival: List<Outing> {
       if is_choice(rival, on_offer, season.places - pinned.size) {
         headcount(members, pinned + rival) <= headcount(members, result.season.outings)
@@ -32,8 +33,26 @@ pub fn best_mix(
   var filled = copy season, effort_left = effort
   filled.clear()
   waiting = left_out(members, filled.outings)
+  prove filled.outings == pinned
+  prove waiting == lemmas.unreached(members, pinned)
   mix = search(waiting, on_offer, filled.places - filled.outings.size, 0, edit effort_left)
-  for outing in mix { filled.add(outing) }
+  for at, outing in mix {
+    invariant keeps_pins(season, filled) and filled.places == season.places
+    invariant filled.outings.size <= pinned.size + at
+    invariant every it in filled.outings { on_offer.has(it) }
+    invariant every it in pinned + mix[..at] { filled.outings.has(it) }
+
+    filled.add(outing)
+  }
+
+  proof more_outings_reach_no_fewer(members, pinned + mix, filled.outings)
+  prove every rival: List<Outing> {
+    headcount(members, pinned + rival) == headcount(members, pinned) + headcount(waiting, rival)
+  } by {
+    reach_in_two_parts(members, pinned, rival)
+  }
+
+  proof reach_in_two_parts(members, pinned, mix)
   BestMix { season: filled, is_certain: effort_left > 0 }
 }
 
