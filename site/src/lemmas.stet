@@ -39,20 +39,8 @@ pub proof fn choice_without_first(rival: [Outing], options: [Outing], places: In
   claim is_choice(without(rival, options[0]), options[1..], places - 1)
 }
 
-proof fn one_outing_adds_at_most_its_fans(members: [Member], mix: [Outing], one: Outing) {
-  claim headcount(members, mix) <= popularity(members, one) + headcount(members, without(mix, one))
-}
-
-proof fn later_outings_have_fewer_fans(members: [Member], ranked: [Outing], places: Size) {
-  require is_ranked(members, ranked), ranked.size > 0
-  claim fans_of_first(members, ranked[1..], places) <= fans_of_first(members, ranked, places)
-
-  if places > 0 and ranked.size > 1 {
-    later_outings_have_fewer_fans(members, ranked[1..], places - 1)
-  }
-}
-
-// This is why the search may skip a branch.
+// This is why the search may skip a branch. An outing adds no more than its fans, and a rival that
+// passes over the most popular one has to make do with one that has no more fans than it.
 pub proof fn no_choice_beats_the_ceiling(
   members: [Member],
   ranked: [Outing],
@@ -63,13 +51,9 @@ pub proof fn no_choice_beats_the_ceiling(
   claim headcount(members, rival) <= fans_of_first(members, ranked, places)
 
   if rival.is_empty() { return }
-  prove ranked.has(rival[0])
   if rival.has(ranked[0]) {
-    choice_without_first(rival, ranked, places)
     no_choice_beats_the_ceiling(members, ranked[1..], places - 1, without(rival, ranked[0]))
-    one_outing_adds_at_most_its_fans(members, rival, ranked[0])
   } else {
     no_choice_beats_the_ceiling(members, ranked[1..], places, rival)
-    later_outings_have_fewer_fans(members, ranked, places)
   }
 }

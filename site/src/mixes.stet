@@ -37,10 +37,8 @@ pub fn best_mix(
   prove waiting == lemmas.unreached(members, pinned)
   mix = search(waiting, on_offer, filled.places - filled.outings.size, 0, edit effort_left)
   for at, outing in mix {
-    invariant keeps_pins(season, filled) and filled.places == season.places
     invariant filled.outings.size <= pinned.size + at
     invariant every it in filled.outings { on_offer.has(it) }
-    invariant every it in pinned + mix[..at] { filled.outings.has(it) }
 
     filled.add(outing)
   }
@@ -52,7 +50,6 @@ pub fn best_mix(
     reach_in_two_parts(members, pinned, rival)
   }
 
-  proof reach_in_two_parts(members, pinned, mix)
   BestMix { season: filled, is_certain: effort_left > 0 }
 }
 

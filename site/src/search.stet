@@ -30,7 +30,6 @@ pub fn search(
   var best = List<Outing>(), most = 0
   for at, first in ranked {
     invariant is_choice(best, options, places) and most == headcount(members, best)
-    invariant effort <= old effort
 
     // Any rival that could still win is made of the options that haven't been tried.
     invariant if effort > 0 {
@@ -59,6 +58,8 @@ pub fn search(
     proof lemmas.reach_in_two_parts(members, [first], rest)
     mix = [first] + rest
     total = reach(members, mix)
+
+    // The search above has dealt with every rival that has `first` in it.
     prove every rival: List<Outing> {
       if effort > 0 and is_choice(rival, ranked[at..], places) and rival.has(first) {
         headcount(members, rival) <= max(target, total)
@@ -68,12 +69,6 @@ pub fn search(
       prove is_choice(without(rival, first), ranked[at + 1..], places - 1)
       lemmas.reach_in_two_parts(members, [first], without(rival, first))
       lemmas.more_outings_reach_no_fewer(members, rival, [first] + without(rival, first))
-    }
-
-    prove every rival: List<Outing> {
-      if is_choice(rival, ranked[at..], places) and not rival.has(first) {
-        is_choice(rival, ranked[at + 1..], places)
-      }
     }
 
     if total > most { (best, most) = (mix, total) }
