@@ -24,7 +24,7 @@
   --paper: #f6f0e3;
 }
 
-.dark { --going: #74dcc9; --new: #f5b04a; --new-text: #f5b04a }
+.dark { --going: #74dcc9; --new: #f5b04a; --new-text: #f5b04a; --loss: #ff9483 }
 
 @media screen and (prefers-color-scheme: dark) {
   :root {
@@ -49,6 +49,10 @@ h1, h2 { font-family: var(--font-heading) }
 .masthead h1 svg { width: 1.4rem; height: 1.4rem; color: var(--new) }
 
 .overview { display: grid; gap: 0.9rem; padding-block: 0.9rem 1.1rem }
+.standing { display: grid; grid-template-columns: repeat(auto-fit, minmax(min(22rem, 100%), 1fr)); align-items: center; gap: 0.8rem 2rem }
+
+/* The look's dark buttons are a warm gray, which is muddy on the green band. */
+.masthead, .overview { --secondary: #ffffff21; --accent: #ffffff33 }
 
 .dashboard {
   display: grid;

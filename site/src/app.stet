@@ -1,6 +1,7 @@
 import icons { Icon }
 import widgets/toasts
 import widgets/tooltips
+import ./views/comparison { Comparison }
 import ./views/crowd { Crowd }
 import ./views/headline { Headline }
 import ./views/outing_bars { OutingBars }
@@ -15,7 +16,7 @@ view Page() {
     </header>
     <main>
       <section class="overview dark" aria-label="The season">
-        <Headline/>
+        <div class="standing"><Headline/><Comparison/></div>
         <Tickets/>
       </section>
       <div class="dashboard">

@@ -12,6 +12,7 @@ pub var preview: List<Outing>? = none
 pub var selected_names = Set<Text>()
 
 pub live members = @club.members
+pub live on_offer = @club.outings
 pub live season = @club.season
 pub live reached = reach.reached(@members, @season.outings)
 pub live left_out = reach.left_out(@members, @season.outings)

@@ -1,8 +1,11 @@
 // The total that the whole page is about.
+import ../reach { left_out }
 import ../state
 
 pub view Headline() {
   live count = state.reached.size
+  live waiting = state.left_out.size
+  live beyond_reach = left_out(state.members, state.on_offer)
 
   <div class="headline" role="status">
     <h2>
@@ -10,5 +13,19 @@ pub view Headline() {
       " of {state.members.size.with_noun("member", "members")} "
       if @count == 1 { "has an outing" } else { "have an outing" }
     </h2>
+    <p>
+      if @waiting == 0 {
+        "Nobody is left out."
+      } else {
+        "{@waiting} {if @waiting == 1 { "is" } else { "are" }} still left out"
+        if not @beyond_reach.is_empty() {
+          ", including "
+          <button class="link" on.click={state.select(@beyond_reach)}>
+            "{@beyond_reach.size} whom nothing on offer suits"
+          </button>
+        }
+        "."
+      }
+    </p>
   </div>
 }

@@ -7,7 +7,7 @@ import ./interest_icon { InterestIcon }
 import ./preview_button { PreviewButton }
 
 pub view OutingBars() {
-  live outings = most_popular_first(state.members, state.club.outings)
+  live outings = most_popular_first(state.members, state.on_offer)
   live rows = @outings.map(outing => bar_for(state.members, state.season, outing))
   live longest = max(1, @rows.first()?.fans else 0)
 

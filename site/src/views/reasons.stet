@@ -68,7 +68,7 @@ view Summary(people: [Member]) {
 
 view Story(member: Member) {
   live wanted = wanted_by(member, state.season.outings)
-  live options = state.club.outings.filter(outing => suits(outing, member))
+  live options = state.on_offer.filter(outing => suits(outing, member))
 
   <ul class="reply">
     for barrier in Barrier.all {

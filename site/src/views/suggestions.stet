@@ -6,8 +6,8 @@ import ../words
 import ./preview_button { PreviewButton }
 
 pub view Suggestions() {
-  live addition = best_addition(state.members, state.club.outings, state.season, state.selected)
-  live swap = best_swap(state.members, state.club.outings, state.season, state.selected)
+  live addition = best_addition(state.members, state.on_offer, state.season, state.selected)
+  live swap = best_swap(state.members, state.on_offer, state.season, state.selected)
 
   <section class="panel suggestions" aria-label="Suggestions" tabindex="-1">
     <h2>
@@ -67,7 +67,7 @@ view Offer(suggestion: Suggestion, is_main: Bool) {
 fn why_none() -> Text {
   people = if state.selected.is_empty() { state.left_out } else { state.selected }
   if people.is_empty() { return "There’s nobody left to include." }
-  if reach(people, state.club.outings) == 0 {
+  if reach(people, state.on_offer) == 0 {
     return "None of the outings on offer suits them. Try a new one, or change a day, a price or a walk."
   }
 

@@ -1,0 +1,48 @@
+import test_tabs { BrowserTab, css, open_tab }
+
+with test_tabs
+
+// These are the most popular outings, the season and the best mix.
+fn totals(tab: BrowserTab) -> Text { tab.texts(css(".mix b")).join(" ") }
+
+test "the five most popular reach 30, and the best five reach 74" {
+  tab = open_tab("/")
+  expect totals(tab) == "30 30 74"
+  expect tab.attribute(css(".best i"), "style") == "width: 77.1%;"
+  tab.click("Best mix: use it")
+  expect totals(tab) == "30 74 74" and tab.is_visible("Best mix: in use")
+  expect tab.count(css(".ticket")) == 5 and tab.count(css(".offer")) == 0
+  tab.click("Most popular: use it")
+  expect totals(tab) == "30 30 74" and tab.is_visible("Most popular: in use")
+}
+
+test "the best mix follows the places, and keeps the pins" {
+  tab = open_tab("/")
+  tab.click("One place more")
+  expect totals(tab) == "30 30 79"
+  tab.click("Pin Harcombe House gardens")
+  tab.click("Pin Castle ramparts tour")
+  expect totals(tab) == "30 30 75"
+  tab.click("Best mix: use it")
+  expect tab.texts(css(".pinned h3")) == ["Harcombe House gardens", "Castle ramparts tour"]
+  expect totals(tab) == "30 75 75"
+}
+
+test "a preview shows the total that it would lead to" {
+  tab = open_tab("/")
+  tab.hover("Brass band in the park")
+  expect tab.texts(css(".previewed")) == ["→ 51"]
+  expect tab.attribute(css(".own .change"), "style") == "width: 53.1%;"
+  tab.hover("West End matinée")
+  expect tab.texts(css(".previewed.loss")) == ["→ 29"]
+  expect tab.attribute(css(".own .kept"), "style") == "width: 30.2%;"
+}
+
+test "those whom no mix can reach are counted, and can be selected" {
+  tab = open_tab("/")
+  expect tab.texts(css(".headline p"))
+    == ["66 are still left out, including 9 whom nothing on offer suits."]
+  tab.click("9 whom nothing on offer suits")
+  expect tab.is_visible("What stops these 9")
+    and tab.attribute("Ada Whitlock", "aria-pressed") == "true"
+}
