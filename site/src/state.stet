@@ -1,5 +1,4 @@
 // The club as it stands, and the changes that the secretary can make to it.
-import widgets/toasts
 import ./reach { Member, Outing }
 import ./sample { sample_club }
 import ./season { Season }
@@ -42,16 +41,13 @@ pub fn show_preview(outings: [Outing]) { @preview = outings }
 
 pub fn end_preview() { @preview = none }
 
-pub fn toggle(outing: Outing) {
-  if @season.is_pinned(outing.id) {
-    toasts.show("{outing.name} is pinned. Unpin it to take it out.")
-  } else if @season.has(outing.id) {
-    remove(outing.id)
-  } else if @season.has_room() {
-    change_season(it => it.add(outing))
-  } else {
-    toasts.show("The season is full.")
-  }
+pub fn add(outing: Outing) { change_season(it => it.add(outing)) }
+
+pub fn add_with_new_place(outing: Outing) {
+  change_season(it => {
+    it.resize(it.places + 1)
+    it.add(outing)
+  })
 }
 
 pub fn remove(id: Int) { change_season(it => it.remove(id)) }

@@ -1,8 +1,10 @@
 // A bar for each outing, which a click puts into the season or takes out.
 import icons { Icon }
+import widgets/toasts
 import ../bars { Bar, bar_for, most_popular_first }
 import ../state
 import ../words
+import ./full_season { FullSeason }
 import ./interest_icon { InterestIcon }
 import ./preview_button { PreviewButton }
 
@@ -28,6 +30,7 @@ pub view OutingBars() {
 }
 
 view BarRow(bar: Bar, longest: Int) {
+  var is_making_room = false
   live outing = bar.outing
   live is_chosen = state.season.has(@outing.id)
   live filled = if @is_chosen { bar.fans } else { bar.only_here }
@@ -37,6 +40,18 @@ view BarRow(bar: Bar, longest: Int) {
     state.season.outings + [@outing]
   }
 
+  fn toggle() {
+    if state.season.is_pinned(@outing.id) {
+      toasts.show("{@outing.name} is pinned. Unpin it to take it out.")
+    } else if @is_chosen {
+      state.remove(@outing.id)
+    } else if state.season.has_room() {
+      state.add(@outing)
+    } else {
+      @is_making_room = true
+    }
+  }
+
   <li>
     <PreviewButton
       outcome={@outcome}
@@ -44,7 +59,7 @@ view BarRow(bar: Bar, longest: Int) {
       aria-label={@outing.name}
       aria-describedby="particulars-{@outing.id} figure-{@outing.id}"
       aria-pressed={@is_chosen}
-      on.click={state.toggle(@outing)}
+      on.click={toggle()}
     >
       <span class="mark">
         if state.season.is_pinned(@outing.id) {
@@ -71,5 +86,8 @@ view BarRow(bar: Bar, longest: Int) {
         }
       </span>
     </PreviewButton>
+    if @is_making_room {
+      <FullSeason incoming={@outing} on.close={@is_making_room = false}/>
+    }
   </li>
 }

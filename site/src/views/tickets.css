@@ -1,7 +1,9 @@
 .season { display: flex; align-items: center; gap: 0.6rem 1rem }
 
 .tickets { flex: 1; display: grid; grid-template-columns: repeat(auto-fill, minmax(12.6rem, 1fr)); gap: 0.55rem; margin: 0; padding: 0; list-style: none; outline: none }
-.tickets > li { min-height: 4.7rem; margin: 0; border-radius: 0.55rem }
+
+/* There's room for two lines of title, so that a new ticket doesn't push the bars down. */
+.tickets > li { min-height: 5.4rem; margin: 0; border-radius: 0.55rem }
 
 .blank { display: grid; place-items: center; border: 1.5px dashed #ffffff45; color: #ffffffb3; font-size: 0.87rem }
 
@@ -13,10 +15,10 @@
 .ticket::before { top: -5px }
 .ticket::after { bottom: -5px }
 
-.face { flex: 1; min-width: 0; display: grid; align-content: center; gap: 0.1rem; padding: 0.45rem 0.3rem 0.45rem 0.65rem }
-.face h3 { display: flex; gap: 0.35rem; margin: 0; font-size: 0.85rem; line-height: 1.2; overflow-wrap: anywhere }
+.face { flex: 1; min-width: 0; display: grid; grid-template-rows: 1fr; gap: 0.05rem; padding: 0.45rem 0.3rem 0.45rem 0.65rem }
+.face h3 { display: flex; gap: 0.35rem; margin: 0; font-size: 0.85rem; line-height: 1.2; text-wrap: wrap; overflow-wrap: anywhere }
 .face h3 :global(svg) { flex: none; color: var(--going) }
-.face small { font-size: 0.78rem; color: #5f584a }
+.face small { font-size: 0.78rem; line-height: 1.3; color: #5f584a }
 .tally b { color: var(--going) }
 .tally b.nobody { color: inherit; font-weight: 400 }
 

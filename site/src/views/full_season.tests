@@ -1,0 +1,36 @@
+import test_tabs { BrowserTab, css, open_tab }
+
+with test_tabs
+
+// The season has the brass band, the matinée and the castle, which reach 51, and no more places.
+fn open_full_season() -> BrowserTab {
+  tab = open_tab("/")
+  tab.click("Swap them")
+  for _ in 0..2 { tab.click("One place fewer") }
+  tab
+}
+
+test "a full season offers each way to make room, with its total" {
+  tab = open_full_season()
+  tab.click("Pin Castle ramparts tour")
+  tab.click("Steam railway")
+  expect tab.texts(css(".way")) == [
+    "Take out West End matinée 57 reached +6",
+    "Take out Brass band in the park 41 reached −10",
+    "Add another place 61 reached +10",
+  ]
+  tab.click(css(".way:first-child"))
+  expect tab.texts(css(".ticket h3"))
+    == ["Brass band in the park", "Steam railway", "Castle ramparts tour"]
+  expect tab.texts(css(".headline strong")) == ["57"] and tab.count(css("dialog")) == 0
+}
+
+test "the outing can be left out, or given a new place" {
+  tab = open_full_season()
+  tab.click("Steam railway")
+  tab.press("escape")
+  expect tab.count(css("dialog")) == 0 and tab.count(css(".ticket")) == 3
+  tab.click("Steam railway")
+  tab.click(css(".way:last-child"))
+  expect tab.is_visible("4 places") and tab.texts(css(".headline strong")) == ["61"]
+}
