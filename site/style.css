@@ -47,6 +47,7 @@ h1, h2 { font-family: var(--font-heading) }
 .masthead { display: flex; flex-wrap: wrap; align-items: center; gap: 0.4rem 1.5rem; padding-block: 0.6rem; border-bottom: 1px solid #ffffff1f }
 .masthead h1 { display: flex; align-items: center; gap: 0.55rem; margin: 0; font-size: 1.3rem }
 .masthead h1 svg { width: 1.4rem; height: 1.4rem; color: var(--new) }
+.history { display: flex; gap: 0.2rem; margin-inline-start: auto }
 
 .overview { display: grid; gap: 0.9rem; padding-block: 0.9rem 1.1rem }
 .standing { display: grid; grid-template-columns: repeat(auto-fit, minmax(min(22rem, 100%), 1fr)); align-items: center; gap: 0.8rem 2rem }

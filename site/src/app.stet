@@ -1,6 +1,8 @@
 import icons { Icon }
+import widgets/shortcuts { Command }
 import widgets/toasts
 import widgets/tooltips
+import ./state
 import ./views/comparison { Comparison }
 import ./views/crowd { Crowd }
 import ./views/headline { Headline }
@@ -9,23 +11,62 @@ import ./views/reasons { Reasons }
 import ./views/suggestions { Suggestions }
 import ./views/tickets { Tickets }
 
+type Step = back | forward
+
+const commands: List<Command<Step>> = [
+  Command { id: :back, label: "Undo", keys: "mod+z" },
+  Command { id: :forward, label: "Redo", keys: "mod+shift+z" },
+]
+
 view Page() {
-  <div class="app">
+  var listener = shortcuts.Listener()
+
+  <div
+    class="app"
+    on.keydown={
+      step = @listener.press(event, commands) else return
+      match step {
+        :back => state.step_back()
+        :forward => state.step_forward()
+      }
+    }
+  >
     <header class="masthead dark">
       <h1><Icon name={icons.bus}/>"An Outing for Everyone"</h1>
+      <History/>
     </header>
     <main>
-      <section class="overview dark" aria-label="The season">
-        <div class="standing"><Headline/><Comparison/></div>
-        <Tickets/>
-      </section>
-      <div class="dashboard">
-        <OutingBars/>
-        <Crowd/>
-        <div class="advice"><Reasons/><Suggestions/></div>
-      </div>
+      if state.was_save_unreadable {
+        <p class="alert warning" role="alert">
+          "The plan that was saved in this browser couldn’t be read, so this is the made-up club."
+        </p>
+      }
+      <Dashboard/>
     </main>
     <toasts.ToastList/>
     <tooltips.Tooltips/>
+  </div>
+}
+
+view History() {
+  <div class="history">
+    <button class="ghost small" disabled={not state.can_undo} on.click={state.step_back()}>
+      <Icon name={icons.undo_2}/>"Undo"
+    </button>
+    <button class="ghost small" disabled={not state.can_redo} on.click={state.step_forward()}>
+      <Icon name={icons.redo_2}/>"Redo"
+    </button>
+  </div>
+}
+
+view Dashboard() {
+  <section class="overview dark" aria-label="The season">
+    <div class="standing"><Headline/><Comparison/></div>
+    <Tickets/>
+  </section>
+  <div class="dashboard">
+    <OutingBars/>
+    <Crowd/>
+    <div class="advice"><Reasons/><Suggestions/></div>
   </div>
 }

@@ -1,4 +1,5 @@
 // Everything that the secretary works on: the replies, the outings on offer and the season.
+import json { Json }
 import ./reach { Member, Outing }
 import ./season { Season, has_distinct_ids }
 
@@ -8,9 +9,12 @@ pub type Club {
   pub readonly season: Season,
 }
   // Nobody is listed twice, so nobody can be counted twice.
+  // allow(slow-guard): this only reads the page's own save, which has at most 1,000 replies.
   claim has_distinct_names(@members)
   claim has_distinct_ids(@outings)
   claim every outing in @season.outings { @outings.has(outing) }
+
+pub Club is Json
 
 fn has_distinct_names(members: [Member]) -> Bool {
   every later in 0..members.size {

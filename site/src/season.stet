@@ -1,4 +1,5 @@
 // The outings that have been chosen, and which of them are pinned.
+import json { Json }
 import ./reach { Outing }
 
 pub const max_places = 10
@@ -11,8 +12,11 @@ pub type Season {
   pub readonly pins: List<Int>,  // These are the ids of the pinned outings.
 }
   claim @outings.size <= @places
+  // allow(slow-guard): a season has at most ten outings.
   claim has_distinct_ids(@outings)
   claim every id in @pins { @outings.any(outing => outing.id == id) }
+
+pub Season is Json
 
 pub fn has_distinct_ids(outings: [Outing]) -> Bool {
   every later in 0..outings.size {

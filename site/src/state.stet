@@ -1,45 +1,30 @@
 // The club as it stands, and the changes that the secretary can make to it.
+import storage
+import extra/undo
+import ./club { Club }
 import ./reach { Member, Outing }
 import ./sample { sample_club }
 import ./season { Season }
 
-pub var club = sample_club
+var history = undo.History<Club>.new(max_steps: 100)
+
+// After a change in another tab, an undo here would erase that tab's work.
+live saved = storage.slot("club", sample_club, on.outside_change: forget_history())
 
 // What the season would hold after a press of the control that's being pointed at.
 pub var preview: List<Outing>? = none
 
 pub var selected_names = Set<Text>()
 
-pub live members = @club.members
-pub live on_offer = @club.outings
-pub live season = @club.season
+pub live members = @saved.value.members
+pub live on_offer = @saved.value.outings
+pub live season = @saved.value.season
 pub live reached = reach.reached(@members, @season.outings)
 pub live left_out = reach.left_out(@members, @season.outings)
 pub live selected = @left_out.filter(member => @selected_names.has(member.name))
-
-fn change_season(make_change: fn(edit Season)) {
-  var changed = copy @season
-  make_change(edit changed)
-  @club.set_season(changed)
-  @preview = none
-
-  // Whoever now has an outing leaves the selection for good.
-  select(@selected)
-}
-
-pub fn select(people: [Member]) { @selected_names = Set.of(people.map(member => member.name)) }
-
-pub fn toggle_selected(name: Str) {
-  if @selected_names.has(name) {
-    @selected_names.swap_remove(name)
-  } else {
-    @selected_names.add(name)
-  }
-}
-
-pub fn show_preview(outings: [Outing]) { @preview = outings }
-
-pub fn end_preview() { @preview = none }
+pub live can_undo = @history.can_undo()
+pub live can_redo = @history.can_redo()
+pub live was_save_unreadable = @saved.is_unreadable
 
 pub fn add(outing: Outing) { change_season(it => it.add(outing)) }
 
@@ -59,3 +44,50 @@ pub fn resize(places: Int) { change_season(it => it.resize(places)) }
 pub fn clear() { change_season(it => it.clear()) }
 
 pub fn adopt(season: Season) { change_season(it => it = season) }
+
+pub fn step_back() { update(club => @history.undo(edit club)) }
+
+pub fn step_forward() { update(club => @history.redo(edit club)) }
+
+pub fn select(people: [Member]) { @selected_names = Set.of(people.map(member => member.name)) }
+
+pub fn toggle_selected(name: Str) {
+  if @selected_names.has(name) {
+    @selected_names.swap_remove(name)
+  } else {
+    @selected_names.add(name)
+  }
+}
+
+pub fn show_preview(outings: [Outing]) { @preview = outings }
+
+pub fn end_preview() { @preview = none }
+
+fn change_season(make_change: fn(edit Season)) {
+  var changed = copy @season
+  make_change(edit changed)
+  change_club(club => club.set_season(changed))
+}
+
+// Makes a change that Undo can take back.
+fn change_club(make_change: fn(edit Club)) {
+  update(club => @history.change(edit club, make_change))
+}
+
+fn update(make_change: fn(edit Club)) {
+  var club = copy @saved.value
+  make_change(edit club)
+  @saved.set(club)
+  settle()
+}
+
+fn forget_history() {
+  @history.clear()
+  settle()
+}
+
+// A preview is out of date after any change, and whoever now has an outing leaves the selection.
+fn settle() {
+  @preview = none
+  select(@selected)
+}
