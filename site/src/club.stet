@@ -1,7 +1,7 @@
 // Everything that the secretary works on: the replies, the outings on offer and the season.
 import json { Json }
 import ./reach { Member, Outing }
-import ./season { Season, has_distinct_ids }
+import ./season { Season, has_distinct_ids, keeps_pins }
 
 pub type Club {
   pub readonly members: List<Member>,
@@ -33,4 +33,32 @@ pub fn Club.set_season(edit self, season: Season) {
   require every outing in season.outings { @outings.has(outing) }
 
   @season = season
+}
+
+pub fn Club.unused_id(self) -> Int {
+  claim every outing in @outings { outing.id != result }
+
+  (@outings.map(outing => outing.id).max() else 0) + 1
+}
+
+// Puts an outing on offer, or changes the one that has its id, in the season too.
+pub fn Club.save_outing(edit self, outing: Outing) {
+  claim @outings.has(outing) and @season.pins == old @season.pins
+  claim every other in old @outings { other.id == outing.id or @outings.has(other) }
+
+  if @outings.any(it => it.id == outing.id) {
+    @outings = @outings.map(it => if it.id == outing.id { outing } else { it })
+    @season.revise(outing)
+  } else {
+    @outings.push(outing)
+  }
+}
+
+// A pinned outing stays.
+pub fn Club.delete_outing(edit self, id: Int) {
+  claim keeps_pins(old @season, @season)
+
+  if @season.is_pinned(id) { return }
+  @season.remove(id)
+  @outings.retain(outing => outing.id != id)
 }

@@ -80,6 +80,14 @@ pub fn Season.swap(edit self, outgoing_id: Int, incoming: Outing) -> ignorable B
   true
 }
 
+// Brings an outing's details up to date, if it's in the season.
+pub fn Season.revise(edit self, outing: Outing) {
+  claim @outings == swapped(old @outings, outing.id, outing)
+  claim @pins == old @pins and @places == old @places
+
+  @outings = @outings.map(it => if it.id == outing.id { outing } else { it })
+}
+
 // Takes out everything that isn't pinned.
 pub fn Season.clear(edit self) {
   claim keeps_pins(old self, self) and @places == old @places

@@ -1,0 +1,27 @@
+import ./tiny_club { band, castle, lunch, members, outings, roses, season_of }
+
+fn pinned_club() -> Club {
+  Club(members, outings, season_of(3, [roses, band], pinned: [band]))
+}
+
+test "a change to an outing reaches the season, and keeps its pin" {
+  var club = pinned_club()
+  moved = Outing { ..band, day: :monday }
+  club.save_outing(moved)
+  expect club.outings == [roses, castle, moved, lunch]
+  expect club.season.outings == [roses, moved] and club.season.is_pinned(band.id)
+}
+
+test "a new outing goes on offer, and not into the season" {
+  var club = pinned_club()
+  picnic = Outing { ..lunch, id: club.unused_id(), name: "Picnic" }
+  club.save_outing(picnic)
+  expect club.outings == outings + [picnic] and club.season.outings == [roses, band]
+}
+
+test "a deleted outing leaves the season, unless it's pinned" {
+  var club = pinned_club()
+  club.delete_outing(roses.id)
+  club.delete_outing(band.id)
+  expect club.outings == [castle, band, lunch] and club.season.outings == [band]
+}

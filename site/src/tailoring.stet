@@ -1,0 +1,43 @@
+// Ways to fit an outing to the people who are waiting for one.
+import ./reach { Interest, Member, Outing, Weekday, popularity, suits }
+
+// The smallest cut in price that would bring in someone else.
+pub fn cheaper(outing: Outing, waiting: [Member]) -> Outing? {
+  claim if result is some(it) {
+    it.price < outing.price and popularity(waiting, it) > popularity(waiting, outing)
+  }
+
+  free = Outing { ..outing, price: 0 }
+  priced_out = waiting.filter(member => suits(free, member) and not suits(outing, member))
+  nearest = try priced_out.max_by(member => member.budget)
+  Outing { ..outing, price: nearest.budget }
+}
+
+// The smallest cut in the walk that would bring in someone else.
+pub fn shorter(outing: Outing, waiting: [Member]) -> Outing? {
+  claim if result is some(it) {
+    it.walk < outing.walk and popularity(waiting, it) > popularity(waiting, outing)
+  }
+
+  seated = Outing { ..outing, walk: 0 }
+  tired_out = waiting.filter(member => suits(seated, member) and not suits(outing, member))
+  nearest = try tired_out.max_by(member => member.longest_walk)
+  Outing { ..outing, walk: nearest.longest_walk }
+}
+
+// An unnamed outing with the interest and the day that the most of these people share, and a price
+// and a walk that all of those can manage.
+pub fn made_for(people: [Member], id: Int) -> Outing {
+  pairings = Interest.all.flat_map(interest => {
+    Weekday.all.map(day => Outing { id, name: "", interest, day, price: 0, walk: 0 })
+  })
+
+  best =
+    pairings.max_by(outing => popularity(people, outing)) else panic("there are interests and days")
+  keen = people.filter(member => suits(best, member))
+  Outing {
+    ..best,
+    price: keen.map(member => member.budget).min() else 0,
+    walk: keen.map(member => member.longest_walk).min() else 0,
+  }
+}
