@@ -57,7 +57,7 @@ h1, h2 { font-family: var(--font-heading) }
 
 .dashboard {
   display: grid;
-  grid-template-columns: minmax(0, 1.15fr) minmax(0, 1.1fr) minmax(0, 0.9fr);
+  grid-template-columns: minmax(0, 1.28fr) minmax(0, 1.05fr) minmax(0, 0.92fr);
   align-items: start;
   gap: 1rem;
   padding: 1rem var(--gutter) 2rem;
@@ -66,8 +66,8 @@ h1, h2 { font-family: var(--font-heading) }
 .advice { display: grid; grid-template-columns: minmax(0, 1fr); gap: 1rem }
 
 .panel { display: grid; grid-template-columns: minmax(0, 1fr); gap: 0.6rem; padding: 0.9rem 1.1rem 1rem; border-radius: 0.9rem; background: var(--card); box-shadow: 0 0 0 1px var(--border), 0 2px 8px #0000000a }
-.panel h2 { margin: 0; font-size: 1.25rem }
-.panel p { margin: 0 }
+.panel > h2, .panel > header h2 { margin: 0; font-size: 1.25rem }
+.panel > p, .panel > header p { margin: 0 }
 .panel > header p { font-size: 0.87rem; color: var(--muted-foreground) }
 
 @media (prefers-reduced-motion: reduce) {

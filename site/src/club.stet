@@ -9,9 +9,9 @@ pub type Club {
   pub readonly season: Season,
 }
   // Nobody is listed twice, so nobody can be counted twice.
-  // allow(slow-guard): this only reads the page's own save, which has at most 1,000 replies.
   claim has_distinct_names(@members)
   claim has_distinct_ids(@outings)
+  // allow(slow-guard): a season has at most ten outings.
   claim every outing in @season.outings { @outings.has(outing) }
 
 pub Club is Json

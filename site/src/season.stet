@@ -12,8 +12,8 @@ pub type Season {
   pub readonly pins: List<Int>,  // These are the ids of the pinned outings.
 }
   claim @outings.size <= @places
-  // allow(slow-guard): a season has at most ten outings.
   claim has_distinct_ids(@outings)
+  // allow(slow-guard): a season has at most ten outings.
   claim every id in @pins { @outings.any(outing => outing.id == id) }
 
 pub Season is Json

@@ -22,6 +22,9 @@ pub live season = @saved.value.season
 pub live reached = reach.reached(@members, @season.outings)
 pub live left_out = reach.left_out(@members, @season.outings)
 pub live selected = @left_out.filter(member => @selected_names.has(member.name))
+
+// The reasons and the ideas for a new outing are about these people.
+pub live in_question = if @selected.is_empty() { @left_out } else { @selected }
 pub live can_undo = @history.can_undo()
 pub live can_redo = @history.can_redo()
 pub live was_save_unreadable = @saved.is_unreadable
@@ -44,6 +47,15 @@ pub fn resize(places: Int) { change_season(it => it.resize(places)) }
 pub fn clear() { change_season(it => it.clear()) }
 
 pub fn adopt(season: Season) { change_season(it => it = season) }
+
+// The id is chosen now, since another tab may have added an outing while the form was open.
+pub fn offer(outing: Outing) {
+  change_club(club => club.save_outing(Outing { ..outing, id: club.unused_id() }))
+}
+
+pub fn revise(outing: Outing) { change_club(club => club.save_outing(outing)) }
+
+pub fn delete_outing(id: Int) { change_club(club => club.delete_outing(id)) }
 
 pub fn step_back() { update(club => @history.undo(edit club)) }
 

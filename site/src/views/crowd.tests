@@ -24,7 +24,7 @@ test "pointing at a bar shows who would gain or lose, and changes nothing" {
 
 test "the keyboard gets the same preview, which ends once the outing is in" {
   tab = open_tab("/")
-  tab.focus("Brass band in the park")
+  tab.focus("Change Brass band in the park")
   tab.press("tab")
   expect tab.count(css(".crowd .gaining")) == 15
   tab.press("enter")

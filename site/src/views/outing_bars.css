@@ -5,7 +5,7 @@
 .key .going { background: var(--going) }
 .key .again, .fans { box-shadow: inset 0 0 0 1px var(--outline) }
 
-.bars { margin: 0 -0.5rem; padding: 0; list-style: none }
+.bars { margin: 0 -0.5rem; padding: 0; list-style: none; outline: none }
 .bars li { display: flex; align-items: center; margin: 0 }
 
 .bar {
@@ -19,6 +19,8 @@
   border-radius: 0.6rem;
   text-align: start;
 }
+.change { flex: none; color: var(--muted-foreground); opacity: 0.65 }
+.change:hover, .change:focus-visible { opacity: 1 }
 .bar:hover { background: var(--secondary) }
 
 .mark { grid-area: mark; display: grid; place-items: center; height: 2rem; border-radius: 50%; background: var(--secondary); color: var(--muted-foreground); transition: background 0.3s }

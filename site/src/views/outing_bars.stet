@@ -6,6 +6,7 @@ import ../state
 import ../words
 import ./full_season { FullSeason }
 import ./interest_icon { InterestIcon }
+import ./outing_editor { NewOutingButton, OutingEditor }
 import ./preview_button { PreviewButton }
 
 pub view OutingBars() {
@@ -23,14 +24,17 @@ pub view OutingBars() {
       <li><i class="again"></i>"Already have an outing"</li>
       <li><i class="going"></i>"In the season"</li>
     </ul>
-    <ul class="bars">
+    <ul class="bars" tabindex="-1">
       for bar in @rows key bar.outing.id { <BarRow bar={bar} longest={@longest}/> }
     </ul>
+    if @rows.is_empty() { <p class="muted">"Nothing is on offer yet."</p> }
+    <NewOutingButton><Icon name={icons.plus}/>"Add an outing of your own"</NewOutingButton>
   </section>
 }
 
 view BarRow(bar: Bar, longest: Int) {
   var is_making_room = false
+  var is_editing = false
   live outing = bar.outing
   live is_chosen = state.season.has(@outing.id)
   live filled = if @is_chosen { bar.fans } else { bar.only_here }
@@ -86,6 +90,17 @@ view BarRow(bar: Bar, longest: Int) {
         }
       </span>
     </PreviewButton>
+    <button
+      class="ghost icon small change"
+      aria-label="Change {@outing.name}"
+      data-tip="Change the day, price or walk"
+      on.click={@is_editing = true}
+    >
+      <Icon name={icons.pencil}/>
+    </button>
+    if @is_editing {
+      <OutingEditor key={@outing.id} start={@outing} on.close={@is_editing = false}/>
+    }
     if @is_making_room {
       <FullSeason incoming={@outing} on.close={@is_making_room = false}/>
     }

@@ -1,5 +1,5 @@
 .reasons h2 { overflow-wrap: anywhere }
-.note { font-size: 0.87rem; color: var(--muted-foreground) }
+.note { margin: 0; font-size: 0.87rem; color: var(--muted-foreground) }
 .note b { color: var(--foreground) }
 
 .barriers { display: grid; margin-inline: -0.4rem }

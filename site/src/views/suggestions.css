@@ -6,5 +6,6 @@
 .offer > div { grid-area: words; display: grid; gap: 0.2rem }
 .offer :global(button) { grid-area: button }
 .offer h3 { margin: 0; font-size: 0.93rem; font-weight: 400; line-height: 1.3 }
-.offer p, .no-offer { font-size: 0.87rem; color: var(--muted-foreground) }
+.offer p, .no-offer { margin: 0; font-size: 0.87rem; color: var(--muted-foreground) }
 .loss { color: var(--loss); font-weight: 600 }
+.invent { justify-self: start; font-size: 0.87rem }

@@ -3,6 +3,7 @@ import ../advice { Suggestion, best_addition, best_swap, gained, lost }
 import ../reach { reach }
 import ../state
 import ../words
+import ./outing_editor { NewOutingButton }
 import ./preview_button { PreviewButton }
 
 pub view Suggestions() {
@@ -20,6 +21,9 @@ pub view Suggestions() {
     if @addition is some(addition) { <Offer suggestion={addition} is_main={true}/> }
     if @swap is some(swap) { <Offer suggestion={swap} is_main={@addition is none}/> }
     if @addition is none and @swap is none { <p class="no-offer">{why_none()}</p> }
+    if not state.left_out.is_empty() {
+      <NewOutingButton class="link invent">"Plan a new outing for them"</NewOutingButton>
+    }
   </section>
 }
 
@@ -65,10 +69,9 @@ view Offer(suggestion: Suggestion, is_main: Bool) {
 }
 
 fn why_none() -> Text {
-  people = if state.selected.is_empty() { state.left_out } else { state.selected }
-  if people.is_empty() { return "There’s nobody left to include." }
-  if reach(people, state.on_offer) == 0 {
-    return "None of the outings on offer suits them. Try a new one, or change a day, a price or a walk."
+  if state.left_out.is_empty() { return "There’s nobody left to include." }
+  if reach(state.in_question, state.on_offer) == 0 {
+    return "None of the outings on offer suits them. Changing a day, a price or a walk might."
   }
 
   swap = if state.selected.is_empty() {

@@ -1,0 +1,79 @@
+import test_tabs { BrowserTab, css, open_tab }
+
+with test_tabs
+
+fn forecast(tab: BrowserTab) -> Text { tab.texts(css(".forecast b")).join(" | ") }
+
+test "the form says who would come on each day, and what a small cut would do" {
+  tab = open_tab("/")
+  tab.click("Change Walled garden by minibus")
+  expect tab.texts(css(".days button")) == ["Mon +15", "Tue +8", "Wed +4", "Thu +4", "Fri +13"]
+  expect forecast(tab) == "20 members | 15"
+  expect tab.texts(css(".hint")) == ["At £8, 3 more could come", "At 300 m, 2 more could come"]
+  tab.click("At £8, 3 more could come")
+  expect forecast(tab) == "23 members | 18"
+  tab.click("Save")
+  expect tab.texts(css(`[aria-label="Walled garden by minibus"] :is(small, b)`))
+    == ["Mon · £8 · 400 m", "+18", "of 23"]
+}
+
+test "a change to an outing in the season changes the total, and can be undone" {
+  tab = open_tab("/")
+  tab.click("Change West End matinée")
+  expect forecast(tab) == "27 members | 1"
+  tab.type("Price in pounds", "10")
+  tab.type("Walk in metres", "100")
+  tab.click("Save")
+  expect tab.texts(css(".headline strong")) == ["37"]
+  tab.click("Undo")
+  expect tab.texts(css(".headline strong")) == ["30"]
+}
+
+test "a new outing starts out fitted to the selected people" {
+  tab = open_tab("/")
+  tab.click("9 whom nothing on offer suits")
+  tab.click("Plan a new outing for them")
+  expect tab.value("Interest") == "gardens"
+    and tab.texts(css(`.days [aria-pressed="true"]`))[0].starts_with("Fri")
+  expect tab.value("Price in pounds") == "8.00" and tab.value("Walk in metres") == "300"
+  tab.type("Name", " Allotment open day ")
+  tab.click("Put it on offer")
+  expect tab.count(css(".bar")) == 17 and tab.is_visible("4 whom nothing on offer suits")
+  expect tab.texts(css(".addition h3")) == ["Add Allotment open day"]
+}
+
+test "a form that's half filled, or repeats a name, can't be saved" {
+  tab = open_tab("/")
+  tab.click("Add an outing of your own")
+  expect tab.is_disabled("Put it on offer")
+  tab.type("Name", "steam RAILWAY")
+  expect tab.is_disabled("Put it on offer") and tab.is_visible("Another outing has that name.")
+  tab.type("Name", "Picnic")
+  expect not tab.is_disabled("Put it on offer")
+  for price in ["", "-3", "cheap"] {
+    tab.type("Price in pounds", price)
+    expect tab.is_disabled("Put it on offer") and forecast(tab) == ""
+  }
+}
+
+test "a form that's cancelled changes nothing, and starts afresh" {
+  tab = open_tab("/")
+  tab.click("Change Steam railway")
+  tab.type("Name", "Diesel railway")
+  tab.click("Cancel")
+  expect tab.is_disabled("Undo")
+  tab.click("Change Steam railway")
+  expect tab.value("Name") == "Steam railway"
+}
+
+test "an outing can be deleted, but not while it's pinned" {
+  tab = open_tab("/")
+  tab.click("Pin Castle ramparts tour")
+  tab.click("Change Castle ramparts tour")
+  expect tab.is_disabled("Unpin to delete")
+  tab.press("escape")
+  tab.click("Change West End matinée")
+  tab.click("Delete")
+  expect tab.count(css(".bar")) == 15 and tab.count(css("dialog")) == 0
+  expect tab.texts(css(".headline strong")) == ["29"]
+}
