@@ -1,5 +1,6 @@
 import icons { Icon }
 import widgets/shortcuts { Command }
+import widgets/tabs
 import widgets/toasts
 import widgets/tooltips
 import ./state
@@ -8,8 +9,14 @@ import ./views/crowd { Crowd }
 import ./views/headline { Headline }
 import ./views/outing_bars { OutingBars }
 import ./views/reasons { Reasons }
+import ./views/replies_page { RepliesPage }
 import ./views/suggestions { Suggestions }
 import ./views/tickets { Tickets }
+
+table Screen | label: Str {
+  plan       | "Plan the season"
+  replies    | "Replies"
+}
 
 type Step = back | forward
 
@@ -19,6 +26,7 @@ const commands: List<Command<Step>> = [
 ]
 
 view Page() {
+  var screen = Screen.plan
   var listener = shortcuts.Listener()
 
   <div
@@ -33,6 +41,15 @@ view Page() {
   >
     <header class="masthead dark">
       <h1><Icon name={icons.bus}/>"An Outing for Everyone"</h1>
+      <tabs.Tabs
+        id="screens"
+        aria-label="Screens"
+        items={Screen.all}
+        selected={@screen}
+        on.select={@screen = value}
+      >
+        view label(screen) { {screen.label} }
+      </tabs.Tabs>
       <History/>
     </header>
     <main>
@@ -41,7 +58,12 @@ view Page() {
           "The plan that was saved in this browser couldn’t be read, so this is the made-up club."
         </p>
       }
-      <Dashboard/>
+      <tabs.Panel id="screens">
+        match @screen {
+          :plan => <Dashboard/>
+          :replies => <RepliesPage/>
+        }
+      </tabs.Panel>
     </main>
     <toasts.ToastList/>
     <tooltips.Tooltips/>

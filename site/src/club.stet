@@ -62,3 +62,10 @@ pub fn Club.delete_outing(edit self, id: Int) {
   @season.remove(id)
   @outings.retain(outing => outing.id != id)
 }
+
+// The outings and the season stay, and reach whom they now can.
+pub fn Club.set_members(edit self, members: [Member]) {
+  require has_distinct_names(members)
+
+  @members = members
+}

@@ -57,6 +57,10 @@ pub fn revise(outing: Outing) { change_club(club => club.save_outing(outing)) }
 
 pub fn delete_outing(id: Int) { change_club(club => club.delete_outing(id)) }
 
+pub fn set_members(members: [Member]) { change_club(club => club.set_members(members)) }
+
+pub fn start_again() { change_club(club => club = sample_club) }
+
 pub fn step_back() { update(club => @history.undo(edit club)) }
 
 pub fn step_forward() { update(club => @history.redo(edit club)) }
