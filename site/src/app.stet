@@ -6,7 +6,7 @@ import widgets/tooltips
 import ./state
 import ./views/comparison { Comparison }
 import ./views/crowd { Crowd }
-import ./views/headline { Headline }
+import ./views/headline { Headline, RunningTotal }
 import ./views/outing_bars { OutingBars }
 import ./views/reasons { Reasons }
 import ./views/replies_page { RepliesPage }
@@ -66,7 +66,7 @@ view Page() {
       </tabs.Panel>
     </main>
     <toasts.ToastList/>
-    <tooltips.Tooltips/>
+    <tooltips.Tooltips popup_class="tip"/>
   </div>
 }
 
@@ -88,7 +88,10 @@ view Dashboard() {
   </section>
   <div class="dashboard">
     <OutingBars/>
-    <Crowd/>
-    <div class="advice"><Reasons/><Suggestions/></div>
+    <div class="people-and-advice">
+      <Crowd/>
+      <div class="advice"><Reasons/><Suggestions/></div>
+    </div>
   </div>
+  <RunningTotal/>
 }

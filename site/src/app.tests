@@ -62,3 +62,22 @@ test "planning goes on when the browser has no room to save" {
   tab.click("Steam railway")
   expect total(tab) == "61"
 }
+
+test "both screens fit a phone, a tablet and a laptop" {
+  tab = open_tab("/")
+  for width in [340, 820, 1200] {
+    tab.resize(width, 800)
+    for screen in ["Replies", "Plan the season"] {
+      tab.click(screen)
+      expect not tab.overflows_horizontally(css("html"))
+    }
+  }
+}
+
+test "a phone keeps the total in sight beside the lowest bar" {
+  tab = open_tab("/")
+  tab.resize(390, 800)
+  tab.click("Wetland bird hides")
+  expect tab.texts(css(".running-total")) == ["34 of 96 reached"]
+  expect 0.0 < tab.bounding_box(css(".running-total")).y < 800.0
+}

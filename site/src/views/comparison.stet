@@ -34,7 +34,7 @@ view OwnSeason() {
   live previewed = if state.preview is some(outings) { reach(state.members, outings) } else { @now }
 
   <div class="mix own">
-    <span>"Your season"</span>
+    <MixName name="Your season" season={state.season}/>
     <span class="track">
       <i
         class="change"
@@ -56,9 +56,7 @@ view Rival(name: Str, season: Season, is_best: Bool = false) {
     and season.outings.all(outing => state.season.has(outing.id))
 
   <div class="mix" class.best={is_best} class.popular={not is_best}>
-    <span>
-      {name} if not season.pins.is_empty() { <small>" with pins"</small> }
-    </span>
+    <MixName name={name} season={season}/>
     <span class="track"><i style.width="{percent(@total)}%"></i></span>
     <b>"{@total}"</b>
     <PreviewButton
@@ -72,6 +70,16 @@ view Rival(name: Str, season: Season, is_best: Bool = false) {
       if @is_in_use { "In use" } else { "Use it" }
     </PreviewButton>
   </div>
+}
+
+view MixName(name: Str, season: Season) {
+  <span class="mix-name">
+    {name}
+    <small class="wide-only">
+      " {season.outings.size.with_noun("outing", "outings")}"
+      if not season.pins.is_empty() { ", {season.pins.size} pinned" }
+    </small>
+  </span>
 }
 
 fn percent(count: Size) -> F64 {

@@ -22,6 +22,11 @@ test "the best mix follows the places, and keeps the pins" {
   expect totals(tab) == "30 30 79"
   tab.click("Pin Harcombe House gardens")
   tab.click("Pin Castle ramparts tour")
+  expect tab.texts(css(".mix-name")) == [
+    "Most popular 6 outings, 2 pinned",
+    "Your season 3 outings, 2 pinned",
+    "Best mix 6 outings, 2 pinned",
+  ]
   expect totals(tab) == "30 30 75"
   tab.click("Best mix: use it")
   expect tab.texts(css(".pinned h3")) == ["Harcombe House gardens", "Castle ramparts tour"]

@@ -1,4 +1,3 @@
-.crowd > header { display: flex; flex-wrap: wrap; align-items: baseline; justify-content: space-between; gap: 0.1rem 0.8rem }
 .crowd > header:not(:first-child) { padding-top: 0.7rem; border-top: 1px solid var(--border) }
 
 .count { margin-inline-start: 0.2rem; color: var(--muted-foreground) }
@@ -6,7 +5,7 @@
 
 .nobody { padding: 1rem; border-radius: var(--radius); background: var(--muted); color: var(--muted-foreground); text-align: center }
 
-.people { display: grid; grid-template-columns: repeat(auto-fill, minmax(1.85rem, 1fr)); gap: 0.15rem 0.1rem; margin: 0; padding: 0; list-style: none }
+.people { display: grid; grid-template-columns: repeat(auto-fill, minmax(1.78rem, 1fr)); gap: 0.15rem 0.1rem; margin: 0; padding: 0; list-style: none }
 .people:empty { display: none }
 .people > li { margin: 0; animation: step-in 0.45s var(--glide) }
 .people [role="img"] { display: block; padding: 1px }

@@ -8,7 +8,7 @@ pub view FullSeason(incoming: Outing, on.close) {
   live swaps =
     swaps_for(incoming, state.season).sorted_by(it => -reach(state.members, it.season.outings))
 
-  <dialog.Dialog aria-label="The season is full" on.close={on.close()}>
+  <dialog.Dialog class="full" aria-label="The season is full" on.close={on.close()}>
     <h2>"The season is full"</h2>
     <p>"How would you like to make room for " <b>{incoming.name}</b> "?"</p>
     <div class="ways">

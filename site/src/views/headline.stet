@@ -7,6 +7,11 @@ pub view Headline() {
   live waiting = state.left_out.size
   live beyond_reach = left_out(state.members, state.on_offer)
 
+  fn explain_beyond_reach() {
+    state.select(@beyond_reach)
+    Window.scroll_into_view("reasons")
+  }
+
   <div class="headline" role="status">
     <h2>
       <strong>"{@count}"</strong>
@@ -20,7 +25,7 @@ pub view Headline() {
         "{@waiting} {if @waiting == 1 { "is" } else { "are" }} still left out"
         if not @beyond_reach.is_empty() {
           ", including "
-          <button class="link" on.click={state.select(@beyond_reach)}>
+          <button class="link" on.click={explain_beyond_reach()}>
             "{@beyond_reach.size} whom nothing on offer suits"
           </button>
         }
@@ -28,4 +33,11 @@ pub view Headline() {
       }
     </p>
   </div>
+}
+
+// On a narrow screen the bars are far from the headline, so this keeps the total in sight.
+pub view RunningTotal() {
+  <p class="running-total dark" aria-hidden="true">
+    <b>"{state.reached.size}"</b> " of {state.members.size} reached"
+  </p>
 }

@@ -12,9 +12,9 @@
   flex: 1;
   min-width: 0;
   display: grid;
-  grid-template: "mark words figure" auto "mark track figure" auto / 2rem minmax(0, 1fr) 3.9rem;
+  grid-template: "mark words figure" auto "mark track figure" auto / 2rem minmax(0, 1fr) 3.7rem;
   align-items: center;
-  gap: 0.15rem 0.65rem;
+  gap: 0.15rem 0.55rem;
   padding: 0.3rem 0.5rem 0.4rem;
   border-radius: 0.6rem;
   text-align: start;
@@ -25,7 +25,7 @@
 
 .mark { grid-area: mark; display: grid; place-items: center; height: 2rem; border-radius: 50%; background: var(--secondary); color: var(--muted-foreground); transition: background 0.3s }
 .words { grid-area: words; display: flex; flex-wrap: wrap; align-items: baseline; justify-content: space-between; gap: 0 0.5rem }
-.outing-name { font-weight: 600; overflow-wrap: anywhere }
+.outing-name { font-size: 0.89rem; font-weight: 600; overflow-wrap: anywhere }
 .words small, .figure small { color: var(--muted-foreground); font-size: 0.78rem; white-space: pre }
 
 .track { grid-area: track; position: relative; height: 0.65rem }
@@ -39,3 +39,7 @@
 [aria-pressed="true"] .mark { background: var(--going); color: var(--card) }
 [aria-pressed="true"] .fill { background: var(--going) }
 [aria-pressed="true"] .figure b { color: var(--going) }
+
+/* Where some rows would wrap, they all do, so that the bars stay evenly spaced. */
+.bars { container-type: inline-size }
+@container (max-width: 27.4rem) { .words { flex-direction: column; line-height: 1.3 } }
