@@ -25,6 +25,14 @@ spec fn total_after(members: [Member], season: Season, suggestion: Suggestion?) 
   headcount(members, if suggestion is some(it) { it.season.outings } else { season.outings })
 }
 
+// A swap changes the two outings that it names, and nothing else.
+spec fn is_as_described(before: Season, swap: Suggestion) -> Bool {
+  outgoing = swap.outgoing else return false
+  before.outings.has(outgoing)
+    and swap.season.outings == swapped(before.outings, outgoing.id, swap.incoming)
+    and swap.season.places == before.places
+}
+
 // If anyone is `selected`, the addition is the one that reaches the most of them.
 pub fn best_addition(
   members: [Member],
@@ -35,6 +43,8 @@ pub fn best_addition(
   claim if result is some(it) {
     headcount(members, it.season.outings) > headcount(members, season.outings)
       and it.season.outings == season.outings + [it.incoming]
+      and on_offer.has(it.incoming)
+      and (selected.is_empty() or headcount(selected, it.season.outings) > 0)
       and keeps_pins(season, it.season)
       and it.season.places == season.places
   }
@@ -61,8 +71,9 @@ pub fn best_swap(
   claim if result is some(it) {
     headcount(members, it.season.outings) > headcount(members, season.outings)
       and keeps_pins(season, it.season)
-      and it.season.outings.size == season.outings.size
-      and it.season.places == season.places
+      and is_as_described(season, it)
+      and on_offer.has(it.incoming)
+      and (selected.is_empty() or headcount(selected, it.season.outings) > 0)
   }
 
   // No swap does better, and there's a suggestion whenever one would help.
@@ -90,9 +101,7 @@ fn additions(on_offer: [Outing], season: Season) -> List<Suggestion> {
 // Every way to bring an outing in by taking out one that isn't pinned.
 pub fn swaps_for(incoming: Outing, season: Season) -> List<Suggestion> {
   claim every it in result {
-    keeps_pins(season, it.season)
-      and it.season.places == season.places
-      and it.season.outings.size == season.outings.size
+    it.incoming == incoming and keeps_pins(season, it.season) and is_as_described(season, it)
   }
 
   season.outings.filter_map(outgoing => {
@@ -113,7 +122,9 @@ fn best_of(
   selected: [Member],
 ) -> Suggestion? {
   claim if result is some(it) {
-    choices.has(it) and headcount(members, it.season.outings) > headcount(members, season.outings)
+    choices.has(it)
+      and headcount(members, it.season.outings) > headcount(members, season.outings)
+      and (selected.is_empty() or headcount(selected, it.season.outings) > 0)
   }
 
   claim if selected.is_empty() {

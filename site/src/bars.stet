@@ -1,5 +1,6 @@
 // The figures behind each outing's bar.
-import ./reach { Member, Outing, headcount, is_reached, newcomers, popularity, suits }
+import ./lemmas { more_outings_reach_no_fewer }
+import ./reach { Member, Outing, headcount, newcomers, popularity, suits }
 import ./season { Season }
 
 pub data Bar {
@@ -18,10 +19,24 @@ pub fn bar_for(members: [Member], season: Season, outing: Outing) -> Bar {
       == headcount(members, season.outings + [outing])
   }
 
+  // For one that is, it says just what taking it out would cost.
+  claim if season.outings.has(outing) {
+    headcount(members, season.outings) - result.only_here
+      == headcount(members, season.others(outing.id))
+  }
+
+  others = season.others(outing.id)
+  prove if season.outings.has(outing) {
+    headcount(members, season.outings) == headcount(members, others + [outing])
+  } by {
+    more_outings_reach_no_fewer(members, season.outings, others + [outing])
+    more_outings_reach_no_fewer(members, others + [outing], season.outings)
+  }
+
   Bar {
     outing,
     fans: popularity(members, outing),
-    only_here: newcomers(members, season.others(outing.id), outing).size,
+    only_here: newcomers(members, others, outing).size,
   }
 }
 

@@ -20,6 +20,7 @@ pub fn best_mix(
   require has_distinct_ids(on_offer), every outing in season.outings { on_offer.has(outing) }
   spec pinned = season.outings.filter(outing => season.is_pinned(outing.id))
   claim keeps_pins(season, result.season) and result.season.places == season.places
+  claim every outing in result.season.outings { on_offer.has(outing) }
 
   // No other way of filling the unpinned places reaches more.
   claim if result.is_certain {
