@@ -4,14 +4,8 @@ import widgets/tabs
 import widgets/toasts
 import widgets/tooltips
 import ./state
-import ./views/comparison { Comparison }
-import ./views/crowd { Crowd }
-import ./views/headline { Headline, RunningTotal }
-import ./views/outing_bars { OutingBars }
-import ./views/reasons { Reasons }
+import ./views/dashboard { Dashboard }
 import ./views/replies_page { RepliesPage }
-import ./views/suggestions { Suggestions }
-import ./views/tickets { Tickets }
 
 table Screen | label: Str {
   plan       | "Plan the season"
@@ -79,19 +73,4 @@ view History() {
       <Icon name={icons.redo_2}/>"Redo"
     </button>
   </div>
-}
-
-view Dashboard() {
-  <section class="overview dark" aria-label="The season">
-    <div class="standing"><Headline/><Comparison/></div>
-    <Tickets/>
-  </section>
-  <div class="dashboard">
-    <OutingBars/>
-    <div class="people-and-advice">
-      <Crowd/>
-      <div class="advice"><Reasons/><Suggestions/></div>
-    </div>
-  </div>
-  <RunningTotal/>
 }
