@@ -51,3 +51,21 @@ test "those whom no mix can reach are counted, and can be selected" {
   expect tab.is_visible("What stops these 9")
     and tab.attribute("Ada Whitlock", "aria-pressed") == "true"
 }
+
+test "a season that ties with the best mix is a best mix too" {
+  tab = open_tab("/")
+  tab.click("Clear the season")
+  tab.click("West End matinée")
+  for _ in 0..4 { tab.click("One place fewer") }
+  expect totals(tab) == "27 27 27"
+  expect tab.is_visible("Best mix: in use") and tab.is_visible("Most popular: use it")
+}
+
+test "a preview doesn't outlast the season that it was for" {
+  tab = open_tab("/")
+  tab.click("Steam railway")
+  tab.hover("Brass band in the park")
+  expect tab.texts(css(".previewed")) == ["→ 61"]
+  tab.press("control+z")
+  expect tab.texts(css(".previewed")) == [""] and totals(tab) == "30 30 74"
+}

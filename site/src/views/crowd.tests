@@ -30,3 +30,10 @@ test "the keyboard gets the same preview, which ends once the outing is in" {
   tab.press("enter")
   expect tab.count(css(".crowd .gaining")) == 0 and tab.count(css(".reached .going")) == 45
 }
+
+test "the keyboard can still get into the crowd after it has shrunk" {
+  tab = open_tab("/")
+  tab.focus(css(".left-out li:last-child button"))
+  tab.click("Best mix: use it")
+  expect tab.count(css(`.left-out [tabindex="0"]`)) == 1
+}

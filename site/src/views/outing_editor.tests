@@ -77,3 +77,15 @@ test "an outing can be deleted, but not while it's pinned" {
   expect tab.count(css(".bar")) == 15 and tab.count(css("dialog")) == 0
   expect tab.texts(css(".headline strong")) == ["29"]
 }
+
+test "two tabs that add an outing at the same time keep both" {
+  (first, second) = (open_tab("/"), open_tab("/"))
+  for (tab, name) in [(first, "Picnic"), (second, "Quiz")] {
+    tab.click("Add an outing of your own")
+    tab.type("Name", name)
+  }
+
+  first.click("Put it on offer")
+  second.click("Put it on offer")
+  expect first.count(css(".bar")) == 18 and second.count(css(".bar")) == 18
+}
