@@ -1,4 +1,4 @@
-// Facts about counting heads, which the proof of the best mix rests on. None of this is ever run.
+// Facts about counting heads, which the longer proofs rest on. None of this is ever run.
 import ./reach { Member, Outing, headcount, popularity, suits }
 
 pub spec fn is_choice(mix: [Outing], options: [Outing], places: Int) -> Bool {

@@ -23,7 +23,7 @@ pub live reached = reach.reached(@members, @season.outings)
 pub live left_out = reach.left_out(@members, @season.outings)
 pub live selected = @left_out.filter(member => @selected_names.has(member.name))
 
-// The reasons and the ideas for a new outing are about these people.
+// These are the people whom a suggestion or a new outing is meant for.
 pub live in_question = if @selected.is_empty() { @left_out } else { @selected }
 pub live can_undo = @history.can_undo()
 pub live can_redo = @history.can_redo()

@@ -22,7 +22,7 @@ pub view Headline() {
       if @waiting == 0 {
         "Nobody is left out."
       } else {
-        "{@waiting} {if @waiting == 1 { "is" } else { "are" }} still left out"
+        "{@waiting.with_commas()} {if @waiting == 1 { "is" } else { "are" }} still left out"
         if not @beyond_reach.is_empty() {
           ", including "
           <button class="link" on.click={explain_beyond_reach()}>

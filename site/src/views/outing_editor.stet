@@ -96,33 +96,27 @@ pub view OutingEditor(start: Outing, on.close) {
         <div>
           <label>"Price in pounds" <input inputmode="decimal" value={edit @price}/></label>
           if @draft is some(draft) and cheaper(draft, @waiting) is some(cut) {
-            <button type="button" class="link hint" on.click={@price = cut.price}>
-              "At {words.money(cut.price)}, {popularity(@waiting, cut) - popularity(@waiting, draft)} more could come"
-            </button>
+            <Hint
+              amount={words.money(cut.price)}
+              more={added_by(cut, draft, @waiting)}
+              on.accept={@price = cut.price}
+            />
           }
         </div>
         <div>
           <label>"Walk in metres" <input inputmode="numeric" value={edit @walk}/></label>
           if @draft is some(draft) and shorter(draft, @waiting) is some(cut) {
-            <button type="button" class="link hint" on.click={@walk = cut.walk}>
-              "At {words.distance(cut.walk)}, {popularity(@waiting, cut) - popularity(@waiting, draft)} more could come"
-            </button>
+            <Hint
+              amount={words.distance(cut.walk)}
+              more={added_by(cut, draft, @waiting)}
+              on.accept={@walk = cut.walk}
+            />
           }
         </div>
       </div>
       <Forecast draft={@draft} waiting={@waiting}/>
       <footer>
-        if not @is_new {
-          <button
-            type="button"
-            class="ghost delete"
-            disabled={state.season.is_pinned(start.id)}
-            on.click={state.delete_outing(start.id)}
-          >
-            <Icon name={icons.trash_2}/>
-            if state.season.is_pinned(start.id) { "Unpin to delete" } else { "Delete" }
-          </button>
-        }
+        if not @is_new { <DeleteButton id={start.id}/> }
         <button type="button" on.click={on.close()}>"Cancel"</button>
         <button class="primary" disabled={not @can_save}>
           if @is_new { "Put it on offer" } else { "Save" }
@@ -150,6 +144,31 @@ view DayChooser(edit day: Weekday, draft: Outing?, waiting: [Member]) {
       }
     </div>
   </fieldset>
+}
+
+fn added_by(cut: Outing, draft: Outing, waiting: [Member]) -> Int {
+  popularity(waiting, cut) - popularity(waiting, draft)
+}
+
+view Hint(amount: Str, more: Int, on.accept) {
+  <button type="button" class="link hint" on.click={on.accept()}>
+    "At {amount}, {more} more could come"
+  </button>
+}
+
+// The form belongs to the outing's row, so it closes when that goes.
+view DeleteButton(id: Int) {
+  live is_pinned = state.season.is_pinned(id)
+
+  <button
+    type="button"
+    class="ghost delete"
+    disabled={@is_pinned}
+    on.click={state.delete_outing(id)}
+  >
+    <Icon name={icons.trash_2}/>
+    if @is_pinned { "Unpin to delete" } else { "Delete" }
+  </button>
 }
 
 view Forecast(draft: Outing?, waiting: [Member]) {
