@@ -65,7 +65,8 @@ These are proved for any members and outings. The files are in site/src.
 - A budget is for each outing, and not for the season. A price or a walk that's exactly at someone's
   limit is fine. Outings fall on different dates, and have room for everyone.
 - A swap may take one person's only outing away to bring in more people. The page says so, and names
-  up to three of them. Between equal swaps it picks the one where the fewest lose out.
+  them if there are three or fewer. Between equal swaps it picks the one where the fewest
+  lose out.
 - Clicking an outing into a full season lists every way to make room, including any that would lower
   the total. Those are choices and not suggestions, and each shows its gain or loss.
 - The bars stay in order of popularity, so that none moves from under the pointer.
