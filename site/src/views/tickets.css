@@ -1,4 +1,4 @@
-.season { display: flex; align-items: center; gap: 0.6rem 1rem }
+.season { display: flex; align-items: start; gap: 0.6rem 1rem }
 
 .tickets { flex: 1; display: grid; grid-template-columns: repeat(auto-fit, minmax(12.6rem, 1fr)); gap: 0.55rem; margin: 0; padding: 0; list-style: none; outline: none }
 
@@ -25,15 +25,16 @@
 .stub { flex: none; display: grid; place-content: space-evenly center; width: 2rem; border-inline-start: 1.5px dashed #c4bba8 }
 .stub [aria-pressed="true"] { background: #25221c; color: #ffe9b8 }
 
-.controls { display: grid; gap: 0.3rem }
+/* These stay at the top, so that a place which starts a new row doesn't move them. */
+.controls { display: grid; gap: 0.3rem; padding-top: 0.8rem }
 .places { display: flex; align-items: center; justify-content: space-between; gap: 0.4rem }
 .places span { min-width: 4.2rem; text-align: center; font-weight: 600 }
 
 @keyframes arrive { from { opacity: 0; transform: translateY(0.7rem) rotate(-2deg) } }
 
 @media (max-width: 1279px) {
-  .season { flex-direction: column; align-items: stretch }
-  .controls { display: flex; justify-content: space-between }
+  .season { flex-direction: column-reverse; align-items: stretch }
+  .controls { display: flex; justify-content: space-between; padding-top: 0 }
   .tickets { grid-template-columns: repeat(auto-fit, minmax(11.8rem, 1fr)) }
 }
 

@@ -46,3 +46,11 @@ test "a double click takes out one ticket, and not its neighbour too" {
   tab.double_click("Take out Harcombe House gardens")
   expect tickets(tab) == ["West End matinée", "Castle ramparts tour"]
 }
+
+test "the button for more places stays put as the tickets wrap" {
+  tab = open_tab("/")
+  tab.resize(each(1000, 1400), 800)
+  before = tab.bounding_box("One place more").y
+  for _ in 0..3 { tab.click("One place more") }
+  expect tab.bounding_box("One place more").y == before
+}
