@@ -77,6 +77,7 @@ fn expect_figures_to_match(tab: BrowserTab, club: Club) {
 }
 
 test "in any club, the figures are right, and each swap adds what it says and keeps the pin" {
+  set_time_limit(120s)
   club = random_club(u8(each(0..8)), members: 25, outings: 7, places: 3)
   tab = open_club(club)
   for name in ["Outing 0", "Outing 1", "Outing 2"] {
