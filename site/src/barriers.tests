@@ -22,3 +22,8 @@ test "what people have in common is counted by heads" {
   expect freest_day([cyd, dot, eve, fay]) == (:friday, 3)
   expect favourite_interest([]) is none and freest_day([Member { ..ann, free_days: [] }]) is none
 }
+
+test "a price or a walk that's exactly at someone's limit isn't a barrier" {
+  expect barriers_to(roses, Member { ..fay, budget: 20 }) == [:walk]
+  expect barriers_to(roses, Member { ..fay, longest_walk: 1000 }) == [:price]
+}
