@@ -22,6 +22,11 @@ fn has_distinct_names(members: [Member]) -> Bool {
   }
 }
 
+// This doesn't rest on the wording of `has_distinct_names`, and so would catch a slip in it.
+pub proof fn nobody_is_listed_twice(club: Club, name: Text) {
+  claim club.members.count(member => member.name == name) <= 1
+}
+
 pub fn Club.new(members: [Member], outings: [Outing], season: Season) -> Club {
   require has_distinct_names(members), has_distinct_ids(outings)
   require every outing in season.outings { outings.has(outing) }

@@ -89,6 +89,7 @@ pub fn reach(members: [Member], outings: [Outing]) -> Size {
 pub fn reached(members: [Member], outings: [Outing]) -> List<Member> {
   claim result.size == reach(members, outings)
   claim every member in result { members.has(member) and is_reached(member, outings) }
+  claim every member in members { result.has(member) or not is_reached(member, outings) }
 
   members.filter(member => is_reached(member, outings))
 }
@@ -96,12 +97,15 @@ pub fn reached(members: [Member], outings: [Outing]) -> List<Member> {
 pub fn left_out(members: [Member], outings: [Outing]) -> List<Member> {
   claim result.size == members.size - reach(members, outings)
   claim every member in result { members.has(member) and not is_reached(member, outings) }
+  claim every member in members { result.has(member) or is_reached(member, outings) }
 
   members.filter(member => not is_reached(member, outings))
 }
 
 // How many members an outing suits, whatever else is planned.
 pub fn popularity(members: [Member], outing: Outing) -> Size {
+  claim result == headcount(members, [outing])
+
   members.count(member => suits(outing, member))
 }
 

@@ -35,16 +35,39 @@ pub spec fn swapped(outings: [Outing], outgoing_id: Int, incoming: Outing) -> [O
   outings.map(outing => if outing.id == outgoing_id { incoming } else { outing })
 }
 
+pub proof fn no_outing_is_there_twice(season: Season, outing: Outing) {
+  claim season.outings.count(other => other.id == outing.id) <= 1
+}
+
 pub fn Season.new(places: Places) -> Season { Season { places, outings: [], pins: [] } }
 
-pub fn Season.has(self, id: Int) -> Bool { @outings.any(outing => outing.id == id) }
+// Other claims are worded with these four, so a slip in one would be in both the code and its
+// claim.
+pub fn Season.has(self, id: Int) -> Bool {
+  claim result == @outings.map(outing => outing.id).has(id)
 
-pub fn Season.is_pinned(self, id: Int) -> Bool { @pins.has(id) }
+  @outings.any(outing => outing.id == id)
+}
 
-pub fn Season.has_room(self) -> Bool { @outings.size < @places }
+pub fn Season.is_pinned(self, id: Int) -> Bool {
+  claim result == any pin in @pins { pin == id }
+
+  @pins.has(id)
+}
+
+pub fn Season.has_room(self) -> Bool {
+  claim result == (@outings.size != @places)
+
+  @outings.size < @places
+}
 
 // The outings in the season, apart from the one with this id.
-pub fn Season.others(self, id: Int) -> List<Outing> { @outings.filter(outing => outing.id != id) }
+pub fn Season.others(self, id: Int) -> List<Outing> {
+  claim every outing in result { @outings.has(outing) }
+  claim every outing in @outings { result.has(outing) == (outing.id != id) }
+
+  @outings.filter(outing => outing.id != id)
+}
 
 // Returns false if the season is full, or already has the outing.
 pub fn Season.add(edit self, outing: Outing) -> ignorable Bool {
@@ -100,12 +123,14 @@ pub fn Season.clear(edit self) {
 pub fn Season.toggle_pin(edit self, id: Int) {
   claim @is_pinned(id) == (@has(id) and not old @is_pinned(id))
   claim every other: Int { other == id or @is_pinned(other) == old @is_pinned(other) }
-  claim @outings == old @outings
+  claim @outings == old @outings and @places == old @places
 
   if @is_pinned(id) { @pins.retain(other => other != id) } else if @has(id) { @pins.push(id) }
 }
 
 pub fn Season.can_resize(self, places: Int) -> Bool {
+  claim result == (1 <= places <= 10 and @outings.size <= places)
+
   max(1, @outings.size) <= places <= max_places
 }
 
