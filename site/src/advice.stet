@@ -1,5 +1,5 @@
 // The addition and the swap that would include the most people.
-import ./reach { Member, Outing, headcount, is_reached, reach }
+import ./reach { Member, Outing, headcount, is_reached, reach, suits }
 import ./season { Season, keeps_pins, swapped }
 
 // One change to the season, and the season that it leads to.
@@ -7,10 +7,21 @@ pub data Suggestion { incoming: Outing, outgoing: Outing?, season: Season }
 
 // Who would get their first outing if the season went from `before` to `after`.
 pub fn gained(members: [Member], before: [Outing], after: [Outing]) -> List<Member> {
+  claim every member in result { members.has(member) }
+  claim every member in members {
+    result.has(member) == (is_reached(member, after) and not is_reached(member, before))
+  }
+
   members.filter(member => is_reached(member, after) and not is_reached(member, before))
 }
 
 pub fn lost(members: [Member], before: [Outing], after: [Outing]) -> List<Member> {
+  claim result.size == losses(members, before, after)
+  claim every member in result { members.has(member) }
+  claim every member in members {
+    result.has(member) == (is_reached(member, before) and not is_reached(member, after))
+  }
+
   gained(members, after, before)
 }
 
@@ -23,6 +34,36 @@ pub proof fn gains_and_losses_add_up(members: [Member], before: [Outing], after:
 
 spec fn total_after(members: [Member], season: Season, suggestion: Suggestion?) -> Int {
   headcount(members, if suggestion is some(it) { it.season.outings } else { season.outings })
+}
+
+// Whether the season could do better than `suggestion` by changing to `rival`. To count at all, a
+// rival has to raise the total, and to reach one of the selected if there are any. It then wins by
+// reaching more of the selected, or else more members, or else by leaving fewer without their
+// outing.
+spec fn beats(
+  rival: [Outing],
+  suggestion: Suggestion?,
+  members: [Member],
+  season: Season,
+  selected: [Member],
+) -> Bool {
+  if headcount(members, rival) <= headcount(members, season.outings) { return false }
+  if not selected.is_empty() and headcount(selected, rival) == 0 { return false }
+  chosen = suggestion?.season.outings else return true
+  if headcount(selected, rival) != headcount(selected, chosen) {
+    headcount(selected, rival) > headcount(selected, chosen)
+  } else if headcount(members, rival) != headcount(members, chosen) {
+    headcount(members, rival) > headcount(members, chosen)
+  } else {
+    losses(members, season.outings, rival) < losses(members, season.outings, chosen)
+  }
+}
+
+spec fn losses(members: [Member], before: [Outing], after: [Outing]) -> Int {
+  members.count(member => {
+    (any outing in before { suits(outing, member) })
+      and not any outing in after { suits(outing, member) }
+  })
 }
 
 // A swap changes the two outings that it names, and nothing else.
@@ -47,6 +88,7 @@ pub fn best_addition(
       and (selected.is_empty() or headcount(selected, it.season.outings) > 0)
       and keeps_pins(season, it.season)
       and it.season.places == season.places
+      and it.outgoing is none
   }
 
   // No addition does better, and there's a suggestion whenever one would help.
@@ -54,6 +96,14 @@ pub fn best_addition(
     every outing in on_offer {
       season.has(outing.id)
         or headcount(members, season.outings + [outing]) <= total_after(members, season, result)
+    }
+  }
+
+  // The same goes for any selection.
+  claim if season.has_room() {
+    every outing in on_offer {
+      season.has(outing.id)
+        or not beats(season.outings + [outing], result, members, season, selected)
     }
   }
 
@@ -88,6 +138,16 @@ pub fn best_swap(
     }
   }
 
+  // The same goes for any selection.
+  claim every incoming in on_offer {
+    every outgoing in season.outings {
+      rival = swapped(season.outings, outgoing.id, incoming)
+      season.has(incoming.id)
+        or season.is_pinned(outgoing.id)
+        or not beats(rival, result, members, season, selected)
+    }
+  }
+
   best_of(on_offer.flat_map(incoming => swaps_for(incoming, season)), members, season, selected)
 }
 
@@ -102,6 +162,12 @@ fn additions(on_offer: [Outing], season: Season) -> List<Suggestion> {
 pub fn swaps_for(incoming: Outing, season: Season) -> List<Suggestion> {
   claim every it in result {
     it.incoming == incoming and keeps_pins(season, it.season) and is_as_described(season, it)
+  }
+
+  claim every outgoing in season.outings {
+    season.has(incoming.id)
+      or season.is_pinned(outgoing.id)
+      or any it in result { it.outgoing == outgoing }
   }
 
   season.outings.filter_map(outgoing => {
@@ -131,6 +197,10 @@ fn best_of(
     every it in choices {
       headcount(members, it.season.outings) <= total_after(members, season, result)
     }
+  }
+
+  claim every it in choices {
+    not beats(it.season.outings, result, members, season, selected)
   }
 
   total = reach(members, season.outings)
