@@ -1,7 +1,7 @@
 // Everything that the secretary works on: the replies, the outings on offer and the season.
 import json { Json }
 import ./reach { Member, Outing }
-import ./season { Season, has_distinct_ids, keeps_pins }
+import ./season { Season, has_distinct_ids, keeps_pins, swapped }
 
 pub type Club {
   pub readonly members: List<Member>,
@@ -13,6 +13,8 @@ pub type Club {
   claim has_distinct_ids(@outings)
   // allow(slow-guard): a season has at most ten outings.
   claim every outing in @season.outings { @outings.has(outing) }
+  claim every method except [set_members] { @members == old @members }
+  claim every method except [save_outing, delete_outing] { @outings == old @outings }
 
 pub Club is Json
 
@@ -30,12 +32,14 @@ pub proof fn nobody_is_listed_twice(club: Club, name: Text) {
 pub fn Club.new(members: [Member], outings: [Outing], season: Season) -> Club {
   require has_distinct_names(members), has_distinct_ids(outings)
   require every outing in season.outings { outings.has(outing) }
+  claim result.members == members and result.outings == outings and result.season == season
 
   Club { members, outings, season }
 }
 
 pub fn Club.set_season(edit self, season: Season) {
   require every outing in season.outings { @outings.has(outing) }
+  claim @season == season
 
   @season = season
 }
@@ -50,6 +54,9 @@ pub fn Club.unused_id(self) -> Int {
 pub fn Club.save_outing(edit self, outing: Outing) {
   claim @outings.has(outing) and @season.pins == old @season.pins
   claim every other in old @outings { other.id == outing.id or @outings.has(other) }
+  claim every other in @outings { other == outing or (old @outings).has(other) }
+  claim @season.outings == swapped(old @season.outings, outing.id, outing)
+  claim @season.places == old @season.places
 
   if @outings.any(it => it.id == outing.id) {
     @outings = @outings.map(it => if it.id == outing.id { outing } else { it })
@@ -61,7 +68,13 @@ pub fn Club.save_outing(edit self, outing: Outing) {
 
 // A pinned outing stays.
 pub fn Club.delete_outing(edit self, id: Int) {
-  claim keeps_pins(old @season, @season)
+  claim keeps_pins(old @season, @season) and @season.places == old @season.places
+  claim if old @season.is_pinned(id) {
+    identical(self, old self)
+  } else {
+    @outings == (old @outings).filter(outing => outing.id != id)
+      and @season.outings == old @season.others(id)
+  }
 
   if @season.is_pinned(id) { return }
   @season.remove(id)
@@ -71,6 +84,7 @@ pub fn Club.delete_outing(edit self, id: Int) {
 // The outings and the season stay, and reach whom they now can.
 pub fn Club.set_members(edit self, members: [Member]) {
   require has_distinct_names(members)
+  claim @members == members and @season == old @season
 
   @members = members
 }

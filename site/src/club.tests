@@ -25,3 +25,9 @@ test "a deleted outing leaves the season, unless it's pinned" {
   club.delete_outing(band.id)
   expect club.outings == [castle, band, lunch] and club.season.outings == [band]
 }
+
+test "new replies take the place of the old, and leave the season alone" {
+  var club = pinned_club()
+  club.set_members(members[4..])
+  expect club == Club(members[4..], outings, pinned_club().season)
+}

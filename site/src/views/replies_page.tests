@@ -95,3 +95,23 @@ test "the page says so when everyone has an outing" {
   expect tab.is_visible("Nobody. There’s an outing for everyone!")
   expect tab.is_visible("Nobody is left out.") and tab.count(css(".offer")) == 0
 }
+
+// The first 600 can go to the matinée. Of the rest, every other one can go to the brass band.
+test "the largest file is opened whole, counted and saved" {
+  set_time_limit(120s)
+  rows = List.filled_by(1000, i => {
+    reply = if i < 600 { "Theatre,Wed,48,800" } else { "Music,Mon,{4 + i % 2},300" }
+    "Member {i},{reply}\n"
+  })
+
+  tab = open_replies()
+  drop(tab, "Name,Interests,Free days,Budget,Longest walk\n{rows.join("")}".bytes)
+  expect tab.texts(css(".replies h2")) == ["1,000 replies"]
+  tab.click("Plan the season")
+  expect tab.texts(css(".headline h2")) == ["600 of 1,000 members have an outing"]
+  expect tab.texts(css(".barrier b")) == ["400", "0", "0", "0"]
+  tab.click("Add it")
+  tab.reload()
+  expect tab.texts(css(".crowd .count")) == ["800", "200"]
+  expect tab.texts(css(".barrier b")) == ["0", "0", "200", "0"]
+}
