@@ -1,11 +1,46 @@
 import icons { Icon }
+import widgets/dialog
 import widgets/shortcuts { Command }
 import widgets/tabs
 import widgets/toasts
 import widgets/tooltips
+import ./club { Club }
 import ./state
 import ./views/dashboard { Dashboard }
+import ./views/outing_editor
 import ./views/replies_page { RepliesPage }
+import ./views/tickets
+
+// No change takes a pinned outing out of the season. It stays pinned unless its own pin was
+// pressed, and stays as it was unless its own form was saved.
+claim before state.save_step(was, now) {
+  every outing in was.season.outings {
+    if was.season.is_pinned(outing.id) {
+      now.season.has(outing.id)
+        and (now.season.is_pinned(outing.id) or Club.toggle_pin(id: outing.id) called)
+        and (now.season.outings.has(outing) or was_edited(outing.id))
+    }
+  }
+}
+
+spec fn was_edited(id: Int) -> Bool {
+  any Club.save_outing(_, saved) returned _ { saved.id == id }
+}
+
+claim never uses Club.toggle_pin except [tickets.PinButton]
+claim never uses Club.save_outing except [outing_editor.OutingEditor]
+
+// The only other ways to change the plan are Undo, Redo and starting again, which asks first.
+claim never uses state.save_step except [state.change_club]
+
+claim never uses Storage.set except [
+  state.save_step,
+  state.step_back,
+  state.step_forward,
+  state.start_again,
+]
+
+claim before state.start_again() { dialog.confirm returned true }
 
 table Screen | label: Str {
   plan       | "Plan the season"

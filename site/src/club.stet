@@ -14,7 +14,11 @@ pub type Club {
   // allow(slow-guard): a season has at most ten outings.
   claim every outing in @season.outings { @outings.has(outing) }
   claim every method except [set_members] { @members == old @members }
-  claim every method except [save_outing, delete_outing] { @outings == old @outings }
+  claim every method except [offer, save_outing, delete_outing] { @outings == old @outings }
+  claim every method {
+    every id in old @season.pins { @season.has(id) }
+  }
+  claim every method except [toggle_pin, save_outing] { keeps_pins(old @season, @season) }
 
 pub Club is Json
 
@@ -37,11 +41,34 @@ pub fn Club.new(members: [Member], outings: [Outing], season: Season) -> Club {
   Club { members, outings, season }
 }
 
+// Whether `season` may take the place of the club's own.
+pub fn Club.allows(self, season: Season) -> Bool {
+  claim result
+    == (keeps_pins(@season, season) and every outing in season.outings { @outings.has(outing) })
+
+  season.pins == @season.pins
+    and @season.outings.all(
+      outing => not @season.is_pinned(outing.id) or season.outings.has(outing)
+    )
+    and season.outings.all(outing => @outings.has(outing))
+}
+
 pub fn Club.set_season(edit self, season: Season) {
-  require every outing in season.outings { @outings.has(outing) }
+  require @allows(season)
   claim @season == season
 
   @season = season
+}
+
+pub fn Club.toggle_pin(edit self, id: Int) {
+  claim @season.is_pinned(id) == old (@season.has(id) and not @season.is_pinned(id))
+  claim every other: Int {
+    other == id or @season.is_pinned(other) == old @season.is_pinned(other)
+  }
+
+  claim @season.outings == old @season.outings and @season.places == old @season.places
+
+  @season.toggle_pin(id)
 }
 
 pub fn Club.unused_id(self) -> Int {
@@ -64,6 +91,14 @@ pub fn Club.save_outing(edit self, outing: Outing) {
   } else {
     @outings.push(outing)
   }
+}
+
+// Puts an outing on offer under a new id, so that it takes no other's place.
+pub fn Club.offer(edit self, outing: Outing) {
+  claim @outings == old @outings + [Outing { ..outing, id: old @unused_id() }]
+  claim @season == old @season
+
+  @outings.push(Outing { ..outing, id: @unused_id() })
 }
 
 // A pinned outing stays.

@@ -31,3 +31,20 @@ test "new replies take the place of the old, and leave the season alone" {
   club.set_members(members[4..])
   expect club == Club(members[4..], outings, pinned_club().season)
 }
+
+test "a season is refused if it drops, unpins or changes a pinned outing, or isn't on offer" {
+  club = pinned_club()
+  moved = Outing { ..band, day: :monday }
+  picnic = Outing { ..lunch, id: 9, name: "Picnic" }
+  expect club.allows(season_of(2, [band, lunch], pinned: [band]))
+  expect not club.allows(season_of(3, [roses]))
+  expect not club.allows(season_of(3, [roses, band]))
+  expect not club.allows(season_of(3, [roses, moved], pinned: [moved]))
+  expect not club.allows(season_of(3, [picnic, band], pinned: [band]))
+}
+
+test "a new outing doesn't take the place of one that has its id" {
+  var club = pinned_club()
+  club.offer(Outing { ..band, name: "Choir" })
+  expect club.outings == outings + [Outing { ..band, id: 5, name: "Choir" }]
+}

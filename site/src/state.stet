@@ -40,18 +40,17 @@ pub fn add_with_new_place(outing: Outing) {
 
 pub fn remove(id: Int) { change_season(it => it.remove(id)) }
 
-pub fn toggle_pin(id: Int) { change_season(it => it.toggle_pin(id)) }
+pub fn toggle_pin(id: Int) { change_club(club => club.toggle_pin(id)) }
 
 pub fn resize(places: Int) { change_season(it => it.resize(places)) }
 
 pub fn clear() { change_season(it => it.clear()) }
 
+// This panics, and changes nothing, if the season would lose or change a pinned outing.
 pub fn adopt(season: Season) { change_season(it => it = season) }
 
 // The id is chosen now, since another tab may have added an outing while the form was open.
-pub fn offer(outing: Outing) {
-  change_club(club => club.save_outing(Outing { ..outing, id: club.unused_id() }))
-}
+pub fn offer(outing: Outing) { change_club(club => club.offer(outing)) }
 
 pub fn revise(outing: Outing) { change_club(club => club.save_outing(outing)) }
 
@@ -59,11 +58,14 @@ pub fn delete_outing(id: Int) { change_club(club => club.delete_outing(id)) }
 
 pub fn set_members(members: [Member]) { change_club(club => club.set_members(members)) }
 
-pub fn start_again() { change_club(club => club = sample_club) }
+// These three put a whole club in this one's place, with its own pins.
+pub fn start_again() {
+  replace_club(club => @history.change(edit club, it => it = sample_club))
+}
 
-pub fn step_back() { update(club => @history.undo(edit club)) }
+pub fn step_back() { replace_club(club => @history.undo(edit club)) }
 
-pub fn step_forward() { update(club => @history.redo(edit club)) }
+pub fn step_forward() { replace_club(club => @history.redo(edit club)) }
 
 pub fn select(people: [Member]) { @selected_names = Set.of(people.map(member => member.name)) }
 
@@ -87,10 +89,20 @@ fn change_season(make_change: fn(edit Season)) {
 
 // Makes a change that Undo can take back.
 fn change_club(make_change: fn(edit Club)) {
-  update(club => @history.change(edit club, make_change))
+  was = copy @saved.value
+  var now = copy was
+  make_change(edit now)
+  save_step(was, now)
 }
 
-fn update(make_change: fn(edit Club)) {
+// The claims in app.stet are about the two clubs that this is given.
+fn save_step(was: Club, now: Club) {
+  if now != was { @history.record(was) }
+  @saved.set(now)
+  settle()
+}
+
+fn replace_club(make_change: fn(edit Club)) {
   var club = copy @saved.value
   make_change(edit club)
   @saved.set(club)

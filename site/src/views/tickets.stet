@@ -61,15 +61,7 @@ view Ticket(outing: Outing) {
       </small>
     </div>
     <div class="stub">
-      <button
-        class="ghost icon small"
-        aria-label="Pin {outing.name}"
-        aria-pressed={@is_pinned}
-        data-tip={if @is_pinned { "Unpin" } else { "Pin it, so that every suggestion keeps it" }}
-        on.click={state.toggle_pin(outing.id)}
-      >
-        <Icon name={icons.pin}/>
-      </button>
+      <PinButton outing={outing} is_pinned={@is_pinned}/>
       <button
         class="ghost icon small"
         aria-label="Take out {outing.name}"
@@ -80,4 +72,20 @@ view Ticket(outing: Outing) {
       </button>
     </div>
   </li>
+}
+
+// app.stet claims that no other control unpins. This one does nothing else, so no press can unpin
+// an outing and then take it out.
+view PinButton(outing: Outing, is_pinned: Bool) {
+  claim never uses Storage.set except [state.toggle_pin]
+
+  <button
+    class="ghost icon small"
+    aria-label="Pin {outing.name}"
+    aria-pressed={is_pinned}
+    data-tip={if is_pinned { "Unpin" } else { "Pin it, so that every suggestion keeps it" }}
+    on.click={state.toggle_pin(outing.id)}
+  >
+    <Icon name={icons.pin}/>
+  </button>
 }
