@@ -1,4 +1,5 @@
 // The addition and the swap that would include the most people.
+import ./club { Club }
 import ./reach { Member, Outing, headcount, is_reached, reach, suits }
 import ./season { Season, keeps_pins, swapped }
 
@@ -149,6 +150,22 @@ pub fn best_swap(
   }
 
   best_of(on_offer.flat_map(incoming => swaps_for(incoming, season)), members, season, selected)
+}
+
+// A club refuses a season that loses a pin. This says that it never refuses a suggestion, or a way
+// to make room.
+pub proof fn every_suggestion_is_allowed(club: Club, selected: [Member], incoming: Outing) {
+  claim if best_addition(club.members, club.outings, club.season, selected) is some(it) {
+    club.allows(it.season)
+  }
+
+  claim if best_swap(club.members, club.outings, club.season, selected) is some(it) {
+    club.allows(it.season)
+  }
+
+  claim if club.outings.has(incoming) {
+    every it in swaps_for(incoming, club.season) { club.allows(it.season) }
+  }
 }
 
 fn additions(on_offer: [Outing], season: Season) -> List<Suggestion> {

@@ -1,7 +1,8 @@
 // Whole seasons to compare with. Each keeps what's pinned, and fills the other places.
 import ./bars { most_popular_first }
+import ./club { Club }
 import ./lemmas { is_choice, more_outings_reach_no_fewer, reach_in_two_parts }
-import ./reach { Member, Outing, headcount, left_out }
+import ./reach { Member, Outing, headcount, left_out, popularity }
 import ./search { search }
 import ./season { Season, has_distinct_ids, keeps_pins }
 
@@ -54,12 +55,50 @@ pub fn best_mix(
   BestMix { season: filled, is_certain: effort_left > 0 }
 }
 
+spec fn has_none_below(members: [Member], season: Season, rival: Outing) -> Bool {
+  every outing in season.outings {
+    season.is_pinned(outing.id) or popularity(members, outing) >= popularity(members, rival)
+  }
+}
+
 // What a show of hands would choose.
 pub fn popular_mix(members: [Member], on_offer: [Outing], season: Season) -> Season {
   claim keeps_pins(season, result) and result.places == season.places
+  claim every outing in result.outings { season.outings.has(outing) or on_offer.has(outing) }
+
+  // An outing is only passed over if the places went to pins, or to ones that are as popular.
+  claim every passed_over in on_offer {
+    result.has(passed_over.id)
+      or not result.has_room() and has_none_below(members, result, passed_over)
+  }
 
   var filled = copy season
   filled.clear()
-  for outing in most_popular_first(members, on_offer) { filled.add(outing) }
+  ranked = most_popular_first(members, on_offer)
+  for at, next in ranked {
+    invariant keeps_pins(season, filled) and filled.places == season.places
+    invariant every it in filled.outings { season.outings.has(it) or on_offer.has(it) }
+    invariant every later in ranked[at..] { has_none_below(members, filled, later) }
+    invariant every earlier in ranked[..at] {
+      filled.has(earlier.id) or not filled.has_room() and has_none_below(members, filled, earlier)
+    }
+
+    prove every later in ranked[at..] { popularity(members, next) >= popularity(members, later) }
+    filled.add(next)
+  }
+
   filled
+}
+
+// This is all of a season that the mixes depend on.
+pub fn only_pins(take season: Season) -> Season {
+  season.clear()
+  season
+}
+
+// A club refuses a season that loses a pin. This says that it never refuses a mix.
+pub proof fn both_mixes_are_allowed(club: Club) {
+  spec start = only_pins(club.season)
+  claim club.allows(best_mix(club.members, club.outings, start).season)
+  claim club.allows(popular_mix(club.members, club.outings, start))
 }

@@ -7,6 +7,15 @@ pub fn cheaper(outing: Outing, waiting: [Member]) -> Outing? {
     it.price < outing.price and popularity(waiting, it) > popularity(waiting, outing)
   }
 
+  // No smaller cut would do, and there's a hint whenever a cut would help.
+  claim every member in waiting {
+    if suits(Outing { ..outing, price: 0 }, member) and not suits(outing, member) {
+      result is some(it)
+        and it.price >= member.budget
+        and it == Outing { ..outing, price: it.price }
+    }
+  }
+
   free = Outing { ..outing, price: 0 }
   priced_out = waiting.filter(member => suits(free, member) and not suits(outing, member))
   nearest = try priced_out.max_by(member => member.budget)
@@ -17,6 +26,14 @@ pub fn cheaper(outing: Outing, waiting: [Member]) -> Outing? {
 pub fn shorter(outing: Outing, waiting: [Member]) -> Outing? {
   claim if result is some(it) {
     it.walk < outing.walk and popularity(waiting, it) > popularity(waiting, outing)
+  }
+
+  claim every member in waiting {
+    if suits(Outing { ..outing, walk: 0 }, member) and not suits(outing, member) {
+      result is some(it)
+        and it.walk >= member.longest_walk
+        and it == Outing { ..outing, walk: it.walk }
+    }
   }
 
   seated = Outing { ..outing, walk: 0 }

@@ -1,5 +1,5 @@
 // The season's reach, beside what the most popular outings and the best mix would reach.
-import ../mixes { best_mix, popular_mix }
+import ../mixes { best_mix, only_pins, popular_mix }
 import ../reach { reach }
 import ../season { Season }
 import ../state
@@ -22,11 +22,6 @@ pub view Comparison() {
       is_best={true}
     />
   </div>
-}
-
-fn only_pins(take season: Season) -> Season {
-  season.clear()
-  season
 }
 
 view OwnSeason() {
