@@ -61,7 +61,7 @@ fn read_rows(text: Str) -> List<Member> {
     }
 
     member = read_member(reader)
-    name_key = unicode.name_key(member.name)
+    name_key = key_for(member.name)
     if lines_by_name.get(name_key) is some(earlier) {
       refuse(reader, "{member.name} has already replied on line {earlier}, and can only count once")
     }
@@ -73,9 +73,15 @@ fn read_rows(text: Str) -> List<Member> {
   members
 }
 
+// Names that are pasted from e-mails and web pages bring odd spaces, and marks that can't be seen.
+fn key_for(name: Str) -> Text {
+  visible = unicode.split_where(name, unicode.is_default_ignorable).join("")
+  unicode.name_key(unicode.words(visible).join(" "))
+}
+
 fn read_member(row: csv.Reader) -> Member {
-  name = csv.unescape_formula(cell(row, :member)).words().list().join(" ")
-  if name.is_empty() { refuse(row, "there’s no name") }
+  name = unicode.words(csv.unescape_formula(cell(row, :member))).join(" ")
+  if key_for(name).is_empty() { refuse(row, "there’s no name") }
   (budget, walk) = (cell(row, :budget), cell(row, :walk))
   Member {
     name,

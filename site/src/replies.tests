@@ -32,9 +32,16 @@ test "a second reply from the same member is refused, however it's spelled" {
     == "On line 4, ann LEE has already replied on line 2, and can only count once."
 }
 
+test "a space or a mark that can't be seen doesn't make a second member" {
+  again = each("Ann\u{a0}Lee", "Ann \u{2009}Lee", "Ann Lee\u{200b}", "A\u{ad}nn \u{200b} Lee")
+  expect complaint("{headings}Ann Lee,Art,Mon,5,5\n{again},Art,Mon,5,5")
+    .ends_with("has already replied on line 2, and can only count once.")
+}
+
 test "a fault in a row is named with its line" {
   for (row, reason) in [
     (" ,Art,Mon,5,5", "there’s no name"),
+    ("\u{200b},Art,Mon,5,5", "there’s no name"),
     ("Ann,Golf,Mon,5,5", "“Golf” isn’t one of the interests"),
     ("Ann,Art,Sat,5,5", "“Sat” isn’t a day from Monday to Friday"),
     ("Ann,Art,T,5,5", "“T” isn’t a day from Monday to Friday"),
