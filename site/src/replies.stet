@@ -19,6 +19,15 @@ pub data Unreadable { message: Text }
 
 // A file with any fault is refused whole, since a skipped row would leave someone out unseen.
 pub fn read(text: Str) -> List<Member> fails Unreadable {
+  claim if succeeds { 1 <= result.size <= 1000 }
+
+  // Nobody gets in twice.
+  claim if succeeds {
+    every later in 0..result.size {
+      every earlier in 0..later { key_for(result[earlier].name) != key_for(result[later].name) }
+    }
+  }
+
   members = read_rows(text) catch csv.ParseError(problem) {
     fail Unreadable { message: "Line {problem.line} isn’t valid CSV: {problem.kind.message()}." }
   }
@@ -55,6 +64,14 @@ fn read_rows(text: Str) -> List<Member> {
 
   var members = List<Member>(), lines_by_name = Map<Text, Int>()
   while reader.next() {
+    invariant members.size <= max_replies
+    invariant every member in members { lines_by_name.has(key_for(member.name)) }
+    invariant every later in 0..members.size {
+      every earlier in 0..later {
+        key_for(members[earlier].name) != key_for(members[later].name)
+      }
+    }
+
     if reader.row.all(it => it.is_blank()) { continue }
     if members.size == max_replies {
       fail Unreadable { message: "There are more than {max_replies.with_commas()} replies in it." }

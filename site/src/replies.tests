@@ -27,6 +27,27 @@ test "what's written reads back" (budget: Price, longest_walk: Metres) {
   expect read(write(members + [awkward])) == members + [awkward]
 }
 
+test "every row of a file becomes one member, with just what it says" (
+  first: Member,
+  others: List<Member>,
+) {
+  var text = Text(headings), expected = List<Member>()
+  for i, reply in [first] + others {
+    interests = reply.interests.map(it => it.name).join(";")
+    days = reply.free_days.map(it => it.label).join(" ")
+    text.add("Member {i},{interests},{days},£{reply.budget},{reply.longest_walk}m\n")
+    expected.push(Member {
+      ..reply,
+      name: "Member {i}",
+      interests: Interest.all.filter(it => reply.interests.has(it)),
+      free_days: Weekday.all.filter(it => reply.free_days.has(it)),
+    })
+  }
+
+  expect read(text) == expected
+  expect read(write(expected)) == expected
+}
+
 test "a second reply from the same member is refused, however it's spelled" {
   expect complaint("{headings}Ann Lee,Art,Mon,5,5\nBob,Art,Mon,5,5\n ann  LEE,Food,Fri,9,9")
     == "On line 4, ann LEE has already replied on line 2, and can only count once."
