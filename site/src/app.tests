@@ -41,6 +41,44 @@ test "two tabs work on one season, and neither can undo the other's work" {
   expect first.is_disabled("Undo") and not second.is_disabled("Undo")
 }
 
+// A frozen tab isn't told of saves. This one has added the railway, and hasn't heard that another
+// tab has since pinned the gardens, which are what its swap would take out.
+fn open_tab_that_missed_a_pin() -> BrowserTab {
+  tab = open_tab("/")
+  tab.click("Steam railway")
+  saved = tab.stored(:local, "club") else panic("the club was saved")
+  tab.store(:local, "club", saved.replace(`"pins":[]`, `"pins":[0]`), is_heard: false)
+  tab
+}
+
+test "a press in a tab that's behind doesn't undo another tab's pin" {
+  tab = open_tab_that_missed_a_pin()
+  tab.click(
+    each(
+      "Swap them",
+      "Best mix: use it",
+      "Clear the season",
+      "Take out Harcombe House gardens",
+      "Pin Harcombe House gardens",
+      "Undo",
+    )
+  )
+  expect tab.is_visible("The plan had changed in another tab, so that wasn’t done.")
+  expect tab.is_disabled("Undo")
+  tab.reload()
+  expect tab.texts(css(".pinned h3")) == ["Harcombe House gardens"] and total(tab) == "41"
+}
+
+test "a form that's saved in a tab that's behind adds to the other tab's work" {
+  tab = open_tab_that_missed_a_pin()
+  tab.click("Add an outing of your own")
+  tab.type("Name", "Picnic")
+  tab.click("Put it on offer")
+  expect tab.count(css(".bar")) == 17 and tab.count(css(".pinned")) == 1
+  tab.click("Undo")
+  expect tab.count(css(".bar")) == 16 and tab.count(css(".pinned")) == 1
+}
+
 test "a saved plan that breaks a rule is refused" {
   (sound, broken) = each(
     (`"Alan Pryce"`, `"Ada Whitlock"`),
@@ -57,6 +95,15 @@ test "a saved plan that breaks a rule is refused" {
 
 test "planning goes on when the browser has no room to save" {
   tab = open_tab("/")
+  tab.set_storage_full(true)
+  tab.click("Brass band in the park")
+  tab.click("Steam railway")
+  expect total(tab) == "61"
+}
+
+test "an older save isn't taken for another tab's, once there's no room for a newer one" {
+  tab = open_tab("/")
+  tab.click("One place more")
   tab.set_storage_full(true)
   tab.click("Brass band in the park")
   tab.click("Steam railway")

@@ -1,6 +1,7 @@
 // The club as it stands, and the changes that the secretary can make to it.
 import storage
 import extra/undo
+import widgets/toasts
 import ./club { Club }
 import ./reach { Member, Outing }
 import ./sample { sample_club }
@@ -40,7 +41,9 @@ pub fn add_with_new_place(outing: Outing) {
 
 pub fn remove(id: Int) { change_season(it => it.remove(id)) }
 
-pub fn toggle_pin(id: Int) { change_club(club => club.toggle_pin(id)) }
+pub fn toggle_pin(id: Int) {
+  if confirm_up_to_date() { change_club(club => club.toggle_pin(id)) }
+}
 
 pub fn resize(places: Int) { change_season(it => it.resize(places)) }
 
@@ -82,6 +85,7 @@ pub fn show_preview(outings: [Outing]) { @preview = outings }
 pub fn end_preview() { @preview = none }
 
 fn change_season(make_change: fn(edit Season)) {
+  if not confirm_up_to_date() { return }
   var changed = copy @season
   make_change(edit changed)
   change_club(club => club.set_season(changed))
@@ -89,6 +93,7 @@ fn change_season(make_change: fn(edit Season)) {
 
 // Makes a change that Undo can take back.
 fn change_club(make_change: fn(edit Club)) {
+  catch_up()
   was = copy @saved.value
   var now = copy was
   make_change(edit now)
@@ -103,10 +108,27 @@ fn save_step(was: Club, now: Club) {
 }
 
 fn replace_club(make_change: fn(edit Club)) {
+  if not confirm_up_to_date() { return }
   var club = copy @saved.value
   make_change(edit club)
   @saved.set(club)
   settle()
+}
+
+// A frozen tab isn't told of saves, so this takes in any that it missed, and says if there were any.
+fn catch_up() -> ignorable Bool {
+  shown = copy @saved.value
+  @saved.read_again()
+  if @saved.value == shown { return false }
+  forget_history()
+  true
+}
+
+// A press that was chosen from figures that are out of date might not do what they promised.
+fn confirm_up_to_date() -> Bool {
+  was_behind = catch_up()
+  if was_behind { toasts.show("The plan had changed in another tab, so that wasn’t done.") }
+  not was_behind
 }
 
 fn forget_history() {
