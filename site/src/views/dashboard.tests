@@ -1,19 +1,13 @@
-// These tests read the whole dashboard back, and compare it with a plain model of their own.
+// These tests read the whole dashboard back, and compare it with a plain model.
 import json
 import random
 import test_tabs { BrowserTab, css, open_tab }
 import ../club { Club }
 import ../reach { Interest, Member, Outing, Pounds, Weekday }
 import ../season { Places, Season }
+import ./plain_plan { Move, Plan, can_go, going }
 
 with test_tabs
-
-fn can_go(member: Member, outing: Outing) -> Bool {
-  member.interests.has(outing.interest)
-    and member.free_days.has(outing.day)
-    and member.budget >= outing.price
-    and member.longest_walk >= outing.walk
-}
 
 fn goers(club: Club, outing_names: [Text]) -> Set<Text> {
   var names = Set<Text>()
@@ -97,6 +91,104 @@ test "in any club, the figures are right, and each swap adds what it says and ke
   others = club.outings.map(outing => outing.name)
   totals = others.flat_map(a => others.map(b => goers(club, ["Outing 1", a, b]).size))
   expect number(tab, ".best b") == totals.max()
+}
+
+// A key needs no layout, so tests that press this way stay in the quick, simulated browser.
+fn press(tab: BrowserTab, selector: Str, showing: Str = "") {
+  tab.press_in(css(selector, showing: showing), "enter")
+}
+
+fn labelled(label: Str) -> Text { "button[aria-label=\"{label}\"]" }
+
+fn expect_reasons_to_match(tab: BrowserTab, plan: Plan) {
+  expect tab.count(css(`.left-out [aria-pressed="true"]`)) == plan.selected.size
+  has_summary = plan.selected.size != 1 and not plan.left_out().is_empty()
+  counts = if has_summary { plan.reasons().map(people => "{people.size}") } else { [] }
+  expect tab.texts(css(".barrier b")) == counts
+
+  if tab.count(css(".reasons details:not([open])")) == 1 { press(tab, ".reasons summary") }
+  expect tab.texts(css(".obstacles li")) == plan.selected.flat_map(it => obstacles(plan, it))
+  expect tab.texts(css(".options")) == plan.selected.map(member => {
+    names = plan.on_offer.filter(outing => can_go(member, outing)).map(outing => outing.name)
+    if names.is_empty() {
+      "None of the outings on offer would suit."
+    } else {
+      "Could go on: {names.join(", ")}."
+    }
+  })
+}
+
+// In a random club, every price is in whole pounds and every walk is under a kilometre.
+fn obstacles(plan: Plan, member: Member) -> List<Text> {
+  if plan.wanted_by(member).is_empty() { return ["Nothing in the season appeals."] }
+  plan.wanted_by(member).map(outing => {
+    (pounds, metres) =
+      ((outing.price - member.budget).units / 100, outing.walk - member.longest_walk)
+    var parts = List<Text>()
+    if not member.free_days.has(outing.day) { parts.push("not free on {outing.day.label}s") }
+    if pounds > 0 { parts.push("£{pounds} over budget") }
+    if metres > 0 { parts.push("{metres} m too far") }
+    "{outing.name}: {in_a_list(parts)}."
+  })
+}
+
+fn in_a_list(parts: [Text]) -> Text {
+  if parts is [a, b, c] { "{a}, {b} and {c}" } else { parts.join(" and ") }
+}
+
+fn who(people: [Member]) -> Text {
+  if people.size > 3 { "{people.size} people" } else { in_a_list(people.map(it => it.name)) }
+}
+
+// Returns the addition or the swap that the page suggests, having checked all that it says of it.
+fn checked_suggestion(tab: BrowserTab, plan: Plan, kind: Str) -> Move? {
+  best = plan.best_of(if kind == "swap" { plan.swaps() } else { plan.additions() })
+  titles = tab.texts(css(".{kind} h3"))
+  expect titles.is_empty() == best.is_empty()
+  title = try titles.first()
+  expect best.map(it => it.title).has(title)
+  move = try best.first_where(it => it.title == title)
+
+  var story = "Brings in {who(plan.winners(move))}"
+  if plan.selected.size > 1 {
+    story.add(" ({going(plan.selected, move.after).size} of the selected)")
+  }
+
+  if not plan.losers(move).is_empty() {
+    story.add(", but leaves out {who(plan.losers(move))}")
+  } else if kind == "swap" {
+    story.add(", and loses nobody")
+  }
+
+  total = plan.total(move.after)
+  expect tab.texts(css(".{kind} p")) == ["{story}. That makes {total}."]
+  expect number(tab, ".{kind} .gain") == total - plan.total(plan.chosen)
+  move
+}
+
+fn expect_advice_to_match(tab: BrowserTab, plan: Plan) {
+  expect_reasons_to_match(tab, plan)
+  for kind in ["addition", "swap"] { _ = checked_suggestion(tab, plan, kind) }
+}
+
+test "in any club, the reasons and both suggestions follow whoever is selected" {
+  set_time_limit(120s)
+  club = random_club(u8(each(0..8)), members: 25, outings: 7, places: 3)
+  tab = open_club(club)
+  var plan = Plan { members: club.members, on_offer: club.outings, places: 3 }
+  for outing in club.outings[..2] {
+    expect_advice_to_match(tab, plan)
+    press(tab, labelled(outing.name))
+    plan.choose(plan.chosen + [outing])
+  }
+
+  for member in plan.left_out()[..5] {
+    expect_advice_to_match(tab, plan)
+    press(tab, labelled(member.name))
+    plan.toggle_selected(member)
+  }
+
+  expect_advice_to_match(tab, plan)
 }
 
 test "a search that's cut short doesn't call its answer the best" {

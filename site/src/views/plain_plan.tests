@@ -1,0 +1,100 @@
+// What the dashboard should show, worked out slowly from the brief. This shares only types with the
+// page's own code, so that a slip there isn't repeated here.
+import ../reach { Member, Outing }
+
+pub data Plan {
+  members: List<Member>,
+  on_offer: List<Outing>,
+  places: Int,
+  chosen: List<Outing> = [],
+  pinned: List<Outing> = [],
+  selected: List<Member> = [],
+}
+
+// An addition or a swap, with the title that the page gives it and the outings that it leads to.
+pub data Move { title: Text, after: List<Outing> }
+
+pub fn can_go(member: Member, outing: Outing) -> Bool {
+  member.interests.has(outing.interest)
+    and member.free_days.has(outing.day)
+    and member.budget >= outing.price
+    and member.longest_walk >= outing.walk
+}
+
+pub fn going(people: [Member], outings: [Outing]) -> List<Member> {
+  people.filter(member => outings.any(outing => can_go(member, outing)))
+}
+
+pub fn not_going(people: [Member], outings: [Outing]) -> List<Member> {
+  people.filter(member => not outings.any(outing => can_go(member, outing)))
+}
+
+pub fn Plan.total(self, outings: [Outing]) -> Int { going(@members, outings).size }
+
+pub fn Plan.left_out(self) -> List<Member> { not_going(@members, @chosen) }
+
+pub fn Plan.winners(self, move: Move) -> List<Member> { going(@left_out(), move.after) }
+
+pub fn Plan.losers(self, move: Move) -> List<Member> {
+  not_going(going(@members, @chosen), move.after)
+}
+
+pub fn Plan.wanted_by(self, member: Member) -> List<Outing> {
+  @chosen.filter(outing => member.interests.has(outing.interest))
+}
+
+// The people beside each reason: nothing appeals, the day, the price and the walk.
+pub fn Plan.reasons(self) -> List<List<Member>> {
+  people = if @selected.is_empty() { @left_out() } else { @selected }
+  [
+    people.filter(it => @wanted_by(it).is_empty()),
+    people.filter(it => @wanted_by(it).any(outing => not it.free_days.has(outing.day))),
+    people.filter(it => @wanted_by(it).any(outing => outing.price > it.budget)),
+    people.filter(it => @wanted_by(it).any(outing => outing.walk > it.longest_walk)),
+  ]
+}
+
+pub fn Plan.additions(self) -> List<Move> {
+  if @chosen.size == @places { return [] }
+  @unchosen().map(outing => Move { title: "Add {outing.name}", after: @chosen + [outing] })
+}
+
+pub fn Plan.swaps(self) -> List<Move> {
+  @unchosen().flat_map(incoming => {
+    @unpinned().map(outgoing => Move {
+      title: "Swap {outgoing.name} for {incoming.name}",
+      after: @swapped(outgoing, incoming),
+    })
+  })
+}
+
+// The moves that the page may suggest. There are several if they tie on every count.
+pub fn Plan.best_of(self, moves: [Move]) -> List<Move> {
+  var best = moves.filter(it => @total(it.after) > @total(@chosen))
+  if not @selected.is_empty() { best.retain(it => not going(@selected, it.after).is_empty()) }
+  best = highest(best, it => going(@selected, it.after).size)
+  best = highest(best, it => @total(it.after))
+  highest(best, it => -@losers(it).size)
+}
+
+pub fn Plan.unchosen(self) -> List<Outing> { @on_offer.filter(outing => not @chosen.has(outing)) }
+
+pub fn Plan.unpinned(self) -> List<Outing> { @chosen.filter(outing => not @pinned.has(outing)) }
+
+pub fn Plan.swapped(self, outgoing: Outing, incoming: Outing) -> List<Outing> {
+  @chosen.map(outing => if outing == outgoing { incoming } else { outing })
+}
+
+// Whoever gets an outing leaves the selection.
+pub fn Plan.choose(edit self, outings: [Outing]) {
+  @chosen = outings
+  @selected = not_going(@selected, outings)
+}
+
+pub fn Plan.toggle_selected(edit self, member: Member) {
+  @selected = @members.filter(it => @selected.has(it) != (it == member))
+}
+
+fn highest(moves: [Move], score: fn(Move) -> Int) -> List<Move> {
+  moves.filter(move => moves.all(other => score(other) <= score(move)))
+}
