@@ -5,7 +5,7 @@ import test_tabs { BrowserTab, css, open_tab }
 import ../club { Club }
 import ../reach { Interest, Member, Outing, Pounds, Weekday }
 import ../season { Places, Season }
-import ./plain_plan { Move, Plan, can_go, going }
+import ./plain_plan { Move, Plan, can_go, going, not_going }
 
 with test_tabs
 
@@ -189,6 +189,120 @@ test "in any club, the reasons and both suggestions follow whoever is selected" 
   }
 
   expect_advice_to_match(tab, plan)
+}
+
+fn expect_season_to_match(tab: BrowserTab, plan: Plan) {
+  expect tab.texts(css(".ticket h3")) == plan.chosen.map(outing => outing.name)
+  expect tab.texts(css(".pinned h3")) == plan.kept().map(outing => outing.name)
+  expect tab.count(css(".blank")) == plan.places - plan.chosen.size
+  expect tab.texts(css(".tally")) == plan.chosen.map(outing => {
+    fans = going(plan.members, [outing])
+    only_here = not_going(fans, plan.chosen.filter(other => other != outing))
+    "{fans.size} going, {only_here.size} with no other"
+  })
+
+  totals = [plan.total(plan.popular_mix()), plan.total(plan.chosen), plan.best_total()]
+  expect tab.texts(css(".mix b")) == totals.map(total => "{total}")
+}
+
+// Presses a bar. If the season is full, this checks every way to make room, and takes one of them.
+fn press_bar(tab: BrowserTab, edit plan: Plan, outing: Outing, pick: Size) {
+  press(tab, labelled(outing.name))
+  if plan.pinned.has(outing) { return }
+  if plan.chosen.has(outing) { return plan.choose(plan.chosen.filter(it => it != outing)) }
+  if plan.chosen.size < plan.places { return plan.choose(plan.chosen + [outing]) }
+
+  swaps =
+    plan.unpinned().map(it => Move { title: "Take out {it.name}", after: plan.swapped(it, outing) })
+  ways = swaps.sorted_by(way => -plan.total(way.after))
+    + [Move { title: "Add another place", after: plan.chosen + [outing] }]
+  expect tab.texts(css(".way")) == ways.map(way => {
+    change = plan.total(way.after) - plan.total(plan.chosen)
+    "{way.title} {plan.total(way.after)} reached {if change < 0 { "−" } else { "+" }}{change.abs()}"
+  })
+
+  way = ways[pick % ways.size]
+  press(tab, ".way", showing: way.title)
+  plan.choose(way.after)
+  plan.places = max(plan.places, way.after.size)
+}
+
+// Several mixes may tie, so this reads which one the page chose.
+fn press_best_mix(tab: BrowserTab, edit plan: Plan) {
+  press(tab, ".best button")
+  mix = tab.texts(css(".ticket h3")).flat_map(name => plan.on_offer.filter(it => it.name == name))
+  expect plan.total(mix) == plan.best_total() and plan.pinned.all(outing => mix.has(outing))
+  plan.choose(mix)
+}
+
+type Control =
+  | bar
+  | pin
+  | person
+  | reason
+  | addition
+  | swap
+  | popular_mix
+  | best_mix
+  | clear
+  | fewer
+
+// Presses one control of this kind, if there's one to press, and does the same to the plain plan.
+fn use_control(tab: BrowserTab, edit plan: Plan, control: Control, pick: Size) {
+  match control {
+    :bar => press_bar(tab, edit plan, copy plan.on_offer[pick % plan.on_offer.size], pick)
+    :pin if not plan.chosen.is_empty() => {
+      outing = plan.chosen[pick % plan.chosen.size]
+      press(tab, labelled("Pin {outing.name}"))
+      plan.toggle_pin(outing)
+    }
+    :person if not plan.left_out().is_empty() => {
+      member = plan.left_out()[pick % plan.left_out().size]
+      press(tab, labelled(member.name))
+      plan.toggle_selected(member)
+    }
+    :reason if plan.selected.size != 1 and not plan.reasons()[pick % 4].is_empty() => {
+      press(tab, ".barrier:nth-child({pick % 4 + 1})")
+      plan.selected = plan.reasons()[pick % 4]
+    }
+    :addition | :swap => {
+      move = checked_suggestion(tab, plan, control.name) else return
+      press(tab, ".{control.name} button")
+      plan.choose(move.after)
+    }
+    :popular_mix if Set.of(plan.popular_mix()) != Set.of(plan.chosen) => {
+      press(tab, ".popular button")
+      plan.choose(plan.popular_mix())
+    }
+    :best_mix => press_best_mix(tab, edit plan)
+    :clear if not plan.unpinned().is_empty() => {
+      press(tab, ".controls > button")
+      plan.choose(plan.kept())
+    }
+    :fewer if plan.places > max(1, plan.chosen.size) => {
+      press(tab, labelled("One place fewer"))
+      plan.places -= 1
+    }
+    else => {}
+  }
+}
+
+test "in any club, the whole dashboard agrees with a plain model after each press" {
+  set_time_limit(120s)
+  seed = u8(each(0..8))
+  club = random_club(seed, members: 25, outings: 7, places: 3)
+  tab = open_club(club)
+  var plan = Plan { members: club.members, on_offer: club.outings, places: 3 }
+  var dice = random.new(seed)
+  var controls =
+    Control.all.flat_map(it => List.filled(if it is :bar | :person { 5 } else { 2 }, it))
+  dice.shuffle(edit controls)
+  for control in controls {
+    use_control(tab, edit plan, control, dice.below(1000))
+    expect_season_to_match(tab, plan)
+    expect_figures_to_match(tab, club)
+    expect_advice_to_match(tab, plan)
+  }
 }
 
 test "a search that's cut short doesn't call its answer the best" {

@@ -85,6 +85,29 @@ pub fn Plan.swapped(self, outgoing: Outing, incoming: Outing) -> List<Outing> {
   @chosen.map(outing => if outing == outgoing { incoming } else { outing })
 }
 
+// The pins, and then the outings with the most fans. A tie goes to the one that was offered first.
+pub fn Plan.popular_mix(self) -> List<Outing> {
+  ranked = @on_offer.filter(it => not @pinned.has(it)).sorted_by(it => -@total([it]))
+  @kept() + ranked[..min(ranked.size, @places - @pinned.size)]
+}
+
+// This tries every mix that keeps the pins.
+pub fn Plan.best_total(self) -> Int {
+  var mixes: List<List<Outing>> = [@kept()]
+  for outing in @on_offer {
+    with_room = mixes.filter(mix => mix.size < @places)
+    mixes.append(with_room.map(mix => mix + [outing]))
+  }
+
+  mixes.map(mix => @total(mix)).max() else 0
+}
+
+pub fn Plan.kept(self) -> List<Outing> { @chosen.filter(outing => @pinned.has(outing)) }
+
+pub fn Plan.toggle_pin(edit self, outing: Outing) {
+  @pinned = @on_offer.filter(it => @pinned.has(it) != (it == outing))
+}
+
 // Whoever gets an outing leaves the selection.
 pub fn Plan.choose(edit self, outings: [Outing]) {
   @chosen = outings
