@@ -23,6 +23,25 @@ test "each change can be undone and redone, by button or by key" {
   expect total(tab) == "74" and tab.is_disabled("Redo")
 }
 
+test "a press that changes nothing isn't a step, and a real change ends what could be redone" {
+  tab = open_tab("/")
+  tab.click("Steam railway")
+  tab.click("Undo")
+  tab.click("Change Steam railway")
+  tab.click("Save")
+  expect tab.is_disabled("Undo") and not tab.is_disabled("Redo")
+  tab.click("Pin West End matinée")
+  expect not tab.is_disabled("Undo") and tab.is_disabled("Redo")
+}
+
+test "Undo goes back a hundred changes" {
+  set_time_limit(120s)
+  tab = open_tab("/")
+  for _ in 0..101 { tab.press_in("Pin West End matinée", "enter") }
+  for _ in 0..100 { tab.press("control+z") }
+  expect tab.is_disabled("Undo") and tab.texts(css(".pinned h3")) == ["West End matinée"]
+}
+
 test "the season, its pins and its places last through a reload" {
   tab = open_tab("/")
   tab.click("Brass band in the park")
@@ -53,16 +72,15 @@ fn open_tab_that_missed_a_pin() -> BrowserTab {
 
 test "a press in a tab that's behind doesn't undo another tab's pin" {
   tab = open_tab_that_missed_a_pin()
-  tab.click(
-    each(
-      "Swap them",
-      "Best mix: use it",
-      "Clear the season",
-      "Take out Harcombe House gardens",
-      "Pin Harcombe House gardens",
-      "Undo",
-    )
+  control = each(
+    "Swap them",
+    "Best mix: use it",
+    "Clear the season",
+    "Take out Harcombe House gardens",
+    "Pin Harcombe House gardens",
+    "Undo",
   )
+  tab.press_in(control, "enter")
   expect tab.is_visible("The plan had changed in another tab, so that wasn’t done.")
   expect tab.is_disabled("Undo")
   tab.reload()
@@ -84,6 +102,9 @@ test "a saved plan that breaks a rule is refused" {
     (`"Alan Pryce"`, `"Ada Whitlock"`),
     (`"places":5`, `"places":1`),
     (`"pins":[]`, `"pins":[9]`),
+    (`"Barbara Nowak"`, `"Ada Whitlock"`),
+    (`"id":15,`, `"id":14,`),
+    (`"places":5,"outings":[{"id":0,`, `"places":5,"outings":[{"id":99,`),
   )
   tab = open_tab("/")
   tab.click("Brass band in the park")

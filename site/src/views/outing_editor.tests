@@ -29,6 +29,16 @@ test "a change to an outing in the season changes the total, and can be undone" 
   expect tab.texts(css(".headline strong")) == ["30"]
 }
 
+test "a pinned outing can be changed, and stays pinned" {
+  tab = open_tab("/")
+  tab.click("Pin West End matinée")
+  tab.click("Change West End matinée")
+  tab.type("Price in pounds", "10")
+  tab.click("Save")
+  expect tab.texts(css(".pinned h3, .pinned h3 + small"))
+    == ["West End matinée", "Wed · £10 · 800 m"]
+}
+
 test "a new outing starts out fitted to the selected people" {
   tab = open_tab("/")
   tab.click("9 whom nothing on offer suits")
