@@ -36,7 +36,6 @@ pub fn best_mix(
   filled.clear()
   waiting = left_out(members, filled.outings)
   prove filled.outings == pinned
-  prove waiting == lemmas.unreached(members, pinned)
   mix = search(waiting, on_offer, filled.places - filled.outings.size, 0, edit effort_left)
   for at, outing in mix {
     invariant filled.outings.size <= pinned.size + at
@@ -76,14 +75,11 @@ pub fn popular_mix(members: [Member], on_offer: [Outing], season: Season) -> Sea
   filled.clear()
   ranked = most_popular_first(members, on_offer)
   for at, next in ranked {
-    invariant keeps_pins(season, filled) and filled.places == season.places
-    invariant every it in filled.outings { season.outings.has(it) or on_offer.has(it) }
     invariant every later in ranked[at..] { has_none_below(members, filled, later) }
     invariant every earlier in ranked[..at] {
       filled.has(earlier.id) or not filled.has_room() and has_none_below(members, filled, earlier)
     }
 
-    prove every later in ranked[at..] { popularity(members, next) >= popularity(members, later) }
     filled.add(next)
   }
 

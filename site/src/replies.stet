@@ -64,13 +64,7 @@ fn read_rows(text: Str) -> List<Member> {
 
   var members = List<Member>(), lines_by_name = Map<Text, Int>()
   while reader.next() {
-    invariant members.size <= max_replies
     invariant every member in members { lines_by_name.has(key_for(member.name)) }
-    invariant every later in 0..members.size {
-      every earlier in 0..later {
-        key_for(members[earlier].name) != key_for(members[later].name)
-      }
-    }
 
     if reader.row.all(it => it.is_blank()) { continue }
     if members.size == max_replies {

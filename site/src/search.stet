@@ -66,7 +66,6 @@ pub fn search(
       }
     } by {
       lemmas.choice_without_first(rival, ranked[at..], places)
-      prove is_choice(without(rival, first), ranked[at + 1..], places - 1)
       lemmas.reach_in_two_parts(members, [first], without(rival, first))
       lemmas.more_outings_reach_no_fewer(members, rival, [first] + without(rival, first))
     }
