@@ -168,7 +168,28 @@ fn checked_suggestion(tab: BrowserTab, plan: Plan, kind: Str) -> Move? {
 
 fn expect_advice_to_match(tab: BrowserTab, plan: Plan) {
   expect_reasons_to_match(tab, plan)
-  for kind in ["addition", "swap"] { _ = checked_suggestion(tab, plan, kind) }
+  offers = [checked_suggestion(tab, plan, "addition"), checked_suggestion(tab, plan, "swap")]
+  if offers.all(offer => offer is none) {
+    expect tab.texts(css(".no-offer")) == [why_nothing_is_suggested(plan)]
+  } else {
+    expect tab.count(css(".no-offer")) == 0
+  }
+}
+
+fn why_nothing_is_suggested(plan: Plan) -> Text {
+  if plan.left_out().is_empty() { return "There’s nobody left to include." }
+  people = if plan.selected.is_empty() { plan.left_out() } else { plan.selected }
+  if going(people, plan.on_offer).is_empty() {
+    return "None of the outings on offer suits them. Changing a day, a price or a walk might."
+  }
+
+  expect plan.chosen.size == plan.places
+  pins = if plan.pinned.is_empty() { "" } else { "with these pins " }
+  if plan.selected.is_empty() {
+    "The season is full, and {pins}no single swap reaches more people."
+  } else {
+    "The season is full, and {pins}no swap that includes them raises the total."
+  }
 }
 
 test "in any club, the reasons and both suggestions follow whoever is selected" {
