@@ -27,36 +27,64 @@ It's written in Stet, whose pages are experimental. It has only been tried in Ch
 
 ## The rules, and what's proved
 
-These are proved for any members and outings. The files are in site/src.
+These are proved for any members and outings. The files are in site/src. A proof is about what's
+worked out or saved. None says what's drawn, or that nothing panics.
 
 - **A member is reached only by an outing that they want, can afford, are free for and can manage
   on foot,** and any such outing reaches them (reach.stet).
-- **Each member counts once.** The total is the number of members with at least one such outing
-  (reach.stet). No two members have exactly the same name, which is checked whenever replies are
-  opened or a saved plan is read (club.stet).
+- **Each member counts once.** The total is the number of members with at least one such outing, and
+  everyone else is left out (reach.stet). No two members have exactly the same name (club.stet).
 - **A suggested swap always reaches more people, and keeps every pinned outing.** It changes only
   the two outings that it names. A suggested addition also reaches more people and keeps the pins.
-  If people are selected, a suggestion reaches at least one of them. If nobody is, no other single
-  swap or addition does better, and one is suggested whenever one would help (advice.stet).
+  If people are selected, a suggestion reaches at least one of them (advice.stet).
+- **No other single swap or addition beats the suggested one,** and one is suggested whenever one
+  would do all that. The best reaches the most of the selected people, then the most members, and
+  then takes the fewest people's only outing away. Who gains and who loses is exact (advice.stet).
+- **No press on the page takes a pinned outing out of the season.** Only a pin button can unpin it,
+  and only the outing form can change it. This covers any control that's added later. It leaves out
+  Undo, Redo, Start again and another tab's saves, which bring a whole plan with its own pins. Start
+  again always asks first (app.stet).
 - **A bar's figure is just what adding that outing would add to the total,** and a ticket's "with no
   other" is just what taking it out would cost (bars.stet).
 - **No other way of filling the unpinned places reaches more people than the best mix**
   (mixes.stet, search.stet). The search has a limit on its work, which a large club with dozens of
   outings can reach. The page then says "Best mix found", and there may be a better one.
-- **Everyone who's left out has a reason, and no reason is made up.** A day, a price or a walk only
-  counts if it's in the way of an outing that they want (barriers.stet).
-- **A season never has more outings than places, or the same one twice.** Removing, swapping,
-  clearing, deleting and both mixes leave a pinned outing in (season.stet, club.stet, mixes.stet).
+- **The most popular mix** only passes over an outing if its places have all gone to pins, or to
+  outings with at least as many fans (mixes.stet).
+- **Everyone who's left out has a reason, and no reason is made up.** That holds for the people who
+  are counted beside each reason, and for what's listed against one person and one outing. A day, a
+  price or a walk only counts if it's in the way of an outing that they want. The top interest and
+  the best day are those that the most of them share (barriers.stet).
+- **The form's hint is the smallest cut in the price or the walk that brings someone in,** and there
+  is one whenever such a cut would help (tailoring.stet).
+- **A season never has more outings than places, or the same one twice** (season.stet).
+- **New replies take the place of all the old ones, and leave the outings and the season alone.**
+  Adding, changing or deleting an outing leaves the others, and the replies, alone (club.stet). A
+  file that's accepted gives from 1 to 1,000 members, with no name twice (replies.stet).
+
+## What's checked as it runs
+
+- Whenever the season is replaced, as by a suggestion or a mix, the club checks that the pinned
+  outings are all there, unchanged, and that every outing is on offer. If not, the press fails and
+  nothing changes. The proof about presses rests on this check. It's proved that every suggestion,
+  mix and way to make room passes it, for the plan that it was worked out from.
+- Names are checked for repeats whenever replies are opened. A saved plan is checked against the
+  rules for a club and a season whenever it's read, and isn't used if it breaks one.
 
 ## What's only tested
 
-- All that's drawn, and that each control calls the right rule. Page tests read the figures back.
-  They compare the made-up club's with answers that were worked out separately, and random clubs'
-  with a plain model.
-- That a suggestion for selected people reaches as many of them as it can, and how ties are settled.
-- The most popular mix, the form's hints, the first draft of a new outing, and the wording of reasons.
-- Reading and writing CSV, including the refusal of a name that's repeated in another case or spacing.
-- Saving, undo, and two tabs at once. If two tabs save in the same instant, the later one wins.
+- All that's drawn, and that each control gives the right rule the right people and outings. That
+  includes passing the selection to the suggestions, and a pin button naming its own outing. Page
+  tests compare the made-up club's figures with answers that were worked out separately. On random
+  clubs they press bars, pins, people, reasons, suggestions and mixes, and compare the figures,
+  reasons and suggestions with a plain model after each press (views/plain_plan.tests).
+- That the search for the best mix finishes within its limit for the made-up club.
+- The first draft of a new outing, the form's figures, and the wording and amounts in a reason.
+- That each row of a CSV file becomes a member with just what it says, up to a file of 1,000 on the
+  page, and that a download reads back. So is what counts as the same name: case, spacing and marks
+  that can't be seen make no difference.
+- Saving, undo, and two tabs at once, including that the plan whose pins are kept is the latest one.
+  If two tabs save in the same instant, the later one wins.
 
 ## Where the brief was silent
 
@@ -69,6 +97,10 @@ These are proved for any members and outings. The files are in site/src.
   lose out.
 - Clicking an outing into a full season lists every way to make room, including any that would lower
   the total. Those are choices and not suggestions, and each shows its gain or loss.
+- A pin keeps an outing in the season, and doesn't stop the secretary from changing its details.
+- A tab that missed another's save catches up at the next change. If that was a change to the season
+  or a pin, Undo, Redo or Start again, it isn't made, and the page says so. A form or a file is
+  saved on top of the newer plan.
 - The bars stay in order of popularity, so that none moves from under the pointer.
 - A file may have up to 1,000 replies. One with any fault is refused whole, with the line, since a
   skipped row would leave someone out unseen. Two members who share a name need to be told apart in it.

@@ -13,6 +13,7 @@ pub type Club {
   claim has_distinct_ids(@outings)
   // allow(slow-guard): a season has at most ten outings.
   claim every outing in @season.outings { @outings.has(outing) }
+  // These hold for every way of changing a club, including any that's added later.
   claim every method except [set_members] { @members == old @members }
   claim every method except [offer, save_outing, delete_outing] { @outings == old @outings }
   claim every method {

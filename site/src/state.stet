@@ -115,7 +115,7 @@ fn replace_club(make_change: fn(edit Club)) {
   settle()
 }
 
-// A frozen tab isn't told of saves, so this takes in any that it missed, and says if there were any.
+// A frozen tab isn't told of saves. This takes in any that it missed, and says if there were some.
 fn catch_up() -> ignorable Bool {
   shown = copy @saved.value
   @saved.read_again()
@@ -127,7 +127,10 @@ fn catch_up() -> ignorable Bool {
 // A press that was chosen from figures that are out of date might not do what they promised.
 fn confirm_up_to_date() -> Bool {
   was_behind = catch_up()
-  if was_behind { toasts.show("The plan had changed in another tab, so that wasn’t done.") }
+  if was_behind {
+    toasts.show("The plan had changed in another tab, so that wasn’t done.")
+  }
+
   not was_behind
 }
 
