@@ -37,9 +37,9 @@ worked out or saved. None says what's drawn, or that nothing panics.
 - **A suggested swap always reaches more people, and keeps every pinned outing.** It changes only
   the two outings that it names. A suggested addition also reaches more people and keeps the pins.
   If people are selected, a suggestion reaches at least one of them (advice.stet).
-- **No other single swap or addition beats the suggested one,** and one is suggested whenever one
-  would do all that. The best reaches the most of the selected people, then the most members, and
-  then takes the fewest people's only outing away. Who gains and who loses is exact (advice.stet).
+- **Of the swaps that would do that, the best is suggested,** and likewise of the additions. The best
+  reaches the most of the selected people, then the most members, and then takes the fewest people's
+  only outing away. The lists of who gains and who loses are exact (advice.stet).
 - **No press on the page takes a pinned outing out of the season.** Only a pin button can unpin it,
   and only the outing form can change it. This covers any control that's added later. It leaves out
   Undo, Redo, Start again and another tab's saves, which bring a whole plan with its own pins. Start
