@@ -59,6 +59,11 @@ test "a space or a mark that can't be seen doesn't make a second member" {
     .ends_with("has already replied on line 2, and can only count once.")
 }
 
+test "a phone's apostrophe doesn't make a second member" {
+  expect complaint("{headings}Pat O'Neil,Art,Mon,5,5\nPat O’Neil,Art,Mon,5,5")
+    == "On line 3, Pat O’Neil has already replied on line 2, and can only count once."
+}
+
 test "a fault in a row is named with its line" {
   for (row, reason) in [
     (" ,Art,Mon,5,5", "there’s no name"),
