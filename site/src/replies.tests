@@ -1,4 +1,5 @@
 import ./tiny_club { ann, dot, members }
+import ./typists { respelled }
 
 const headings = "Name,Interests,Free days,Budget,Longest walk\n"
 
@@ -62,6 +63,21 @@ test "a space or a mark that can't be seen doesn't make a second member" {
 test "a phone's apostrophe doesn't make a second member" {
   expect complaint("{headings}Pat O'Neil,Art,Mon,5,5\nPat O’Neil,Art,Mon,5,5")
     == "On line 3, Pat O’Neil has already replied on line 2, and can only count once."
+}
+
+test "two rows are the same member just when their names read the same" (
+  first_seed: Int,
+  second_seed: Int,
+) {
+  name = "Renée O'Neil-Lee"
+  other = each(name, "Renee O'Neil-Lee", "René O'Neil-Lee", "Renée O'Neil-Lee 2")
+  rows = [respelled(name, first_seed), respelled(other, second_seed)]
+  text = headings + rows.map(it => "{it},Art,Mon,5,5\n").join("")
+  if other == name {
+    expect complaint(text).ends_with("has already replied on line 2, and can only count once.")
+  } else {
+    expect read(text).size == 2
+  }
 }
 
 test "a fault in a row is named with its line" {

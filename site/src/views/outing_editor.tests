@@ -1,4 +1,6 @@
 import test_tabs { BrowserTab, css, open_tab }
+import ../sample { sample_club }
+import ../typists { respelled }
 
 with test_tabs
 
@@ -71,6 +73,15 @@ test "a name that looks like another outing's, or like no name, can't be saved" 
   tab.click("Add an outing of your own")
   tab.type("Name", each("Village players' comedy", "Steam  railway", "\u{200b}"))
   expect tab.is_disabled("Put it on offer")
+}
+
+test "no outing's name can be used again, however it's spelled" {
+  tab = open_tab("/")
+  tab.click("Add an outing of your own")
+  for seed, outing in sample_club.outings {
+    tab.type("Name", respelled(outing.name, seed))
+    expect tab.is_disabled("Put it on offer") and tab.is_visible("Another outing has that name.")
+  }
 }
 
 test "a form that's cancelled changes nothing, and starts afresh" {
