@@ -81,8 +81,9 @@ worked out or saved. None says what's drawn, or that nothing panics.
 - That the search for the best mix finishes within its limit for the made-up club.
 - The first draft of a new outing, the form's figures, and the wording and amounts in a reason.
 - That each row of a CSV file becomes a member with just what it says, up to a file of 1,000 on the
-  page, and that a download reads back. So is what counts as the same name: case, spacing and marks
-  that can't be seen make no difference.
+  page, and that a download reads back. So is what counts as the same name, for a member or an
+  outing: case, spacing, the style of an apostrophe or a hyphen, and marks that can't be seen make no
+  difference.
 - Saving, undo, and two tabs at once, including that the plan whose pins are kept is the latest one.
   If two tabs save in the same instant, the later one wins.
 

@@ -2,6 +2,7 @@
 import csv
 import unicode
 import ./reach { Interest, Member, Metres, Pounds, Price, Weekday }
+import ./spelling { evenly_spaced, key_for }
 
 // Every member is drawn, and the suggestions are worked out again at each click.
 pub const max_replies = 1000
@@ -84,14 +85,8 @@ fn read_rows(text: Str) -> List<Member> {
   members
 }
 
-// Names that are pasted from e-mails and web pages bring odd spaces, and marks that can't be seen.
-fn key_for(name: Str) -> Text {
-  visible = unicode.split_where(name, unicode.is_default_ignorable).join("")
-  unicode.name_key(unicode.words(visible).join(" "))
-}
-
 fn read_member(row: csv.Reader) -> Member {
-  name = unicode.words(csv.unescape_formula(cell(row, :member))).join(" ")
+  name = evenly_spaced(csv.unescape_formula(cell(row, :member)))
   if key_for(name).is_empty() { refuse(row, "there’s no name") }
   (budget, walk) = (cell(row, :budget), cell(row, :walk))
   Member {

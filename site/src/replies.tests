@@ -55,7 +55,13 @@ test "a second reply from the same member is refused, however it's spelled" {
 }
 
 test "a space or a mark that can't be seen doesn't make a second member" {
-  again = each("Ann\u{a0}Lee", "Ann \u{2009}Lee", "Ann Lee\u{200b}", "A\u{ad}nn \u{200b} Lee")
+  again = each(
+    "Ann\u{a0}Lee",
+    "Ann \u{2009}Lee",
+    "Ann Lee\u{200b}",
+    "A\u{ad}nn \u{200b} Lee",
+    "An\u{feff}n Lee",
+  )
   expect complaint("{headings}Ann Lee,Art,Mon,5,5\n{again},Art,Mon,5,5")
     .ends_with("has already replied on line 2, and can only count once.")
 }

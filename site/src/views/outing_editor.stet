@@ -4,6 +4,7 @@ import unicode
 import widgets/dialog
 import widgets/toasts
 import ../reach { Interest, Member, Metres, Outing, Price, Weekday, left_out, popularity }
+import ../spelling { key_for }
 import ../state
 import ../tailoring { cheaper, made_for, shorter }
 import ../words
@@ -42,11 +43,11 @@ pub view OutingEditor(start: Outing, on.close) {
     none
   }
 
-  live is_name_taken = state.on_offer.any(other => {
-    other.id != start.id and unicode.name_key(other.name) == unicode.name_key(@name)
-  })
+  live name_key = key_for(@name)
+  live is_name_taken =
+    state.on_offer.any(other => { other.id != start.id and key_for(other.name) == @name_key })
 
-  live can_save = @draft is some(draft) and not draft.name.is_empty() and not @is_name_taken
+  live can_save = @draft is not none and not @name_key.is_empty() and not @is_name_taken
 
   // These are the people who'd have nothing without this outing.
   live waiting = left_out(state.members, state.season.others(start.id))
