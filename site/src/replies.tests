@@ -19,6 +19,10 @@ test "replies are read as people write them" {
   expect read("Name;Interests;Free days;Budget;Longest walk\rDot;Music,Food;Fri;10;200\r") == [dot]
 }
 
+test "a no-break space between two interests is a space" {
+  expect read("{headings}Dot,Music\u{a0}Food,Fri,10,200") == [dot]
+}
+
 test "a member may have no interests and no free days" {
   expect read("{headings}Ann,,,40,3000") == [Member { ..ann, interests: [], free_days: [] }]
 }
