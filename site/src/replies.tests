@@ -23,6 +23,11 @@ test "a no-break space between two interests is a space" {
   expect read("{headings}Dot,Music\u{a0}Food,Fri,10,200") == [dot]
 }
 
+test "a file gives the same reply, however its headings and answers are spelled" (seed: Int) {
+  text = "Interests,Free days,Budget,Longest walk,Name\nMusic Food,Fri,£ 10,200 "
+  expect read("{respelled(text, seed)}m,Dot") == [dot]
+}
+
 test "a member may have no interests and no free days" {
   expect read("{headings}Ann,,,40,3000") == [Member { ..ann, interests: [], free_days: [] }]
 }
