@@ -1,8 +1,7 @@
 // The members' replies as a CSV file, such as a spreadsheet saves.
 import csv
-import unicode
 import ./reach { Interest, Member, Metres, Pounds, Price, Weekday }
-import ./spelling { evenly_spaced, key_for }
+import ./spelling { as_seen, evenly_spaced, key_for }
 
 // Every member is drawn, and the suggestions are worked out again at each click.
 pub const max_replies = 1000
@@ -58,7 +57,7 @@ fn read_rows(text: Str) -> List<Member> {
   separator = csv.guess_separator(text)
   repaired = csv.repair(text, separator)
   var reader = csv.named_reader(repaired, separator)
-  reader.rename_columns(name => unicode.name_key(name))
+  reader.rename_columns(name => key_for(name))
   if Column.all.first_where(it => not reader.names.has(it.heading.lower_ascii())) is some(missing) {
     fail Unreadable { message: "The first line has no “{missing.heading}” column." }
   }
@@ -129,8 +128,10 @@ fn parse_metres(text: Str) -> Metres? {
   Metres.of(try (text.strip_suffix("m") else text).trim().to_int())
 }
 
+// A name keeps its unseen marks, since in some scripts they decide how the letters are joined.
 fn cell(row: csv.Reader, column: Column) -> Text {
-  unicode.trim(row.get(column.heading.lower_ascii()) else panic("the headings were checked"))
+  text = row.get(column.heading.lower_ascii()) else panic("the headings were checked")
+  if column == :member { evenly_spaced(text) } else { as_seen(text) }
 }
 
 // The items in a cell may be separated by spaces, commas or semicolons.

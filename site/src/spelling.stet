@@ -16,7 +16,7 @@ pub fn evenly_spaced(text: Str) -> Text {
 }
 
 // The same, without whatever can't be seen.
-fn as_seen(text: Str) -> Text {
+pub fn as_seen(text: Str) -> Text {
   evenly_spaced(unicode.split_where(evenly_spaced(text), is_unseen).join(""))
 }
 
