@@ -117,3 +117,12 @@ test "two tabs that add an outing at the same time keep both" {
   second.click("Put it on offer")
   expect first.count(css(".bar")) == 18 and second.count(css(".bar")) == 18
 }
+
+test "a form stays open when another tab deletes its outing" {
+  (first, second) = (open_tab("/"), open_tab("/"))
+  first.click("Change Steam railway")
+  first.type("Name", "Diesel railway")
+  second.click("Change Steam railway")
+  second.click("Delete")
+  expect first.count(css("dialog")) == 1 and first.value("Name") == "Diesel railway"
+}
