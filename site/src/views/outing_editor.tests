@@ -1,8 +1,11 @@
 import test_tabs { BrowserTab, css, open_tab }
 import ../sample { sample_club }
 import ../typists { respelled }
+import ./other_tab { Elsewhere, club_after, save_elsewhere }
 
 with test_tabs
+
+const railway = sample_club.outings[13]
 
 fn forecast(tab: BrowserTab) -> Text { tab.texts(css(".forecast b")).join(" | ") }
 
@@ -125,4 +128,12 @@ test "a form stays open when another tab deletes its outing" {
   second.click("Change Steam railway")
   second.click("Delete")
   expect first.count(css("dialog")) == 1 and first.value("Name") == "Diesel railway"
+}
+
+test "whatever another tab does, an open form keeps what's typed in it" {
+  tab = open_tab("/")
+  tab.click(each("Change Steam railway", "Add an outing of your own", "Plan a new outing for them"))
+  tab.type("Name", "Diesel railway")
+  save_elsewhere(tab, club_after(each(Elsewhere.all), railway))
+  expect tab.count(css("dialog")) == 1 and tab.value("Name") == "Diesel railway"
 }
