@@ -3,6 +3,7 @@ import ./comparison { Comparison }
 import ./crowd { Crowd }
 import ./headline { Headline, RunningTotal }
 import ./outing_bars { OutingBars }
+import ./outing_editor { OutingEditor }
 import ./reasons { Reasons }
 import ./suggestions { Suggestions }
 import ./tickets { Tickets }
@@ -20,4 +21,5 @@ pub view Dashboard() {
     </div>
   </div>
   <RunningTotal/>
+  <OutingEditor/>
 }

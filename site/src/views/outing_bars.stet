@@ -6,7 +6,7 @@ import ../state
 import ../words
 import ./full_season { FullSeason }
 import ./interest_icon { InterestIcon }
-import ./outing_editor { NewOutingButton, OutingEditor }
+import ./outing_editor { NewOutingButton }
 import ./preview_button { PreviewButton }
 
 pub view OutingBars() {
@@ -34,7 +34,6 @@ pub view OutingBars() {
 
 view BarRow(bar: Bar, longest: Int) {
   var is_making_room = false
-  var is_editing = false
   live outing = bar.outing
   live is_chosen = state.season.has(@outing.id)
   live filled = if @is_chosen { bar.fans } else { bar.only_here }
@@ -94,13 +93,10 @@ view BarRow(bar: Bar, longest: Int) {
       class="ghost icon small change"
       aria-label="Change {@outing.name}"
       data-tip="Change the day, price or walk"
-      on.click={@is_editing = true}
+      on.click={outing_editor.open(@outing)}
     >
       <Icon name={icons.pencil}/>
     </button>
-    if @is_editing {
-      <OutingEditor key={@outing.id} start={@outing} on.close={@is_editing = false}/>
-    }
     if @is_making_room {
       <FullSeason incoming={@outing} on.close={@is_making_room = false}/>
     }

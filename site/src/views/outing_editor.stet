@@ -12,17 +12,24 @@ import ../words
 // No outing that's on offer has this id.
 const draft_id = -1
 
+// The outing that the form is open on. It's kept apart from the rows and the suggestions, since
+// another tab's save can take those away while the form is being filled in.
+var opened: Outing? = none
+
+pub fn open(outing: Outing) { @opened = outing }
+
 // Opens the form on an outing that's fitted to the selected people, or to everyone left out.
 pub view NewOutingButton(children: view(), ...button) {
-  var start: Outing? = none
+  <button ... on.click={open(made_for(state.in_question, draft_id))}>children()</button>
+}
 
-  <button ... on.click={@start = made_for(state.in_question, draft_id)}>children()</button>
-  if @start is some(start) {
-    <OutingEditor key={start.id} start={start} on.close={@start = none}/>
+pub view OutingEditor() {
+  if @opened is some(start) {
+    <OutingForm key={start.id} start={start} on.close={@opened = none}/>
   }
 }
 
-pub view OutingEditor(start: Outing, on.close) {
+view OutingForm(start: Outing, on.close) {
   var name = start.name
   var interest = start.interest
   var day = start.day
@@ -64,6 +71,11 @@ pub view OutingEditor(start: Outing, on.close) {
       state.revise(outing)
     }
 
+    on.close()
+  }
+
+  fn delete() {
+    state.delete_outing(start.id)
     on.close()
   }
 
@@ -117,7 +129,7 @@ pub view OutingEditor(start: Outing, on.close) {
       </div>
       <Forecast draft={@draft} waiting={@waiting}/>
       <footer>
-        if not @is_new { <DeleteButton id={start.id}/> }
+        if not @is_new { <DeleteButton id={start.id} on.delete={delete()}/> }
         <button type="button" on.click={on.close()}>"Cancel"</button>
         <button class="primary" disabled={not @can_save}>
           if @is_new { "Put it on offer" } else { "Save" }
@@ -157,16 +169,10 @@ view Hint(amount: Str, more: Int, on.accept) {
   </button>
 }
 
-// The form belongs to the outing's row, so it closes when that goes.
-view DeleteButton(id: Int) {
+view DeleteButton(id: Int, on.delete) {
   live is_pinned = state.season.is_pinned(id)
 
-  <button
-    type="button"
-    class="ghost delete"
-    disabled={@is_pinned}
-    on.click={state.delete_outing(id)}
-  >
+  <button type="button" class="ghost delete" disabled={@is_pinned} on.click={on.delete()}>
     <Icon name={icons.trash_2}/>
     if @is_pinned { "Unpin to delete" } else { "Delete" }
   </button>

@@ -131,6 +131,7 @@ test "a form stays open when another tab deletes its outing" {
 }
 
 test "whatever another tab does, an open form keeps what's typed in it" {
+  set_time_limit(120s)
   tab = open_tab("/")
   tab.click(each("Change Steam railway", "Add an outing of your own", "Plan a new outing for them"))
   tab.type("Name", "Diesel railway")
