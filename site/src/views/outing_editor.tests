@@ -138,3 +138,13 @@ test "whatever another tab does, an open form keeps what's typed in it" {
   save_elsewhere(tab, club_after(each(Elsewhere.all), railway))
   expect tab.count(css("dialog")) == 1 and tab.value("Name") == "Diesel railway"
 }
+
+test "a form that was already open doesn't put back the price that another tab changed" {
+  (first, second) = (open_tab("/"), open_tab("/"))
+  for tab in [first, second] { tab.click("Change Steam railway") }
+  second.type("Price in pounds", "12")
+  second.click("Save")
+  first.type("Walk in metres", "100")
+  first.click("Save")
+  expect second.texts(css(`[aria-label="Steam railway"] small`))[0].contains("£12")
+}
