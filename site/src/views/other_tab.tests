@@ -1,12 +1,11 @@
 // What another tab may do to the plan, for tests of what this tab has open at the time.
 import json
-import test_tabs { BrowserTab }
+import test_tabs { BrowserTab, open_blank_tab }
 import ../club { Club }
 import ../reach { Outing }
-import ../sample { sample_club }
-import ../season { Season }
+import ../tiny_club { ann, castle, lunch, members, outings, roses, season_of }
 
-// Each of these but the last is done to one outing.
+// Each of these but the last is done to the tiny club's lunch.
 pub type Elsewhere =
   | renamed
   | given_another_interest
@@ -18,30 +17,41 @@ pub type Elsewhere =
   | pinned
   | left_nobody_out
 
-// The made-up club after that change. The outing isn't in its season to begin with.
-pub fn club_after(change: Elsewhere, outing: Outing) -> Club {
-  var members = copy sample_club.members, season = copy sample_club.season
-  now = outing_after(change, outing)
-  on_offer = sample_club.outings.filter_map(it => if it == outing { now } else { some(it) })
-  if change is :chosen | :pinned { season.add(outing) }
-  if change == :pinned { season.toggle_pin(outing.id) }
-  if change == :left_nobody_out { members.retain(member => member.name == "Alan Pryce") }
-  Club(members, on_offer, season)
+pub fn open_tiny_club() -> BrowserTab {
+  tab = open_blank_tab()
+  save_elsewhere(tab, Club(members, outings, season_of(2, [roses, castle])))
+  tab.visit("/")
+  tab
 }
 
-pub fn outing_after(change: Elsewhere, outing: Outing) -> Outing? {
+pub fn club_after(change: Elsewhere) -> Club {
+  on_offer = outings.filter_map(it => if it == lunch { lunch_after(change) } else { some(it) })
+  season = match change {
+    :chosen => season_of(2, [roses, lunch])
+    :pinned => season_of(2, [roses, lunch], pinned: [lunch])
+    else => season_of(2, [roses, castle])
+  }
+
+  Club(if change == :left_nobody_out { [ann] } else { members }, on_offer, season)
+}
+
+pub fn lunch_after(change: Elsewhere) -> Outing? {
   match change {
-    :renamed => Outing { ..outing, name: "Picnic" }
-    :given_another_interest => Outing { ..outing, interest: :food }
-    :moved_to_another_day => Outing { ..outing, day: :monday }
-    :repriced => Outing { ..outing, price: 1 }
-    :given_another_walk => Outing { ..outing, walk: 1 }
+    :renamed => Outing { ..lunch, name: "Picnic" }
+    :given_another_interest => Outing { ..lunch, interest: :boats }
+    :moved_to_another_day => Outing { ..lunch, day: :monday }
+    :repriced => Outing { ..lunch, price: 1 }
+    :given_another_walk => Outing { ..lunch, walk: 1 }
     :deleted => none
-    :chosen | :pinned | :left_nobody_out => copy outing
+    :chosen | :pinned | :left_nobody_out => lunch
   }
 }
 
 // A tab that's frozen doesn't hear of the save.
 pub fn save_elsewhere(tab: BrowserTab, club: Club, is_heard: Bool = true) {
   tab.store(:local, "club", json.encode(club), is_heard: is_heard)
+}
+
+pub fn saved_club(tab: BrowserTab) -> Club {
+  json.try_decode<Club>(tab.stored(:local, "club") else "") else panic("a club was saved")
 }

@@ -1,11 +1,13 @@
 import test_tabs { BrowserTab, css, open_tab }
+import ../reach { Outing }
 import ../sample { sample_club }
+import ../tiny_club { band, castle, lunch, roses }
 import ../typists { respelled }
-import ./other_tab { Elsewhere, club_after, save_elsewhere }
+import ./other_tab {
+  Elsewhere, club_after, lunch_after, open_tiny_club, save_elsewhere, saved_club,
+}
 
 with test_tabs
-
-const railway = sample_club.outings[13]
 
 fn forecast(tab: BrowserTab) -> Text { tab.texts(css(".forecast b")).join(" | ") }
 
@@ -131,12 +133,11 @@ test "a form stays open when another tab deletes its outing" {
 }
 
 test "whatever another tab does, an open form keeps what's typed in it" {
-  set_time_limit(120s)
-  tab = open_tab("/")
-  tab.click(each("Change Steam railway", "Add an outing of your own", "Plan a new outing for them"))
-  tab.type("Name", "Diesel railway")
-  save_elsewhere(tab, club_after(each(Elsewhere.all), railway))
-  expect tab.count(css("dialog")) == 1 and tab.value("Name") == "Diesel railway"
+  tab = open_tiny_club()
+  tab.click(each("Change Lunch", "Add an outing of your own", "Plan a new outing for them"))
+  tab.type("Name", "Quiz")
+  save_elsewhere(tab, club_after(each(Elsewhere.all)))
+  expect tab.count(css("dialog")) == 1 and tab.value("Name") == "Quiz"
 }
 
 test "a form that was already open doesn't put back the price that another tab changed" {
@@ -147,4 +148,66 @@ test "a form that was already open doesn't put back the price that another tab c
   first.type("Walk in metres", "100")
   first.click("Save")
   expect second.texts(css(`[aria-label="Steam railway"] small`))[0].contains("£12")
+}
+
+type Field = name | interest | day | price | walk
+
+// Changes one field of the form, and returns `outing` with that change.
+fn fill_in(tab: BrowserTab, field: Field, outing: Outing) -> Outing {
+  match field {
+    :name => tab.type("Name", "Quiz")
+    :interest => tab.type("Interest", "games")
+    :day => tab.click(css(".days button", showing: "Wed"))
+    :price => tab.type("Price in pounds", "7")
+    :walk => tab.type("Walk in metres", "7")
+  }
+
+  match field {
+    :name => Outing { ..outing, name: "Quiz" }
+    :interest => Outing { ..outing, interest: :games }
+    :day => Outing { ..outing, day: :wednesday }
+    :price => Outing { ..outing, price: 7 }
+    :walk => Outing { ..outing, walk: 7 }
+  }
+}
+
+test "a form saves just what was typed, and first tells of any change to its outing" {
+  set_time_limit(120s)
+  change = each(Elsewhere.all)
+  (theirs, their_lunch) = (club_after(change), lunch_after(change))
+  tab = open_tiny_club()
+  tab.click("Change Lunch")
+  with_both = fill_in(tab, each(Field.all), their_lunch else lunch)
+  save_elsewhere(tab, theirs, is_heard: each(true, false))
+  tab.press_in(css("dialog .primary"), "enter")
+  if their_lunch != lunch {
+    expect saved_club(tab) == theirs and tab.has_text(css("dialog .alert"), "Another tab")
+    tab.press_in(css("dialog .primary"), "enter")
+  }
+
+  expect tab.count(css("dialog")) == 0
+  expect saved_club(tab).outings == [roses, castle, band, with_both]
+  expect saved_club(tab).season.pins == theirs.season.pins
+}
+
+test "a form only deletes the outing that it shows, and stays open if it can't" {
+  change = each(Elsewhere.all)
+  tab = open_tiny_club()
+  tab.click("Change Lunch")
+  save_elsewhere(tab, club_after(change), is_heard: each(true, false))
+  if not tab.is_disabled(css(".delete")) { tab.press_in(css(".delete"), "enter") }
+  if lunch_after(change) == lunch and change != :pinned {
+    expect saved_club(tab).outings == [roses, castle, band] and tab.count(css("dialog")) == 0
+  } else {
+    expect saved_club(tab) == club_after(change) and tab.count(css("dialog")) == 1
+  }
+}
+
+test "a form can't use a name that another tab has just given to an outing" {
+  tab = open_tiny_club()
+  tab.click(each("Change Band", "Add an outing of your own"))
+  tab.type("Name", "Picnic")
+  save_elsewhere(tab, club_after(:renamed), is_heard: each(true, false))
+  tab.press_in("Name", "enter")
+  expect saved_club(tab) == club_after(:renamed) and tab.is_visible("Another outing has that name.")
 }
