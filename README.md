@@ -68,6 +68,8 @@ worked out or saved. None says what's drawn, or that nothing panics.
   outings are all there, unchanged, and that every outing is on offer. If not, the press fails and
   nothing changes. The proof about presses rests on this check. It's proved that every suggestion,
   mix and way to make room passes it, for the plan that it was worked out from.
+- An outing is only changed or deleted if it's still just as its form had it. It's proved that no
+  other outing is touched. That the form passes the outing that it showed is only tested.
 - Names are checked for repeats whenever replies are opened. A saved plan is checked against the
   rules for a club and a season whenever it's read, and isn't used if it breaks one.
 
@@ -102,6 +104,9 @@ worked out or saved. None says what's drawn, or that nothing panics.
 - A tab that missed another's save catches up at the next change. If that was a change to the season
   or a pin, Undo, Redo or Start again, it isn't made, and the page says so. A form or a file is
   saved on top of the newer plan.
+- If another tab changes an outing while its form is open, Save or Delete first says so and does
+  nothing. The form takes in the new details, and keeps what was typed. If the outing was deleted,
+  the form offers to put it back as a new one.
 - The bars stay in order of popularity, so that none moves from under the pointer.
 - A file may have up to 1,000 replies. One with any fault is refused whole, with the line, since a
   skipped row would leave someone out unseen. Two members who share a name need to be told apart in it.

@@ -5,6 +5,7 @@ import widgets/tabs
 import widgets/toasts
 import widgets/tooltips
 import ./club { Club }
+import ./reach { Outing }
 import ./state
 import ./views/dashboard { Dashboard }
 import ./views/outing_editor
@@ -18,17 +19,18 @@ claim before state.save_step(was, now) {
     if was.season.is_pinned(outing.id) {
       now.season.has(outing.id)
         and (now.season.is_pinned(outing.id) or Club.toggle_pin(id: outing.id) called)
-        and (now.season.outings.has(outing) or was_edited(outing.id))
+        and (now.season.outings.has(outing) or was_edited(outing))
     }
   }
 }
 
-spec fn was_edited(id: Int) -> Bool {
-  any Club.save_outing(_, saved) returned _ { saved.id == id }
+spec fn was_edited(outing: Outing) -> Bool {
+  any Club.save_outing(_, seen, _) returned _ { seen == outing }
 }
 
 claim never uses Club.toggle_pin except [tickets.PinButton]
 claim never uses Club.save_outing except [outing_editor.OutingEditor]
+claim never uses Club.delete_outing except [outing_editor.OutingEditor]
 
 // The only other ways to change the plan are Undo, Redo and starting again, which asks first.
 claim never uses state.save_step except [state.change_club]

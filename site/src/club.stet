@@ -78,20 +78,18 @@ pub fn Club.unused_id(self) -> Int {
   (@outings.map(outing => outing.id).max() else 0) + 1
 }
 
-// Puts an outing on offer, or changes the one that has its id, in the season too.
-pub fn Club.save_outing(edit self, outing: Outing) {
+// Changes an outing, in the season too. It has to be just as the secretary has `seen` it, since the
+// same id may by now have other details, or be another outing's.
+pub fn Club.save_outing(edit self, seen: Outing, outing: Outing) {
+  require @outings.has(seen), outing.id == seen.id
   claim @outings.has(outing) and @season.pins == old @season.pins
-  claim every other in old @outings { other.id == outing.id or @outings.has(other) }
+  claim every other in old @outings { other == seen or @outings.has(other) }
   claim every other in @outings { other == outing or (old @outings).has(other) }
   claim @season.outings == swapped(old @season.outings, outing.id, outing)
   claim @season.places == old @season.places
 
-  if @outings.any(it => it.id == outing.id) {
-    @outings = @outings.map(it => if it.id == outing.id { outing } else { it })
-    @season.revise(outing)
-  } else {
-    @outings.push(outing)
-  }
+  @outings = @outings.map(it => if it.id == outing.id { outing } else { it })
+  @season.revise(outing)
 }
 
 // Puts an outing on offer under a new id, so that it takes no other's place.
@@ -102,19 +100,21 @@ pub fn Club.offer(edit self, outing: Outing) {
   @outings.push(Outing { ..outing, id: @unused_id() })
 }
 
-// A pinned outing stays.
-pub fn Club.delete_outing(edit self, id: Int) {
+// The outing has to be just as the secretary has `seen` it. A pinned one stays.
+pub fn Club.delete_outing(edit self, seen: Outing) {
+  require @outings.has(seen)
   claim keeps_pins(old @season, @season) and @season.places == old @season.places
-  claim if old @season.is_pinned(id) {
+  claim every other in old @outings { other == seen or @outings.has(other) }
+  claim if old @season.is_pinned(seen.id) {
     identical(self, old self)
   } else {
-    @outings == (old @outings).filter(outing => outing.id != id)
-      and @season.outings == old @season.others(id)
+    @outings == (old @outings).filter(outing => outing.id != seen.id)
+      and @season.outings == old @season.others(seen.id)
   }
 
-  if @season.is_pinned(id) { return }
-  @season.remove(id)
-  @outings.retain(outing => outing.id != id)
+  if @season.is_pinned(seen.id) { return }
+  @season.remove(seen.id)
+  @outings.retain(outing => outing.id != seen.id)
 }
 
 // The outings and the season stay, and reach whom they now can.

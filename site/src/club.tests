@@ -7,7 +7,7 @@ fn pinned_club() -> Club {
 test "a change to an outing reaches the season, and keeps its pin" {
   var club = pinned_club()
   moved = Outing { ..band, day: :monday }
-  club.save_outing(moved)
+  club.save_outing(band, moved)
   expect club.outings == [roses, castle, moved, lunch]
   expect club.season.outings == [roses, moved] and club.season.is_pinned(band.id)
 }
@@ -15,14 +15,14 @@ test "a change to an outing reaches the season, and keeps its pin" {
 test "a new outing goes on offer, and not into the season" {
   var club = pinned_club()
   picnic = Outing { ..lunch, id: club.unused_id(), name: "Picnic" }
-  club.save_outing(picnic)
+  club.offer(picnic)
   expect club.outings == outings + [picnic] and club.season.outings == [roses, band]
 }
 
 test "a deleted outing leaves the season, unless it's pinned" {
   var club = pinned_club()
-  club.delete_outing(roses.id)
-  club.delete_outing(band.id)
+  club.delete_outing(roses)
+  club.delete_outing(band)
   expect club.outings == [castle, band, lunch] and club.season.outings == [band]
 }
 

@@ -55,9 +55,10 @@ pub fn adopt(season: Season) { change_season(it => it = season) }
 // The id is chosen now, since another tab may have added an outing while the form was open.
 pub fn offer(outing: Outing) { change_club(club => club.offer(outing)) }
 
-pub fn revise(outing: Outing) { change_club(club => club.save_outing(outing)) }
+// These two panic, and change nothing, unless the outing is on offer just as it was `seen`.
+pub fn revise(seen: Outing, outing: Outing) { change_club(club => club.save_outing(seen, outing)) }
 
-pub fn delete_outing(id: Int) { change_club(club => club.delete_outing(id)) }
+pub fn delete_outing(seen: Outing) { change_club(club => club.delete_outing(seen)) }
 
 pub fn set_members(members: [Member]) { change_club(club => club.set_members(members)) }
 
@@ -116,7 +117,7 @@ fn replace_club(make_change: fn(edit Club)) {
 }
 
 // A frozen tab isn't told of saves. This takes in any that it missed, and says if there were some.
-fn catch_up() -> ignorable Bool {
+pub fn catch_up() -> ignorable Bool {
   shown = copy @saved.value
   @saved.read_again()
   if @saved.value == shown { return false }

@@ -36,10 +36,14 @@ view OutingForm(start: Outing, on.close) {
   var price: Price? = start.price
   var walk: Metres? = start.walk
 
+  // The outing as it was before anything was typed, and what another tab has done to it since.
+  var seen = start
+  var news: Text? = none
+
   // This is none while the price or the walk is blank or mistyped.
   live draft = if @price is some(price) and @walk is some(walk) {
     some(Outing {
-      id: start.id,
+      id: @seen.id,
       name: unicode.trim(@name),
       interest: @interest,
       day: @day,
@@ -52,30 +56,58 @@ view OutingForm(start: Outing, on.close) {
 
   live name_key = key_for(@name)
   live is_name_taken =
-    state.on_offer.any(other => { other.id != start.id and key_for(other.name) == @name_key })
+    state.on_offer.any(other => { other.id != @seen.id and key_for(other.name) == @name_key })
 
   live can_save = @draft is not none and not @name_key.is_empty() and not @is_name_taken
 
   // These are the people who'd have nothing without this outing.
-  live waiting = left_out(state.members, state.season.others(start.id))
-  live is_new = start.id == draft_id
+  live waiting = left_out(state.members, state.season.others(@seen.id))
+  live is_new = @seen.id == draft_id
   live title = if @is_new { "A new outing" } else { "Change this outing" }
 
+  // If another tab has changed or deleted the outing, this says so in the form, and returns false.
+  fn confirm_as_seen() -> Bool {
+    state.catch_up()
+    if @is_new or state.on_offer.has(@seen) { return true }
+    if state.on_offer.first_where(outing => outing.id == @seen.id) is some(latest) {
+      take_in(latest)
+      @news = "Another tab has changed this to {latest.name} ({latest.interest.label} · "
+        + "{words.particulars(latest)}). The form now has that, with what you typed. Check it, and "
+        + "try again."
+    } else {
+      @seen.id = draft_id
+      @news = "Another tab has deleted this outing. You can put it on offer again."
+    }
+
+    false
+  }
+
+  // A field that has been changed here stays as it was typed.
+  fn take_in(latest: Outing) {
+    if @name == @seen.name { @name = latest.name }
+    if @interest == @seen.interest { @interest = latest.interest }
+    if @day == @seen.day { @day = latest.day }
+    if @price == @seen.price { @price = latest.price }
+    if @walk == @seen.walk { @walk = latest.walk }
+    @seen = latest
+  }
+
   fn save() {
+    if not confirm_as_seen() or not @can_save { return }
     outing = @draft else return
-    if not @can_save { return }
     if @is_new {
       state.offer(outing)
       toasts.show("{outing.name} is on offer. Click its bar to put it in the season.")
     } else {
-      state.revise(outing)
+      state.revise(@seen, outing)
     }
 
     on.close()
   }
 
   fn delete() {
-    state.delete_outing(start.id)
+    if not confirm_as_seen() or state.season.is_pinned(@seen.id) { return }
+    state.delete_outing(@seen)
     on.close()
   }
 
@@ -128,8 +160,9 @@ view OutingForm(start: Outing, on.close) {
         </div>
       </div>
       <Forecast draft={@draft} waiting={@waiting}/>
+      if @news is some(news) { <p class="alert warning" role="alert">{news}</p> }
       <footer>
-        if not @is_new { <DeleteButton id={start.id} on.delete={delete()}/> }
+        if not @is_new { <DeleteButton id={@seen.id} on.delete={delete()}/> }
         <button type="button" on.click={on.close()}>"Cancel"</button>
         <button class="primary" disabled={not @can_save}>
           if @is_new { "Put it on offer" } else { "Save" }
