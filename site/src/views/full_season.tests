@@ -34,3 +34,11 @@ test "the outing can be left out, or given a new place" {
   tab.click(css(".way:last-child"))
   expect tab.is_visible("4 places") and tab.texts(css(".headline strong")) == ["61"]
 }
+
+test "the question goes once another tab has put the outing in" {
+  first = open_full_season()
+  second = open_tab("/")
+  for tab in [first, second] { tab.click("Steam railway") }
+  second.click(css(".way:last-child"))
+  expect first.count(css("dialog")) == 0
+}
