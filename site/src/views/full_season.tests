@@ -1,4 +1,5 @@
 import test_tabs { BrowserTab, css, open_tab }
+import ./other_tab { Elsewhere, club_after, open_tiny_club, save_elsewhere }
 
 with test_tabs
 
@@ -41,4 +42,17 @@ test "the question goes once another tab has put the outing in" {
   for tab in [first, second] { tab.click("Steam railway") }
   second.click(css(".way:last-child"))
   expect first.count(css("dialog")) == 0
+}
+
+test "whatever another tab does, the question is only asked while there's room to be made" {
+  change = each(Elsewhere.all)
+  tab = open_tiny_club()
+  tab.press_in("Lunch", "enter")
+  save_elsewhere(tab, club_after(change))
+  is_settled = change is :deleted | :chosen | :pinned | :made_room
+  expect tab.count(css(".way")) == if is_settled { 0 } else { 3 }
+
+  // A question that has gone doesn't come back by itself.
+  save_elsewhere(tab, club_after(:repriced))
+  expect tab.count(css("dialog")) == if is_settled { 0 } else { 1 }
 }

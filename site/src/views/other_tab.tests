@@ -5,7 +5,7 @@ import ../club { Club }
 import ../reach { Outing }
 import ../tiny_club { ann, castle, lunch, members, outings, roses, season_of }
 
-// Each of these but the last is done to the tiny club's lunch.
+// Each of these but the last two is done to the tiny club's lunch.
 pub type Elsewhere =
   | renamed
   | given_another_interest
@@ -15,6 +15,7 @@ pub type Elsewhere =
   | deleted
   | chosen
   | pinned
+  | made_room
   | left_nobody_out
 
 pub fn open_tiny_club() -> BrowserTab {
@@ -29,6 +30,7 @@ pub fn club_after(change: Elsewhere) -> Club {
   season = match change {
     :chosen => season_of(2, [roses, lunch])
     :pinned => season_of(2, [roses, lunch], pinned: [lunch])
+    :made_room => season_of(2, [roses])
     else => season_of(2, [roses, castle])
   }
 
@@ -43,7 +45,7 @@ pub fn lunch_after(change: Elsewhere) -> Outing? {
     :repriced => Outing { ..lunch, price: 1 }
     :given_another_walk => Outing { ..lunch, walk: 1 }
     :deleted => none
-    :chosen | :pinned | :left_nobody_out => lunch
+    :chosen | :pinned | :made_room | :left_nobody_out => lunch
   }
 }
 
