@@ -8,6 +8,13 @@ pub view FullSeason(incoming: Outing, on.close) {
   live swaps =
     swaps_for(incoming, state.season).sorted_by(it => -reach(state.members, it.season.outings))
 
+  // Another tab may settle the question while it's being asked.
+  task close_when_settled {
+    run while state.season.has_room() or state.season.has(incoming.id)
+
+    on.close()
+  }
+
   <dialog.Dialog class="full" aria-label="The season is full" on.close={on.close()}>
     <h2>"The season is full"</h2>
     <p>"How would you like to make room for " <b>{incoming.name}</b> "?"</p>

@@ -98,7 +98,7 @@ view BarRow(bar: Bar, longest: Int) {
       <Icon name={icons.pencil}/>
     </button>
     if @is_making_room {
-      <FullSeason incoming={@outing} on.close={@is_making_room = false}/>
+      <FullSeason key={@outing.id} incoming={@outing} on.close={@is_making_room = false}/>
     }
   </li>
 }
