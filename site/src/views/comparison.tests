@@ -69,3 +69,11 @@ test "a preview doesn't outlast the season that it was for" {
   tab.press("control+z")
   expect tab.texts(css(".previewed")) == [""] and totals(tab) == "30 30 74"
 }
+
+test "a preview doesn't outlast the suggestion that it was for" {
+  tab = open_tab("/")
+  tab.hover("Add it")
+  tab.press_in("Ada Whitlock", "enter")
+  tab.hover(css("h1"))
+  expect tab.count(css(".offer")) == 0 and tab.texts(css(".previewed")) == [""]
+}
