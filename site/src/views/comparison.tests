@@ -77,3 +77,19 @@ test "a preview doesn't outlast the suggestion that it was for" {
   tab.hover(css("h1"))
   expect tab.count(css(".offer")) == 0 and tab.texts(css(".previewed")) == [""]
 }
+
+test "after any key, a preview is either gone or what its button would now give" {
+  set_time_limit(120s)
+  tab = open_tab("/")
+  button = each("Add it", "Swap them", "Steam railway", "Best mix: use it")
+  tab.hover(button)
+  key_target =
+    each("Barbara Nowak", "Costs too much: select these 29", "Pin West End matinée", "Replies")
+  tab.press_in(key_target, "enter")
+  tab.press_in("Plan the season", "enter")
+  shown = tab.texts(css(".previewed"))
+  tab.hover(css("h1"))
+  expect tab.texts(css(".previewed")) == [""]
+  tab.hover(button)
+  expect shown == [""] or shown == tab.texts(css(".previewed"))
+}
