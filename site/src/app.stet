@@ -77,7 +77,10 @@ view Page() {
         aria-label="Screens"
         items={Screen.all}
         selected={@screen}
-        on.select={@screen = value}
+        on.select={
+          @screen = value
+          state.end_preview()
+        }
       >
         view label(screen) { {screen.label} }
       </tabs.Tabs>

@@ -71,9 +71,14 @@ pub fn step_back() { replace_club(club => @history.undo(edit club)) }
 
 pub fn step_forward() { replace_club(club => @history.redo(edit club)) }
 
-pub fn select(people: [Member]) { @selected_names = Set.of(people.map(member => member.name)) }
+// These two end any preview, since the suggestions follow the selection.
+pub fn select(people: [Member]) {
+  end_preview()
+  @selected_names = Set.of(people.map(member => member.name))
+}
 
 pub fn toggle_selected(name: Str) {
+  end_preview()
   if @selected_names.has(name) {
     @selected_names.swap_remove(name)
   } else {
