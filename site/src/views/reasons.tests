@@ -70,3 +70,10 @@ test "the arrow keys move among those left out, and Escape clears the selection"
   tab.press("escape")
   expect title(tab) == "What stops the 66 left out"
 }
+
+test "after a reason is pressed, Tab goes on among the reasons" {
+  tab = open_tab("/")
+  tab.press_in("Costs too much: select these 29", "enter")
+  tab.press("tab")
+  expect tab.is_focused("Not free that day: select these 15")
+}
