@@ -149,3 +149,21 @@ test "a phone keeps the total in sight beside the lowest bar" {
   expect tab.texts(css(".running-total")) == ["34 of 96 reached"]
   expect 0.0 < tab.bounding_box(css(".running-total")).y < 800.0
 }
+
+test "a press leaves the keyboard in the part of the page where it was" {
+  (part, control) = each(
+    (".headline", "9 whom nothing on offer suits"),
+    (".comparison", "Best mix: use it"),
+    (".tickets", "Pin West End matinée"),
+    (".tickets", "Take out West End matinée"),
+    (".outings", "Steam railway"),
+    (".crowd", "select them all"),
+    (".crowd", "Barbara Nowak"),
+    (".reasons", "Nothing appeals: select these 30"),
+    (".suggestions", "Add it"),
+    (".suggestions", "Swap them"),
+  )
+  tab = open_tab("/")
+  tab.press_in(control, "enter")
+  expect tab.count(css("{part}:focus, {part} :focus")) == 1
+}
