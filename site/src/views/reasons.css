@@ -1,3 +1,4 @@
+.reasons { outline: none }
 .reasons h2 { overflow-wrap: anywhere }
 .note { margin: 0; font-size: 0.87rem; color: var(--muted-foreground) }
 .note b { color: var(--foreground) }

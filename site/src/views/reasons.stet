@@ -13,7 +13,7 @@ table drawing(barrier: Barrier) -> icons.Drawing {
 }
 
 pub view Reasons() {
-  <section class="panel reasons" id="reasons" aria-label="What stops them">
+  <section class="panel reasons" id="reasons" aria-label="What stops them" tabindex="-1">
     if state.left_out.is_empty() {
       <h2>"Nothing stops anyone"</h2>
       <p class="note">"Every member has an outing that they want and can manage."</p>
