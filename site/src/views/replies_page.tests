@@ -115,3 +115,15 @@ test "the largest file is opened whole, counted and saved" {
   expect tab.texts(css(".crowd .count")) == ["800", "200"]
   expect tab.texts(css(".barrier b")) == ["0", "0", "200", "0"]
 }
+
+test "two files that are dropped together are refused" {
+  tab = open_replies()
+  tab.add_file("spring.csv", "text/csv", three_replies.bytes)
+  tab.add_file("late.csv", "text/csv", three_replies.replace("Ann", "Dot").bytes)
+  tab.drop_files(css(".replies"), ["spring.csv", "late.csv"])
+  wait(1s)
+  expect tab.texts(css(".replies h2, .replies .alert")) == [
+    "96 replies",
+    "Those 2 files weren’t opened. Put all the replies in one file, and try again.",
+  ]
+}
