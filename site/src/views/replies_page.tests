@@ -127,3 +127,21 @@ test "two files that are dropped together are refused" {
     "Those 2 files weren’t opened. Put all the replies in one file, and try again.",
   ]
 }
+
+test "every member who's dropped on the page is counted, or else nothing changes and it says why" {
+  (file_count, rows_each) = (each(1, 2, 3), each(1, 2))
+  tab = open_replies()
+  names = List.filled_by(file_count, file => "batch{file}.csv")
+  for name in names {
+    rows = List.filled_by(rows_each, i => "Member {i} of {name},Art,Mon,5,5\n").join("")
+    tab.add_file(name, "text/csv", "Name,Interests,Free days,Budget,Longest walk\n{rows}".bytes)
+  }
+
+  tab.drop_files(css(".replies"), names.map(name => name[..]))
+  wait(1s)
+  if file_count > 1 and tab.count(css(".replies .alert")) == 1 {
+    expect tab.is_visible("96 replies") and tab.is_disabled("Undo")
+  } else {
+    expect tab.count(css("tbody tr")) == file_count * rows_each
+  }
+}
