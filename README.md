@@ -109,7 +109,8 @@ worked out or saved. None says what's drawn, or that nothing panics.
   the form offers to put it back as a new one.
 - The bars stay in order of popularity, so that none moves from under the pointer.
 - A file may have up to 1,000 replies. One with any fault is refused whole, with the line, since a
-  skipped row would leave someone out unseen. Two members who share a name need to be told apart in it.
+  skipped row would leave someone out unseen. So are several files that are dropped together. Two
+  members who share a name need to be told apart in the file.
 
 ## The code
 

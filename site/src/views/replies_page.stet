@@ -21,6 +21,12 @@ pub view RepliesPage() {
   action open(files: List<File>) {
     restart if running
 
+    if files.size > 1 {
+      @problem = "Those {files.size} files weren’t opened. "
+        + "Put all the replies in one file, and try again."
+      return
+    }
+
     file = files.first() else return
     members = await read_file(file) catch e {
       @problem = "{Files.name(file)} wasn’t opened. {e.message}"
