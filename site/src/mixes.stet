@@ -88,6 +88,9 @@ pub fn popular_mix(members: [Member], on_offer: [Outing], season: Season) -> Sea
 
 // This is all of a season that the mixes depend on.
 pub fn only_pins(take season: Season) -> Season {
+  claim result.places == old season.places and result.pins == old season.pins
+  claim result.outings == old season.outings.filter(outing => season.is_pinned(outing.id))
+
   season.clear()
   season
 }

@@ -31,6 +31,14 @@ pub spec fn keeps_pins(before: Season, after: Season) -> Bool {
   }
 }
 
+// This would catch a slip in the wording of `keeps_pins`, which many claims rest on.
+pub proof fn no_pinned_outing_is_lost(before: Season, after: Season) {
+  require keeps_pins(before, after)
+  claim every outing in before.outings {
+    if before.is_pinned(outing.id) { after.outings.has(outing) and after.is_pinned(outing.id) }
+  }
+}
+
 pub spec fn swapped(outings: [Outing], outgoing_id: Int, incoming: Outing) -> [Outing] {
   outings.map(outing => if outing.id == outgoing_id { incoming } else { outing })
 }

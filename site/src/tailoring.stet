@@ -4,15 +4,15 @@ import ./reach { Interest, Member, Outing, Weekday, popularity, suits }
 // The smallest cut in price that would bring in someone else.
 pub fn cheaper(outing: Outing, waiting: [Member]) -> Outing? {
   claim if result is some(it) {
-    it.price < outing.price and popularity(waiting, it) > popularity(waiting, outing)
+    it == Outing { ..outing, price: it.price }
+      and it.price < outing.price
+      and popularity(waiting, it) > popularity(waiting, outing)
   }
 
   // No smaller cut would do, and there's a hint whenever a cut would help.
   claim every member in waiting {
     if suits(Outing { ..outing, price: 0 }, member) and not suits(outing, member) {
-      result is some(it)
-        and it.price >= member.budget
-        and it == Outing { ..outing, price: it.price }
+      result is some(it) and it.price >= member.budget
     }
   }
 
@@ -25,14 +25,14 @@ pub fn cheaper(outing: Outing, waiting: [Member]) -> Outing? {
 // The smallest cut in the walk that would bring in someone else.
 pub fn shorter(outing: Outing, waiting: [Member]) -> Outing? {
   claim if result is some(it) {
-    it.walk < outing.walk and popularity(waiting, it) > popularity(waiting, outing)
+    it == Outing { ..outing, walk: it.walk }
+      and it.walk < outing.walk
+      and popularity(waiting, it) > popularity(waiting, outing)
   }
 
   claim every member in waiting {
     if suits(Outing { ..outing, walk: 0 }, member) and not suits(outing, member) {
-      result is some(it)
-        and it.walk >= member.longest_walk
-        and it == Outing { ..outing, walk: it.walk }
+      result is some(it) and it.walk >= member.longest_walk
     }
   }
 
