@@ -25,6 +25,23 @@ It's written in Stet, whose pages are experimental. It has only been tried in Ch
     stet prove          # proves the claims
     stet release        # writes the site to site/dist
 
+## Questions for the owner
+
+- **Should a very short walk in a file be queried?** Walks are in metres, so "2" or "2m" is two
+  metres, even if the member meant two miles. They're then left out, as "Too far to walk".
+- **Should Delete and opening a file ask first?** Undo takes either back, but not after a reload or a
+  change in another tab. Download saves only the replies, so the outings and the season have no copy
+  outside this browser.
+- **Should a saved plan that can't be read be offered back?** The page warns, and shows the made-up
+  club. The next change moves the old text to a spare key in the browser, which no control opens.
+- **Is it all right for a suggested swap to take someone's only outing away?** It may today, if the
+  total rises, and the page says so. Forbidding it would leave fewer swaps to suggest.
+- **Should near matches be queried?** "Pat Lee" and "Patricia Lee", or "Smith-Jones" and "Smith
+  Jones", are two members, and count twice if they're one person.
+- **Does it matter that two tabs can save at once?** If they do so within a few milliseconds, one
+  change is lost with no notice. The browser has no lock for this, so it would take a different way
+  of saving the plan.
+
 ## The rules, and what's proved
 
 These are proved for any members and outings. The files are in site/src. A proof is about what's
@@ -55,12 +72,13 @@ worked out or saved. None says what's drawn, or that nothing panics.
   are counted beside each reason, and for what's listed against one person and one outing. A day, a
   price or a walk only counts if it's in the way of an outing that they want. The top interest and
   the best day are those that the most of them share (barriers.stet).
-- **The form's hint is the smallest cut in the price or the walk that brings someone in,** and there
-  is one whenever such a cut would help (tailoring.stet).
+- **The form's hint is the smallest cut in the price or the walk that brings someone in.** It changes
+  nothing else, and there is one whenever such a cut would help (tailoring.stet).
 - **A season never has more outings than places, or the same one twice** (season.stet).
 - **New replies take the place of all the old ones, and leave the outings and the season alone.**
   Adding, changing or deleting an outing leaves the others, and the replies, alone (club.stet). A
-  file that's accepted gives from 1 to 1,000 members, with no name twice (replies.stet).
+  file that's accepted gives from 1 to 1,000 members, with no name twice (replies.stet). What counts
+  as the same name is only tested.
 
 ## What's checked as it runs
 
@@ -86,8 +104,9 @@ worked out or saved. None says what's drawn, or that nothing panics.
   page, and that a download reads back. So is what counts as the same name, for a member or an
   outing: case, spacing, the style of an apostrophe or a hyphen, and marks that can't be seen make no
   difference.
-- Saving, undo, and two tabs at once, including that the plan whose pins are kept is the latest one.
-  If two tabs save in the same instant, the later one wins.
+- Saving, undo, and two tabs at once, including that the plan whose pins are kept is the latest one,
+  and that an open form keeps its typing and the other tab's changes.
+- That no two outings are given the same name, which the form checks.
 
 ## Where the brief was silent
 
