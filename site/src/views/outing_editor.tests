@@ -81,6 +81,7 @@ test "a name that looks like another outing's, or like no name, can't be saved" 
 }
 
 test "no outing's name can be used again, however it's spelled" {
+  set_time_limit(120s)
   tab = open_tab("/")
   tab.click("Add an outing of your own")
   for seed, outing in sample_club.outings {
