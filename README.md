@@ -29,18 +29,6 @@ It's written in Stet, whose pages are experimental. It has only been tried in Ch
 
 - **Should a very short walk in a file be queried?** Walks are in metres, so "2" or "2m" is two
   metres, even if the member meant two miles. They're then left out, as "Too far to walk".
-- **Should Delete and opening a file ask first?** Undo takes either back, but not after a reload or a
-  change in another tab. Download saves only the replies, so the outings and the season have no copy
-  outside this browser.
-- **Should a saved plan that can't be read be offered back?** The page warns, and shows the made-up
-  club. The next change moves the old text to a spare key in the browser, which no control opens.
-- **Is it all right for a suggested swap to take someone's only outing away?** It may today, if the
-  total rises, and the page says so. Forbidding it would leave fewer swaps to suggest.
-- **Should near matches be queried?** "Pat Lee" and "Patricia Lee", or "Smith-Jones" and "Smith
-  Jones", are two members, and count twice if they're one person.
-- **Does it matter that two tabs can save at once?** If they do so within a few milliseconds, one
-  change is lost with no notice. The browser has no lock for this, so it would take a different way
-  of saving the plan.
 
 ## The rules, and what's proved
 
@@ -114,12 +102,15 @@ worked out or saved. None says what's drawn, or that nothing panics.
   from Monday to Friday.
 - A budget is for each outing, and not for the season. A price or a walk that's exactly at someone's
   limit is fine. Outings fall on different dates, and have room for everyone.
-- A swap may take one person's only outing away to bring in more people. The page says so, and names
-  them if there are three or fewer. Between equal swaps it picks the one where the fewest
-  lose out.
+- A suggested swap may take someone's only outing away, so long as the total rises. The page says
+  so, and names them if there are three or fewer. Between equal swaps it picks the one where the
+  fewest lose out.
 - Clicking an outing into a full season lists every way to make room, including any that would lower
   the total. Those are choices and not suggestions, and each shows its gain or loss.
 - A pin keeps an outing in the season, and doesn't stop the secretary from changing its details.
+- Delete and opening a file don't ask first, since Undo takes either back.
+- A saved plan that can't be read isn't offered back. The page warns, and shows the made-up club.
+- Two tabs that save within a few milliseconds of each other may lose a change, with no notice.
 - A tab that missed another's save catches up at the next change. If that was a change to the season
   or a pin, Undo, Redo or Start again, it isn't made, and the page says so. A form or a file is
   saved on top of the newer plan.
@@ -130,6 +121,7 @@ worked out or saved. None says what's drawn, or that nothing panics.
 - A file may have up to 1,000 replies. One with any fault is refused whole, with the line, since a
   skipped row would leave someone out unseen. So are several files that are dropped together. Two
   members who share a name need to be told apart in the file.
+- Near matches of names aren't queried, so "Pat Lee" and "Patricia Lee" are two members.
 
 ## The code
 
