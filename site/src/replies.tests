@@ -127,3 +127,12 @@ test "no text makes the reader panic" (text: Text) {
   _ = complaint(text)
   _ = complaint("{headings}{text}")
 }
+
+test "a walk of two miles isn't taken for two metres" {
+  expect complaint("{headings}Ann Lee,Theatre,Wed,48,2m").starts_with("On line 2, “2m”")
+}
+
+test "a walk may be in miles or km, or have a comma as the page writes it" {
+  (written, metres) = each(("2 miles", 3218), ("2 km", 2000), ("1,250 m", 1250))
+  expect read("{headings}Ann Lee,Theatre,Wed,48,\"{written}\"")[0].longest_walk == metres
+}
