@@ -2,6 +2,7 @@
 import csv
 import ./reach { Interest, Member, Metres, Pounds, Price, Weekday }
 import ./spelling { as_seen, evenly_spaced, key_for }
+import ./walks
 
 // Every member is drawn, and the suggestions are worked out again at each click.
 pub const max_replies = 1000
@@ -45,7 +46,7 @@ pub fn write(members: [Member]) -> Text {
       member.interests.map(interest => interest.label).join(" "),
       member.free_days.map(day => day.short).join(" "),
       "{member.budget}",
-      "{member.longest_walk}",
+      walks.write(member.longest_walk),
     ])
   }
 
@@ -87,14 +88,13 @@ fn read_rows(text: Str) -> List<Member> {
 fn read_member(row: csv.Reader) -> Member {
   name = evenly_spaced(csv.unescape_formula(cell(row, :member)))
   if key_for(name).is_empty() { refuse(row, "there’s no name") }
-  (budget, walk) = (cell(row, :budget), cell(row, :walk))
+  budget = cell(row, :budget)
   Member {
     name,
     interests: read_interests(row),
     free_days: read_days(row),
     budget: parse_price(budget) else refuse(row, "“{budget}” isn’t a budget, such as 12.50"),
-    longest_walk: parse_metres(walk)
-      else refuse(row, "“{walk}” isn’t a walk in metres, such as 800"),
+    longest_walk: read_walk(row),
   }
 }
 
@@ -114,6 +114,11 @@ fn read_days(row: csv.Reader) -> List<Weekday> {
   Weekday.all.filter(day => named.has(day))
 }
 
+fn read_walk(row: csv.Reader) -> Metres {
+  walk = cell(row, :walk)
+  walks.read(walk) catch _ { refuse(row, "“{walk}” isn’t a walk in metres, such as 800") }
+}
+
 // Three letters or more will do, as in "Tue", "Tues" or "Tuesday".
 fn parse_day(word: Str) -> Weekday? {
   if word.size < 3 { return none }
@@ -122,10 +127,6 @@ fn parse_day(word: Str) -> Weekday? {
 
 fn parse_price(text: Str) -> Price? {
   Price.of(try Pounds.read((text.strip_prefix("£") else text).trim()))
-}
-
-fn parse_metres(text: Str) -> Metres? {
-  Metres.of(try (text.strip_suffix("m") else text).trim().to_int())
 }
 
 // A name keeps its unseen marks, since in some scripts they decide how the letters are joined.
