@@ -25,11 +25,6 @@ It's written in Stet, whose pages are experimental. It has only been tried in Ch
     stet prove          # proves the claims
     stet release        # writes the site to site/dist
 
-## Questions for the owner
-
-- **Should a very short walk in a file be queried?** Walks are in metres, so "2" or "2m" is two
-  metres, even if the member meant two miles. They're then left out, as "Too far to walk".
-
 ## The rules, and what's proved
 
 These are proved for any members and outings. The files are in site/src. A proof is about what's
@@ -67,6 +62,10 @@ worked out or saved. None says what's drawn, or that nothing panics.
   Adding, changing or deleting an outing leaves the others, and the replies, alone (club.stet). A
   file that's accepted gives from 1 to 1,000 members, with no name twice (replies.stet). What counts
   as the same name is only tested.
+- **A walk that's read is never longer than what was written, nor a whole metre shorter,** and 1 to
+  19 is never taken for metres with no unit or just "m". **Any walk, written as Download writes it,
+  reads back the same** (walks.stet). These are about the text of one cell. Getting that into and out
+  of the file is only tested, and so is which other spellings are accepted or refused.
 
 ## What's checked as it runs
 
@@ -121,6 +120,12 @@ worked out or saved. None says what's drawn, or that nothing panics.
 - A file may have up to 1,000 replies. One with any fault is refused whole, with the line, since a
   skipped row would leave someone out unseen. So are several files that are dropped together. Two
   members who share a name need to be told apart in the file.
+- A walk in a file is a number with no sign, and may have a unit, in any case and after any space.
+  With no unit, "m", "metre" or "metres", it's whole metres, and may have commas between groups of
+  three digits. With "km", "mile" or "miles", it has no commas and up to three digits after a point,
+  and is rounded down to a metre. A mile is 1,609.344 m. The outing form takes plain metres.
+- A number from 1 to 19, with no unit or just "m", could be metres or miles, so its file is refused.
+  Download writes such a walk as "2 metres", and a saved plan that has one opens as it is.
 - Near matches of names aren't queried, so "Pat Lee" and "Patricia Lee" are two members.
 
 ## The code

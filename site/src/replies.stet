@@ -116,7 +116,12 @@ fn read_days(row: csv.Reader) -> List<Weekday> {
 
 fn read_walk(row: csv.Reader) -> Metres {
   walk = cell(row, :walk)
-  walks.read(walk) catch _ { refuse(row, "“{walk}” isn’t a walk in metres, such as 800") }
+  walks.read(walk) catch fault {
+    refuse(row, match fault {
+      :not_a_walk => "“{walk}” isn’t a walk, such as 800 m, 2.5 km or 2 miles"
+      :metres_or_miles => "“{walk}” could be metres or miles, so write metres, km or miles"
+    })
+  }
 }
 
 // Three letters or more will do, as in "Tue", "Tues" or "Tuesday".

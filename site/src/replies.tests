@@ -28,6 +28,11 @@ test "a file gives the same reply, however its headings and answers are spelled"
   expect read("{respelled(text, seed)}m,Dot") == [dot]
 }
 
+test "a walk's unit may be in any case, after any kind of space" (seed: Int) {
+  (unit, metres) = each((" metres", 2), (" km", 2000), (" miles", 3218))
+  expect read("{headings}Dot,,,10,2{respelled(unit, seed)}")[0].longest_walk == metres
+}
+
 test "a member may have no interests and no free days" {
   expect read("{headings}Ann,,,40,3000") == [Member { ..ann, interests: [], free_days: [] }]
 }
@@ -45,7 +50,8 @@ test "every row of a file becomes one member, with just what it says" (
   for i, reply in [first] + others {
     interests = reply.interests.map(it => it.name).join(";")
     days = reply.free_days.map(it => it.label).join(" ")
-    text.add("Member {i},{interests},{days},£{reply.budget},{reply.longest_walk}m\n")
+    unit = if 1 <= reply.longest_walk <= 19 { " metres" } else { "m" }
+    text.add("Member {i},{interests},{days},£{reply.budget},{reply.longest_walk}{unit}\n")
     expected.push(Member {
       ..reply,
       name: "Member {i}",
@@ -59,7 +65,7 @@ test "every row of a file becomes one member, with just what it says" (
 }
 
 test "a second reply from the same member is refused, however it's spelled" {
-  expect complaint("{headings}Ann Lee,Art,Mon,5,5\nBob,Art,Mon,5,5\n ann  LEE,Food,Fri,9,9")
+  expect complaint("{headings}Ann Lee,Art,Mon,5,50\nBob,Art,Mon,5,50\n ann  LEE,Food,Fri,9,90")
     == "On line 4, ann LEE has already replied on line 2, and can only count once."
 }
 
@@ -71,12 +77,12 @@ test "a space or a mark that can't be seen doesn't make a second member" {
     "A\u{ad}nn \u{200b} Lee",
     "An\u{feff}n Lee",
   )
-  expect complaint("{headings}Ann Lee,Art,Mon,5,5\n{again},Art,Mon,5,5")
+  expect complaint("{headings}Ann Lee,Art,Mon,5,50\n{again},Art,Mon,5,50")
     .ends_with("has already replied on line 2, and can only count once.")
 }
 
 test "a phone's apostrophe doesn't make a second member" {
-  expect complaint("{headings}Pat O'Neil,Art,Mon,5,5\nPat O’Neil,Art,Mon,5,5")
+  expect complaint("{headings}Pat O'Neil,Art,Mon,5,50\nPat O’Neil,Art,Mon,5,50")
     == "On line 3, Pat O’Neil has already replied on line 2, and can only count once."
 }
 
@@ -87,7 +93,7 @@ test "two rows are the same member just when their names read the same" (
   name = "Renée O'Neil-Lee"
   other = each(name, "Renee O'Neil-Lee", "René O'Neil-Lee", "Renée O'Neil-Lee 2")
   rows = [respelled(name, first_seed), respelled(other, second_seed)]
-  text = headings + rows.map(it => "{it},Art,Mon,5,5\n").join("")
+  text = headings + rows.map(it => "{it},Art,Mon,5,50\n").join("")
   if other == name {
     expect complaint(text).ends_with("has already replied on line 2, and can only count once.")
   } else {
@@ -97,14 +103,15 @@ test "two rows are the same member just when their names read the same" (
 
 test "a fault in a row is named with its line" {
   for (row, reason) in [
-    (" ,Art,Mon,5,5", "there’s no name"),
-    ("\u{200b},Art,Mon,5,5", "there’s no name"),
-    ("Ann,Golf,Mon,5,5", "“Golf” isn’t one of the interests"),
+    (" ,Art,Mon,5,50", "there’s no name"),
+    ("\u{200b},Art,Mon,5,50", "there’s no name"),
+    ("Ann,Golf,Mon,5,50", "“Golf” isn’t one of the interests"),
     ("Ann,Art,Sat,5,5", "“Sat” isn’t a day from Monday to Friday"),
     ("Ann,Art,T,5,5", "“T” isn’t a day from Monday to Friday"),
     ("Ann,Art,Mon,-5,5", "“-5” isn’t a budget, such as 12.50"),
     ("Ann,Art,Mon,,5", "“” isn’t a budget, such as 12.50"),
-    ("Ann,Art,Mon,5,2 km", "“2 km” isn’t a walk in metres, such as 800"),
+    ("Ann,Art,Mon,5,2 yards", "“2 yards” isn’t a walk, such as 800 m, 2.5 km or 2 miles"),
+    ("Ann,Art,Mon,5,5", "“5” could be metres or miles, so write metres, km or miles"),
   ] {
     expect complaint("{headings}{row}") == "On line 2, {reason}."
   }
@@ -118,9 +125,9 @@ test "a file that isn't a list of replies is refused" {
 }
 
 test "a thousand replies are read, and no more" {
-  rows = List.filled_by(1000, i => "Member {i},Art,Mon,5,5\n").join("")
+  rows = List.filled_by(1000, i => "Member {i},Art,Mon,5,50\n").join("")
   expect read("{headings}{rows}").size == 1000
-  expect complaint("{headings}{rows}Ann,Art,Mon,5,5") == "There are more than 1,000 replies in it."
+  expect complaint("{headings}{rows}Ann,Art,Mon,5,50") == "There are more than 1,000 replies in it."
 }
 
 test "no text makes the reader panic" (text: Text) {

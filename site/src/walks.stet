@@ -1,12 +1,15 @@
 // A member's longest walk, as it's written in a file of replies.
 import ./reach { Metres }
 
+// With no unit, or with just "m", a walk from 1 to this could be in metres or in miles.
+pub const max_unclear_walk = 19
+
 const numerals = ascii_set("0123456789,.")
 
 // A number of km or miles.
 type Amount = Decimal(3)
 
-pub type Fault = not_a_walk
+pub type Fault = not_a_walk | metres_or_miles
 
 spec fn number_in(text: Str) -> Str { text[..text.skip(0, numerals)] }
 
@@ -31,11 +34,54 @@ pub fn read(text: Str) -> Metres fails Fault {
   // Nobody is held to a few metres who may have meant miles.
   claim if succeeds and 1 <= result <= 19 { unit_in(text) != "" and unit_in(text) != "m" }
 
-  number = (text.strip_suffix("m") else text).trim().to_int() else fail Fault.not_a_walk
-  Metres.of(number) else fail Fault.not_a_walk
+  end = text.skip(0, numerals)
+  (number, unit) = (text[..end], text[end..].trim().lower_ascii())
+  found = match unit {
+    "" | "m" | "metre" | "metres" => whole_metres(number)
+    "km" => rounded_down(number, millimetres_each: 1_000_000)
+    "mile" | "miles" => rounded_down(number, millimetres_each: 1_609_344)
+    else => none
+  }
+
+  metres = found else fail Fault.not_a_walk
+  if needs_a_unit(metres) and unit is "" | "m" { fail Fault.metres_or_miles }
+  metres
 }
 
-pub fn write(metres: Metres) -> Text { "{metres}" }
+// Most walks are written as plain numbers, which a spreadsheet can sort.
+pub fn write(metres: Metres) -> Text {
+  if needs_a_unit(metres) { metres.with_noun("metre", "metres") } else { "{metres}" }
+}
 
 // No walk that the page holds is refused or changed when it's read from a download.
-pub proof fn reads_back(metres: Metres) { claim read(write(metres)) returns it and it == metres }
+pub proof fn reads_back(metres: Metres) {
+  claim read(write(metres)) returns it and it == metres
+
+  (digits, text) = ("{metres}", write(metres))
+  number_reads_back(metres, 0)
+  prove every c in digits.bytes { '0' <= c <= '9' }
+  prove text.skip(0, numerals) == digits.size
+  prove number_in(text) == digits
+  prove unit_in(text)
+    == if metres == 1 { "metre" } else if needs_a_unit(metres) { "metres" } else { "" }
+  prove digits.bytes.filter(c => c != ',') == digits.bytes
+  prove digits.parts(',').size == 1
+  prove whole_metres(digits) == some(metres)
+}
+
+fn needs_a_unit(metres: Metres) -> Bool { 1 <= metres <= max_unclear_walk }
+
+fn whole_metres(number: Str) -> Metres? {
+  groups = number.split(',').list()
+  is_in_threes = 1 <= groups[0].size <= 3 and groups[1..].all(group => group.size == 3)
+  if groups.size > 1 and not is_in_threes { return none }
+  number.bytes.filter(c => c != ',').parse_digits(10)
+}
+
+// Rounding down means that nobody is sent further than they said.
+fn rounded_down(number: Str, millimetres_each: Int) -> Metres? {
+  // `Amount.read` would allow a fourth digit if it were a zero.
+  if number.cut('.').1 is some(fraction) and fraction.size > 3 { return none }
+  thousandths = (try Amount.read(number)).units
+  Metres.of(try Int.of(i128(thousandths) * millimetres_each / 1_000_000))
+}

@@ -8,6 +8,7 @@ import ../reach { Interest, Member }
 import ../replies
 import ../sample { sample_club }
 import ../state
+import ../walks
 import ../words
 import ./replies_table { RepliesTable }
 
@@ -81,8 +82,14 @@ pub view RepliesPage() {
         <p>
           "Download these, change them in a spreadsheet, and save them as CSV. Each member has one "
           "line, with a name, interests, free days from Monday to Friday, a budget for one outing in "
-          "pounds, and a longest walk in metres. The interests are "
+          "pounds, and a longest walk. The interests are "
           "{words.listed(Interest.all.map(interest => Text(interest.name)))}."
+        </p>
+        <p>
+          "A walk is in whole metres, such as 800 or 1,250 m, or in km or miles with up to three "
+          "decimal places, such as 2.5 km or 2 miles. Those are rounded down to a metre. A number "
+          "from 1 to {walks.max_unclear_walk} needs “metres”, “km” or “miles” after it, since “2” or "
+          "“2m” could mean metres or miles."
         </p>
       </details>
       <RepliesTable/>

@@ -51,7 +51,7 @@ test "a file with a fault changes nothing, and says what's wrong" {
   tab = open_replies()
   for (bytes, reason) in [
     (
-      "{three_replies}\nann,Art,Mon,5,5".into_bytes(),
+      "{three_replies}\nann,Art,Mon,5,50".into_bytes(),
       "On line 5, ann has already replied on line 2, and can only count once.",
     ),
     (concat([three_replies, [u8(0xa3)]]), "Save it as “CSV UTF-8”, and try again."),
@@ -133,7 +133,7 @@ test "every member who's dropped on the page is counted, or else nothing changes
   tab = open_replies()
   names = List.filled_by(file_count, file => "batch{file}.csv")
   for name in names {
-    rows = List.filled_by(rows_each, i => "Member {i} of {name},Art,Mon,5,5\n").join("")
+    rows = List.filled_by(rows_each, i => "Member {i} of {name},Art,Mon,5,50\n").join("")
     tab.add_file(name, "text/csv", "Name,Interests,Free days,Budget,Longest walk\n{rows}".bytes)
   }
 
