@@ -1,4 +1,8 @@
-import test_tabs { BrowserTab, css, open_tab, wait }
+import test_tabs { BrowserTab, css, open_blank_tab, open_tab, wait }
+import ../club { Club }
+import ../reach { Member }
+import ../tiny_club { ann, outings, season_of }
+import ./other_tab { save_elsewhere, saved_club }
 
 with test_tabs
 
@@ -144,4 +148,90 @@ test "every member who's dropped on the page is counted, or else nothing changes
   } else {
     expect tab.count(css("tbody tr")) == file_count * rows_each
   }
+}
+
+// The matinée, at 800 m, is the only outing in the season that Ann wants.
+fn drop_ann(tab: BrowserTab, walk: Str) {
+  cell = if walk.has(',') { "\"{walk}\"" } else { Text(walk) }
+  drop(tab, "Name,Interests,Free days,Budget,Longest walk\nAnn Lee,Theatre,Wed,48,{cell}".bytes)
+}
+
+fn expect_refusal(tab: BrowserTab, walk: Str, reason: Str) {
+  drop_ann(tab, walk)
+  expect tab.texts(css(".replies h2, .replies .alert"))
+    == ["96 replies", "club.csv wasn’t opened. On line 2, “{walk}” {reason}."]
+}
+
+test "a walk that could be metres or miles has the file refused, and the help shown" {
+  tab = open_replies()
+  for walk in ["2m", "2", "1", "19 M"] {
+    expect_refusal(tab, walk, "could be metres or miles, so write metres, km or miles")
+  }
+
+  expect tab.has_text(css("details[open]"), "from 1 to 19 needs “metres”, “km” or “miles” after it")
+}
+
+test "a walk that's written in any other way has the file refused" {
+  tab = open_replies()
+  for walk in [
+    "1.5", "1.5 m", "1,25", "1,5 km", "1,250 km", "0.8001 km", "-1 km", "2 yards", "km",
+  ] {
+    expect_refusal(tab, walk, "isn’t a walk, such as 800 m, 2.5 km or 2 miles")
+  }
+}
+
+test "a walk of 800 m or more, in any unit, is enough for the matinée" {
+  tab = open_replies()
+  for (walk, shown) in [
+    ("2 miles", "3,218 m"),
+    ("1 Mile", "1,609 m"),
+    ("1,250 m", "1,250 m"),
+    ("2.5km", "2.5 km"),
+    ("1,250", "1,250 m"),
+    ("0.5 miles", "804 m"),
+    ("0.8 km", "800 m"),
+  ] {
+    drop_ann(tab, walk)
+    expect row(tab, 1)
+      == "Ann Lee | Theatre | Wed | £48 | {shown} | Has an outing | West End matinée"
+  }
+}
+
+test "a shorter walk, in any unit, leaves its member out as too far to walk" {
+  (walk, shown) = each(
+    ("0", "0 m"),
+    ("20", "20 m"),
+    ("20m", "20 m"),
+    ("2 metres", "2 m"),
+    ("0.497 miles", "799 m"),
+    ("0.799 km", "799 m"),
+  )
+  tab = open_replies()
+  drop_ann(tab, walk)
+  expect row(tab, 1) == "Ann Lee | Theatre | Wed | £48 | {shown} | Left out | "
+  tab.click("Plan the season")
+  expect tab.texts(css(".barrier b")) == ["0", "0", "0", "1"]
+}
+
+test "a walk of two metres is still two metres when its download is opened" {
+  tab = open_replies()
+  drop_ann(tab, "2 metres")
+  tab.click("Download")
+  drop(tab, three_replies.bytes)
+  drop(tab, tab.downloads()[0].body)
+  expect row(tab, 1) == "Ann Lee | Theatre | Wed | £48 | 2 m | Left out | "
+}
+
+test "a saved plan with short walks opens as it is, and so does its download" {
+  members =
+    List.filled_by(22, i => Member { ..ann, name: "Member {i.zero_pad(2)}", longest_walk: i })
+  tab = open_blank_tab()
+  save_elsewhere(tab, Club(members, outings, season_of(2, [])))
+  tab.visit("/")
+  tab.click("Replies")
+  expect tab.texts(css("tbody tr > :nth-child(5)")) == members.map(it => "{it.longest_walk} m")
+  tab.click("Download")
+  drop(tab, three_replies.bytes)
+  drop(tab, tab.downloads()[0].body)
+  expect saved_club(tab).members == members
 }
