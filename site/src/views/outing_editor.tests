@@ -212,3 +212,38 @@ test "a form can't use a name that another tab has just given to an outing" {
   tab.press_in("Name", "enter")
   expect saved_club(tab) == club_after(:renamed) and tab.is_visible("Another outing has that name.")
 }
+
+fn days(tab: BrowserTab) -> Text { tab.texts(css(".days button")).join(", ") }
+
+test "the days of an outing in the season show a loss where there is one" {
+  tab = open_tab("/")
+  tab.click("Best mix: use it")
+  tab.click("Change Walled garden by minibus")
+  expect days(tab) == "Mon 0, Tue +1, Wed −2, Thu −1, Fri +1"
+  tab.click("Wed −2")
+  expect days(tab) == "Mon 0, Tue +1, Wed −2, Thu −1, Fri +1"
+  tab.click("Save")
+  expect tab.texts(css(".headline strong")) == ["72"]
+}
+
+test "the days of an outing in the season follow what's typed" {
+  tab = open_tab("/")
+  tab.click("Change West End matinée")
+  expect days(tab) == "Mon 0, Tue 0, Wed 0, Thu +1, Fri −1"
+  tab.type("Price in pounds", "")
+  expect days(tab) == "Mon ?, Tue ?, Wed ?, Thu ?, Fri ?"
+  tab.type("Price in pounds", "12")
+  expect days(tab) == "Mon +4, Tue +2, Wed +1, Thu +3, Fri +2"
+  tab.click("Mon +4")
+  tab.click("Save")
+  expect tab.texts(css(".headline strong")) == ["34"]
+}
+
+test "the days of any other outing show the new people it would reach" {
+  tab = open_tab("/")
+  tab.click("Change Brass band in the park")
+  expect tab.texts(css("legend")) == ["Day, and the new people it would reach"]
+  expect days(tab) == "Mon +21, Tue +17, Wed +18, Thu +15, Fri +21"
+  tab.type("Price in pounds", "1000")
+  expect days(tab) == "Mon +0, Tue +0, Wed +0, Thu +0, Fri +0"
+}
