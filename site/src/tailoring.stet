@@ -1,5 +1,18 @@
 // Ways to fit an outing to the people who are waiting for one.
-import ./reach { Interest, Member, Outing, Weekday, popularity, suits }
+import ./reach { Interest, Member, Outing, Weekday, headcount, left_out, popularity, suits }
+import ./season { Season, swapped }
+
+// What saving an outing with these details would do to the season's total.
+pub fn change_in_total(members: [Member], season: Season, revised: Outing) -> Int {
+  // `Club.save_outing` claims to leave the season with just these outings.
+  spec saved = swapped(season.outings, revised.id, revised)
+  claim headcount(members, season.outings) + result == headcount(members, saved)
+
+  // Nothing is promised for leaving an outing as it is.
+  claim if season.outings.has(revised) { result == 0 }
+
+  popularity(left_out(members, season.others(revised.id)), revised)
+}
 
 // The smallest cut in price that would bring in someone else.
 pub fn cheaper(outing: Outing, waiting: [Member]) -> Outing? {

@@ -326,6 +326,45 @@ test "in any club, the whole dashboard agrees with a plain model after each pres
   }
 }
 
+test "in any club, each day in the form gives just what saving on it does to the total" {
+  set_time_limit(120s)
+  seed = u8(each(0..8))
+  club = random_club(seed, members: 25, outings: 7, places: 3)
+  tab = open_club(club)
+  var plan = Plan { members: club.members, on_offer: club.outings, places: 3 }
+  var dice = random.new(seed)
+  for outing in club.outings[..3] { press_bar(tab, edit plan, outing, 0) }
+  press(tab, labelled("Pin Outing 0"))
+  for day in Weekday.all {
+    outing = copy plan.chosen[dice.below(3)]
+    typed = Outing {
+      ..outing,
+      interest: Interest.all[dice.below(Interest.all.size)],
+      price: Pounds.units(500 * dice.below(3)),
+      walk: 200 * dice.below(3),
+    }
+
+    press(tab, labelled("Change {outing.name}"))
+    tab.type("Interest", typed.interest.name)
+    tab.type("Price in pounds", "{typed.price}")
+    tab.type("Walk in metres", "{typed.walk}")
+    before = plan.total(plan.chosen)
+    changes =
+      Weekday.all.map(it => plan.total(plan.swapped(outing, Outing { ..typed, day: it })) - before)
+    expect tab.texts(css(".days b")) == changes.map(signed)
+    expect tab.texts(css(".days .loss b")) == changes.filter(it => it < 0).map(signed)
+    expect tab.texts(css(".days .gain b")) == changes.filter(it => it > 0).map(signed)
+    press(tab, ".days button", showing: day.short)
+    press(tab, "dialog .primary")
+    expect number(tab, ".headline strong") == before + changes[Int(day)]
+    plan.choose(plan.swapped(outing, Outing { ..typed, day }))
+  }
+}
+
+fn signed(change: Int) -> Text {
+  "{if change > 0 { "+" } else if change < 0 { "−" } else { "" }}{change.abs()}"
+}
+
 test "a search that's cut short doesn't call its answer the best" {
   set_time_limit(120s)
   tab = open_club(random_club(1, members: 300, outings: 40, places: 10))

@@ -6,7 +6,7 @@ import widgets/toasts
 import ../reach { Interest, Member, Metres, Outing, Price, Weekday, left_out, popularity }
 import ../spelling { key_for }
 import ../state
-import ../tailoring { cheaper, made_for, shorter }
+import ../tailoring { change_in_total, cheaper, made_for, shorter }
 import ../words
 
 // No outing that's on offer has this id.
@@ -63,6 +63,7 @@ view OutingForm(start: Outing, on.close) {
   // These are the people who'd have nothing without this outing.
   live waiting = left_out(state.members, state.season.others(@seen.id))
   live is_new = @seen.id == draft_id
+  live is_in_season = state.season.has(@seen.id)
   live title = if @is_new { "A new outing" } else { "Change this outing" }
 
   // If another tab has changed or deleted the outing, this says so in the form, and returns false.
@@ -136,7 +137,7 @@ view OutingForm(start: Outing, on.close) {
           </select>
         </label>
       </div>
-      <DayChooser day={edit @day} draft={@draft} waiting={@waiting}/>
+      <DayChooser day={edit @day} draft={@draft} waiting={@waiting} is_in_season={@is_in_season}/>
       <div class="fields">
         <div>
           <label>"Price in pounds" <input inputmode="decimal" value={edit @price}/></label>
@@ -172,7 +173,7 @@ view OutingForm(start: Outing, on.close) {
   </dialog.AlertDialog>
 }
 
-view DayChooser(edit day: Weekday, draft: Outing?, waiting: [Member]) {
+view DayChooser(edit day: Weekday, draft: Outing?, waiting: [Member], is_in_season: Bool) {
   <fieldset>
     <legend>"Day, and the new people it would reach"</legend>
     <div class="days">
@@ -181,7 +182,12 @@ view DayChooser(edit day: Weekday, draft: Outing?, waiting: [Member]) {
           "{choice.short} "
           <b>
             if draft is some(outing) {
-              "+{popularity(waiting, Outing { ..outing, day: choice })}"
+              moved = Outing { ..outing, day: choice }
+              if is_in_season {
+                "+{change_in_total(state.members, state.season, moved)}"
+              } else {
+                "+{popularity(waiting, moved)}"
+              }
             } else {
               "?"
             }
