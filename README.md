@@ -10,8 +10,9 @@ five reach 74.
 - **Click the people left out,** or one of the reasons, to see what stops them. The suggested
   addition and swap then aim at those people.
 - **Pin** an outing that has to stay, or take the **best mix** for the places that you have.
-- **Change an outing** with its pencil, or add your own. The form shows who would come on each day,
-  and what a lower price or a shorter walk would do.
+- **Change an outing** with its pencil, or add your own. The form shows the new people it would
+  reach on each day, and what a lower price or a shorter walk would do. If it's in the season, each
+  day shows how saving the form on that day would change the total.
 - **Replies** lists the answers, and opens your own club's from a CSV file. Download the made-up ones
   to see the layout.
 
@@ -55,6 +56,9 @@ worked out or saved. None says what's drawn, or that nothing panics.
   are counted beside each reason, and for what's listed against one person and one outing. A day, a
   price or a walk only counts if it's in the way of an outing that they want. The top interest and
   the best day are those that the most of them share (barriers.stet).
+- **For an outing in the season, a day's figure is just what saving on that day does to the total,**
+  in the plan that it was worked out from (tailoring.stet, club.stet). That the form passes it what's
+  been typed is only tested.
 - **The form's hint is the smallest cut in the price or the walk that brings someone in.** It changes
   nothing else, and there is one whenever such a cut would help (tailoring.stet).
 - **A season never has more outings than places, or the same one twice** (season.stet).
@@ -86,7 +90,7 @@ worked out or saved. None says what's drawn, or that nothing panics.
   clubs they press bars, pins, people, reasons, suggestions and mixes, and compare the figures,
   reasons and suggestions with a plain model after each press (views/plain_plan.tests).
 - That the search for the best mix finishes within its limit for the made-up club.
-- The first draft of a new outing, the form's figures, and the wording and amounts in a reason.
+- The first draft of a new outing, the form's other figures, and the wording and amounts in a reason.
 - That each row of a CSV file becomes a member with just what it says, up to a file of 1,000 on the
   page, and that a download reads back. So is what counts as the same name, for a member or an
   outing: case, spacing, the style of an apostrophe or a hyphen, and marks that can't be seen make no

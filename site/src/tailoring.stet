@@ -1,5 +1,5 @@
 // Ways to fit an outing to the people who are waiting for one.
-import ./reach { Interest, Member, Outing, Weekday, headcount, left_out, popularity, suits }
+import ./reach { Interest, Member, Outing, Weekday, headcount, popularity, reach, suits }
 import ./season { Season, swapped }
 
 // What saving an outing with these details would do to the season's total.
@@ -11,7 +11,9 @@ pub fn change_in_total(members: [Member], season: Season, revised: Outing) -> In
   // Nothing is promised for leaving an outing as it is.
   claim if season.outings.has(revised) { result == 0 }
 
-  popularity(left_out(members, season.others(revised.id)), revised)
+  var after = copy season
+  after.revise(revised)
+  reach(members, after.outings) - reach(members, season.outings)
 }
 
 // The smallest cut in price that would bring in someone else.

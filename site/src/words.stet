@@ -12,6 +12,10 @@ pub fn distance(metres: Metres) -> Text {
   if metres % 1000 == 0 { "{metres / 1000} km" } else { "{metres / 1000}.{metres % 1000 / 100} km" }
 }
 
+pub fn signed(change: Int) -> Text {
+  if change > 0 { "+{change}" } else if change < 0 { "−{-change}" } else { "0" }
+}
+
 pub fn particulars(outing: Outing) -> Text {
   price = if outing.price == 0 { "Free" } else { money(outing.price) }
   "{outing.day.short} · {price} · {distance(outing.walk)}"
@@ -41,5 +45,6 @@ pub fn obstacles(outing: Outing, member: Member) -> Text {
 
 expect listed([]) == "" and listed(["a"]) == "a" and listed(["a", "b", "c"]) == "a, b and c"
 expect money(12) == "£12" and money(7.5) == "£7.50" and money(0) == "£0"
+expect signed(1) == "+1" and signed(0) == "0" and signed(-2) == "−2"
 expect distance(950) == "950 m" and distance(1250) == "1,250 m"
 expect distance(1000) == "1 km" and distance(2500) == "2.5 km"

@@ -353,7 +353,8 @@ test "in any club, each day in the form gives just what saving on it does to the
       Weekday.all.map(it => plan.total(plan.swapped(outing, Outing { ..typed, day: it })) - before)
     expect tab.texts(css(".days b")) == changes.map(signed)
     expect tab.texts(css(".days .loss b")) == changes.filter(it => it < 0).map(signed)
-    expect tab.texts(css(".days .gain b")) == changes.filter(it => it > 0).map(signed)
+    expect tab.texts(css(".days button:not(.loss, .no-change) b"))
+      == changes.filter(it => it > 0).map(signed)
     press(tab, ".days button", showing: day.short)
     press(tab, "dialog .primary")
     expect number(tab, ".headline strong") == before + changes[Int(day)]

@@ -175,19 +175,35 @@ view OutingForm(start: Outing, on.close) {
 
 view DayChooser(edit day: Weekday, draft: Outing?, waiting: [Member], is_in_season: Bool) {
   <fieldset>
-    <legend>"Day, and the new people it would reach"</legend>
+    <legend>
+      if is_in_season {
+        "Day, and how saving would change the season’s total"
+      } else {
+        "Day, and the new people it would reach"
+      }
+    </legend>
     <div class="days">
       for choice in Weekday.all {
-        <button type="button" aria-pressed={choice == @day} on.click={@day = choice}>
+        moved = draft.map(outing => Outing { ..outing, day: choice })
+        change = if is_in_season {
+          moved.map(outing => change_in_total(state.members, state.season, outing))
+        } else {
+          none
+        }
+
+        <button
+          type="button"
+          class.loss={change is some(it) and it < 0}
+          class.no-change={change == 0}
+          aria-pressed={choice == @day}
+          on.click={@day = choice}
+        >
           "{choice.short} "
           <b>
-            if draft is some(outing) {
-              moved = Outing { ..outing, day: choice }
-              if is_in_season {
-                "+{change_in_total(state.members, state.season, moved)}"
-              } else {
-                "+{popularity(waiting, moved)}"
-              }
+            if change is some(it) {
+              {words.signed(it)}
+            } else if moved is some(outing) {
+              "+{popularity(waiting, outing)}"
             } else {
               "?"
             }

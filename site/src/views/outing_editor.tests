@@ -219,6 +219,7 @@ test "the days of an outing in the season show a loss where there is one" {
   tab = open_tab("/")
   tab.click("Best mix: use it")
   tab.click("Change Walled garden by minibus")
+  expect tab.texts(css("legend")) == ["Day, and how saving would change the season’s total"]
   expect days(tab) == "Mon 0, Tue +1, Wed −2, Thu −1, Fri +1"
   tab.click("Wed −2")
   expect days(tab) == "Mon 0, Tue +1, Wed −2, Thu −1, Fri +1"
