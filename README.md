@@ -77,6 +77,7 @@ worked out or saved. None says what's drawn, or that nothing panics.
   outings are all there, unchanged, and that every outing is on offer. If not, the press fails and
   nothing changes. The proof about presses rests on this check. It's proved that every suggestion,
   mix and way to make room passes it, for the plan that it was worked out from.
+- Save checks that the change in the total on the chosen day is still right for the latest plan.
 - An outing is only changed or deleted if it's still just as its form had it. It's proved that no
   other outing is touched. That the form passes the outing that it showed is only tested.
 - Names are checked for repeats whenever replies are opened. A saved plan is checked against the
@@ -116,7 +117,8 @@ worked out or saved. None says what's drawn, or that nothing panics.
 - Two tabs that save within a few milliseconds of each other may lose a change, with no notice.
 - A tab that missed another's save catches up at the next change. If that was a change to the season
   or a pin, Undo, Redo or Start again, it isn't made, and the page says so. A form or a file is
-  saved on top of the newer plan.
+  saved on top of the newer plan. But if the form's day showed a change in the total that's no longer
+  right, Save first says so, and shows the new figures.
 - If another tab changes an outing while its form is open, Save or Delete first says so and does
   nothing. The form takes in the new details, and keeps what was typed. If the outing was deleted,
   the form offers to put it back as a new one.

@@ -64,6 +64,7 @@ view OutingForm(start: Outing, on.close) {
   live waiting = left_out(state.members, state.season.others(@seen.id))
   live is_new = @seen.id == draft_id
   live is_in_season = state.season.has(@seen.id)
+  live change = @draft.map(outing => change_in_total(state.members, state.season, outing))
   live title = if @is_new { "A new outing" } else { "Change this outing" }
 
   // If another tab has changed or deleted the outing, this says so in the form, and returns false.
@@ -94,7 +95,15 @@ view OutingForm(start: Outing, on.close) {
   }
 
   fn save() {
+    // A frozen tab only now takes in the saves that it missed, and they may change the figure.
+    (was_in_season, promised) = (@is_in_season, copy @change)
     if not confirm_as_seen() or not @can_save { return }
+    if was_in_season and @change != promised {
+      @news = "Another tab has changed the plan, and so what saving this would do. Check the days, "
+        + "and try again."
+      return
+    }
+
     outing = @draft else return
     if @is_new {
       state.offer(outing)

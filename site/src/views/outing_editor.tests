@@ -6,6 +6,7 @@ import ../typists { respelled }
 import ./other_tab {
   Elsewhere, club_after, lunch_after, open_tiny_club, save_elsewhere, saved_club,
 }
+import ./plain_plan { going }
 
 with test_tabs
 
@@ -247,4 +248,31 @@ test "the days of any other outing show the new people it would reach" {
   expect days(tab) == "Mon +21, Tue +17, Wed +18, Thu +15, Fri +21"
   tab.type("Price in pounds", "1000")
   expect days(tab) == "Mon +0, Tue +0, Wed +0, Thu +0, Fri +0"
+}
+
+fn chosen_figure(tab: BrowserTab) -> Int {
+  figure = tab.texts(css(`.days [aria-pressed="true"] b`))[0]
+  figure.replace("−", "-").to_int() else panic("{figure} isn't a number")
+}
+
+// On a Friday the roses lose Ann and Bob, which only costs anything if the castle has gone.
+test "whatever another tab does, Save changes the total by the figure shown, or else waits" {
+  theirs = club_after(each(Elsewhere.all))
+  tab = open_tiny_club()
+  tab.click("Change Roses")
+  tab.click("Fri 0")
+  save_elsewhere(tab, theirs, is_heard: each(true, false))
+  moved =
+    theirs.season.outings.map(it => if it == roses { Outing { ..it, day: :friday } } else { it })
+  total = going(theirs.members, moved).size
+  change = total - going(theirs.members, theirs.season.outings).size
+  if chosen_figure(tab) != change {
+    tab.press_in(css("dialog .primary"), "enter")
+    expect saved_club(tab) == theirs and tab.has_text(css("dialog .alert"), "Another tab")
+  }
+
+  expect chosen_figure(tab) == change
+  tab.press_in(css("dialog .primary"), "enter")
+  expect tab.count(css("dialog")) == 0 and tab.texts(css(".headline strong")) == ["{total}"]
+  expect saved_club(tab).season.outings == moved
 }
