@@ -143,3 +143,18 @@ test "a walk may be in miles or km, or have a comma as the page writes it" {
   (written, metres) = each(("2 miles", 3218), ("2 km", 2000), ("1,250 m", 1250))
   expect read("{headings}Ann Lee,Theatre,Wed,48,\"{written}\"")[0].longest_walk == metres
 }
+
+type Piece = letter | comma | semicolon | bar | quote | apostrophe | equals | minus | space | unseen
+
+test "any replies that open can be downloaded and opened again, with the same walks" (
+  rows: List<(List<Piece>, Metres)>,
+) {
+  pieces = ["a", ",", ";", "|", `""`, "'", "=", "-", " ", "\u{200b}"]
+  var text = Text(headings)
+  for i, (name, walk) in rows {
+    text.add("\"{name.map(it => Text(pieces[Int(it)])).join("")}#{i}\",,,0,{walk} metres\n")
+  }
+
+  if rows.is_empty() { return }
+  expect read(write(read(text))).map(it => it.longest_walk) == rows.map(row => row.1)
+}
