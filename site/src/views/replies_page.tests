@@ -235,3 +235,16 @@ test "a saved plan with short walks opens as it is, and so does its download" {
   drop(tab, tab.downloads()[0].body)
   expect saved_club(tab).members == members
 }
+
+// A download has a mark at its start and longer line endings, so it can outgrow the file.
+test "a file that only just fits isn't opened unless its download would fit too" {
+  set_time_limit(120s)
+  (size, is_opened) = each((1_000_000, false), (999_000, true))
+  (start, end) = ("Name,Interests,Free days,Budget,Longest walk\n", ",Theatre,Wed,48,800")
+  tab = open_replies()
+  drop(tab, "{start}{"a".repeat(size - start.size - end.size)}{end}".bytes)
+  tab.click("Download")
+  expect tab.texts(css(".replies h2")) == [if is_opened { "1 reply" } else { "96 replies" }]
+  drop(tab, tab.downloads()[0].body)
+  expect tab.count(css(".replies .alert")) == 0
+}
