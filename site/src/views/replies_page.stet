@@ -99,6 +99,9 @@ pub view RepliesPage() {
 }
 
 fn read_file(file: File) -> List<Member> {
+  // Whatever is opened has a download that's small enough to open too.
+  claim if succeeds { replies.write(result).size <= max_file_bytes }
+
   if Files.size(file) > max_file_bytes {
     fail replies.Unreadable { message: "It’s too large to be a list of replies." }
   }
