@@ -80,6 +80,7 @@ worked out or saved. None says what's drawn, or that nothing panics.
 - Save checks that the change in the total on the chosen day is still right for the latest plan.
 - An outing is only changed or deleted if it's still just as its form had it. It's proved that no
   other outing is touched. That the form passes the outing that it showed is only tested.
+- A file is only opened if it and its download are both within 1 MB, so that the download opens too.
 - Names are checked for repeats whenever replies are opened. A saved plan is checked against the
   rules for a club and a season whenever it's read, and isn't used if it breaks one.
 

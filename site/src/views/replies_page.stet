@@ -102,11 +102,16 @@ fn read_file(file: File) -> List<Member> {
   // Whatever is opened has a download that's small enough to open too.
   claim if succeeds { replies.write(result).size <= max_file_bytes }
 
-  if Files.size(file) > max_file_bytes {
-    fail replies.Unreadable { message: "It’s too large to be a list of replies." }
-  }
-
+  check_size(Files.size(file))
   text = await Files.read_text(file)
     else fail replies.Unreadable { message: "Save it as “CSV UTF-8”, and try again." }
-  replies.read(text)
+  members = replies.read(text)
+  check_size(replies.write(members).size)
+  members
+}
+
+fn check_size(bytes: Int) {
+  if bytes > max_file_bytes {
+    fail replies.Unreadable { message: "It’s too large to be a list of replies." }
+  }
 }
