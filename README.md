@@ -133,6 +133,8 @@ worked out or saved. None says what's drawn, or that nothing panics.
   and is rounded down to a metre. A mile is 1,609.344 m. The outing form takes plain metres.
 - A number from 1 to 19, with no unit or just "m", could be metres or miles, so its file is refused.
   Download writes such a walk as "2 metres", and a saved plan that has one opens as it is.
+- A download opens again with the same walks. The exception is an old saved plan with names that no
+  file may have, such as both "Pat O'Neil" and "Pat O’Neil", which have to be told apart first.
 - Near matches of names aren't queried, so "Pat Lee" and "Patricia Lee" are two members.
 
 ## The code
