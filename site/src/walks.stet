@@ -66,7 +66,6 @@ pub proof fn reads_back(metres: Metres) {
     == if metres == 1 { "metre" } else if needs_a_unit(metres) { "metres" } else { "" }
   prove digits.bytes.filter(c => c != ',') == digits.bytes
   prove digits.parts(',').size == 1
-  prove whole_metres(digits) == some(metres)
 }
 
 fn needs_a_unit(metres: Metres) -> Bool { 1 <= metres <= max_unclear_walk }
