@@ -15,11 +15,14 @@ spec fn number_in(text: Str) -> Str { text[..text.skip(0, numerals)] }
 
 spec fn unit_in(text: Str) -> [u8] { text[text.skip(0, numerals)..].trim().lower_ascii() }
 
+// The claims have their own type for this, so that a slip in `Amount` doesn't change them too.
+type Thousandths = Decimal(3)
+
 // The exact length that the text gives. A thousandth of a mile is a whole number of micrometres.
 spec fn micrometres_in(text: Str) -> Int? {
   (number, unit) = (number_in(text), unit_in(text))
-  if unit == "km" { return (try Amount.read(number)).units * 1_000_000 }
-  if unit == "mile" or unit == "miles" { return (try Amount.read(number)).units * 1_609_344 }
+  if unit == "km" { return (try Thousandths.read(number)).units * 1_000_000 }
+  if unit == "mile" or unit == "miles" { return (try Thousandths.read(number)).units * 1_609_344 }
   if unit != "" and unit != "m" and unit != "metre" and unit != "metres" { return none }
   (try number.bytes.filter(c => c != ',').parse_digits(10)) * 1_000_000
 }

@@ -1,6 +1,6 @@
 import ./words
 
-type Thousandths = Int where 0 <= it <= 999
+type ThreeDigits = Int where 0 <= it <= 999
 
 // The unit in each case, with and without a space before it.
 fn spellings(number: Str, unit: Str) -> List<Text> {
@@ -27,7 +27,7 @@ test "with no unit or just “m”, only a walk from 1 to 19 is refused" (longer
   }
 }
 
-test "a walk in km or miles is rounded down to a metre" (whole: u16, thousandths: Thousandths) {
+test "a walk in km or miles is rounded down to a metre" (whole: u16, thousandths: ThreeDigits) {
   full = "{whole}.{thousandths.zero_pad(3)}"
   number = each(full, full.without_trailing_zeros())
   for text in spellings(number, "km") { expect read(text) == Int(whole) * 1000 + thousandths }
