@@ -26,6 +26,20 @@ It's written in Stet, whose pages are experimental. It has only been tried in Ch
     stet prove          # proves the claims
     stet release        # writes the site to site/dist
 
+## Seats
+
+- An outing has from 1 to 1,000 seats, or no limit, which is how every outing starts.
+- **A member has an outing** only with a seat on one that suits them. As many as possible get one,
+  even if others have to move. Where that leaves a choice, each in the order of the replies gets one
+  if that can be done without an earlier member losing theirs.
+- **Each outing ranks everyone it suits:** fewest seats on other outings first, and then the earlier
+  reply. The top of that fills the seats, and the rest are its waiting list. The same replies and
+  outings always give the same lists, whatever's pinned and in whatever order they were clicked in.
+- Every figure counts seats, except popularity, which goes by how many an outing suits. So adding an
+  outing may bring in someone it doesn't suit, by freeing a seat elsewhere.
+- Someone who's left out, though an outing in the season suits them, has "No seat left".
+- The lists are for handing round, and show nobody's budget, walk or reasons.
+
 ## The rules, and what's proved
 
 These are proved for any members and outings. The files are in site/src. A proof is about what's
@@ -106,7 +120,7 @@ worked out or saved. None says what's drawn, or that nothing panics.
 - A season has 1 to 10 places, and starts with 5. An outing has one of ten interests, and one day
   from Monday to Friday.
 - A budget is for each outing, and not for the season. A price or a walk that's exactly at someone's
-  limit is fine. Outings fall on different dates, and have room for everyone.
+  limit is fine. Outings fall on different dates.
 - A suggested swap may take someone's only outing away, so long as the total rises. The page says
   so, and names them if there are three or fewer. Between equal swaps it picks the one where the
   fewest lose out.
