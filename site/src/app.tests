@@ -46,9 +46,9 @@ test "the season, its pins and its places last through a reload" {
   tab = open_tab("/")
   tab.click("Brass band in the park")
   tab.click("Pin Brass band in the park")
-  tab.click("One place more")
+  tab.click("One outing more")
   tab.reload()
-  expect total(tab) == "51" and tab.is_visible("6 places")
+  expect total(tab) == "51" and tab.is_visible("6 outings")
   expect tab.texts(css(".pinned h3")) == ["Brass band in the park"]
 }
 
@@ -124,7 +124,7 @@ test "planning goes on when the browser has no room to save" {
 
 test "an older save isn't taken for another tab's, once there's no room for a newer one" {
   tab = open_tab("/")
-  tab.click("One place more")
+  tab.click("One outing more")
   tab.set_storage_full(true)
   tab.click("Brass band in the park")
   tab.click("Steam railway")

@@ -18,7 +18,7 @@ test "the five most popular reach 30, and the best five reach 74" {
 
 test "the best mix follows the places, and keeps the pins" {
   tab = open_tab("/")
-  tab.click("One place more")
+  tab.click("One outing more")
   expect totals(tab) == "30 30 79"
   tab.click("Pin Harcombe House gardens")
   tab.click("Pin Castle ramparts tour")
@@ -56,7 +56,7 @@ test "a season that ties with the best mix is a best mix too" {
   tab = open_tab("/")
   tab.click("Clear the season")
   tab.click("West End matinée")
-  for _ in 0..4 { tab.click("One place fewer") }
+  for _ in 0..4 { tab.click("One outing fewer") }
   expect totals(tab) == "27 27 27"
   expect tab.is_visible("Best mix: in use") and tab.is_visible("Most popular: use it")
 }

@@ -236,7 +236,7 @@ fn press_bar(tab: BrowserTab, edit plan: Plan, outing: Outing, pick: Size) {
   swaps =
     plan.unpinned().map(it => Move { title: "Take out {it.name}", after: plan.swapped(it, outing) })
   ways = swaps.sorted_by(way => -plan.total(way.after))
-    + [Move { title: "Add another place", after: plan.chosen + [outing] }]
+    + [Move { title: "Allow one more outing", after: plan.chosen + [outing] }]
   expect tab.texts(css(".way")) == ways.map(way => {
     change = plan.total(way.after) - plan.total(plan.chosen)
     "{way.title} {plan.total(way.after)} reached {if change < 0 { "−" } else { "+" }}{change.abs()}"
@@ -301,7 +301,7 @@ fn use_control(tab: BrowserTab, edit plan: Plan, control: Control, pick: Size) {
       plan.choose(plan.kept())
     }
     :fewer if plan.places > max(1, plan.chosen.size) => {
-      press(tab, labelled("One place fewer"))
+      press(tab, labelled("One outing fewer"))
       plan.places -= 1
     }
     else => {}

@@ -32,7 +32,7 @@ pub view FullSeason(incoming: Outing, on.close) {
       }
       if state.season.can_resize(state.season.places + 1) {
         <Way
-          label="Add another place"
+          label="Allow one more outing"
           outcome={state.season.outings + [incoming]}
           on.choose={
             state.add_with_new_place(incoming)

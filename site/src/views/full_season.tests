@@ -7,7 +7,7 @@ with test_tabs
 fn open_full_season() -> BrowserTab {
   tab = open_tab("/")
   tab.click("Swap them")
-  for _ in 0..2 { tab.click("One place fewer") }
+  for _ in 0..2 { tab.click("One outing fewer") }
   tab
 }
 
@@ -18,7 +18,7 @@ test "a full season offers each way to make room, with its total" {
   expect tab.texts(css(".way")) == [
     "Take out West End matinée 57 reached +6",
     "Take out Brass band in the park 41 reached −10",
-    "Add another place 61 reached +10",
+    "Allow one more outing 61 reached +10",
   ]
   tab.click(css(".way:first-child"))
   expect tab.texts(css(".ticket h3"))
@@ -33,7 +33,7 @@ test "the outing can be left out, or given a new place" {
   expect tab.count(css("dialog")) == 0 and tab.count(css(".ticket")) == 3
   tab.click("Steam railway")
   tab.click(css(".way:last-child"))
-  expect tab.is_visible("4 places") and tab.texts(css(".headline strong")) == ["61"]
+  expect tab.is_visible("4 outings") and tab.texts(css(".headline strong")) == ["61"]
 }
 
 test "the question goes once another tab has put the outing in" {

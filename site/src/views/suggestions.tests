@@ -36,7 +36,7 @@ test "a swap keeps what's pinned, and names whoever would lose out" {
   ]
   tab.click("Pin West End matinée")
   expect offer(tab, "swap") == []
-  for _ in 0..2 { tab.click("One place fewer") }
+  for _ in 0..2 { tab.click("One outing fewer") }
   expect tab.is_visible(
     "The season is full, and with these pins no single swap reaches more people."
   )

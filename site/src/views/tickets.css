@@ -28,7 +28,7 @@
 /* These stay at the top, so that a place which starts a new row doesn't move them. */
 .controls { display: grid; gap: 0.3rem; padding-top: 0.8rem }
 .places { display: flex; align-items: center; justify-content: space-between; gap: 0.4rem }
-.places span { min-width: 4.2rem; text-align: center; font-weight: 600 }
+.places span { min-width: 5.2rem; text-align: center; font-weight: 600 }
 
 @keyframes arrive { from { opacity: 0; transform: translateY(0.7rem) rotate(-2deg) } }
 

@@ -20,16 +20,16 @@ pub view Tickets() {
       <div class="places">
         <button
           class="icon small"
-          aria-label="One place fewer"
+          aria-label="One outing fewer"
           disabled={not @season.can_resize(@season.places - 1)}
           on.click={state.resize(@season.places - 1)}
         >
           <Icon name={icons.minus}/>
         </button>
-        <span>{@season.places.with_noun("place", "places")}</span>
+        <span>{@season.places.with_noun("outing", "outings")}</span>
         <button
           class="icon small"
-          aria-label="One place more"
+          aria-label="One outing more"
           disabled={not @season.can_resize(@season.places + 1)}
           on.click={state.resize(@season.places + 1)}
         >

@@ -34,10 +34,10 @@ test "a pinned outing stays through a click on its bar, and through clearing" {
 
 test "the places go no lower than the outings chosen, and no higher than ten" {
   tab = open_tab("/")
-  for _ in 0..2 { tab.click("One place fewer") }
-  expect tab.is_visible("3 places") and tab.is_disabled("One place fewer")
-  for _ in 0..7 { tab.click("One place more") }
-  expect tab.is_visible("10 places") and tab.is_disabled("One place more")
+  for _ in 0..2 { tab.click("One outing fewer") }
+  expect tab.is_visible("3 outings") and tab.is_disabled("One outing fewer")
+  for _ in 0..7 { tab.click("One outing more") }
+  expect tab.is_visible("10 outings") and tab.is_disabled("One outing more")
   expect tab.count(css(".blank")) == 7
 }
 
@@ -50,7 +50,7 @@ test "a double click takes out one ticket, and not its neighbour too" {
 test "the button for more places stays put as the tickets wrap" {
   tab = open_tab("/")
   tab.resize(each(1000, 1400), 800)
-  before = tab.bounding_box("One place more").y
-  for _ in 0..3 { tab.click("One place more") }
-  expect tab.bounding_box("One place more").y == before
+  before = tab.bounding_box("One outing more").y
+  for _ in 0..3 { tab.click("One outing more") }
+  expect tab.bounding_box("One outing more").y == before
 }
