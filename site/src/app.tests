@@ -103,6 +103,7 @@ test "a saved plan that breaks a rule is refused" {
     (`"places":5`, `"places":1`),
     (`"pins":[]`, `"pins":[9]`),
     (`"Barbara Nowak"`, `"Ada Whitlock"`),
+    (`"walk":1600`, `"walk":1600,"seats":0`),
     (`"id":15,`, `"id":14,`),
     (`"places":5,"outings":[{"id":0,`, `"places":5,"outings":[{"id":99,`),
   )

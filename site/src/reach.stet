@@ -4,6 +4,10 @@ pub type Pounds = Decimal(2)
 pub type Price = Pounds where 0 <= it, "can't be less than nothing"
 pub type Metres = Int where 0 <= it, "can't be less than nothing"
 
+pub const max_seats = 1000
+
+pub type Seats = Int where 1 <= it <= max_seats
+
 pub table Interest | label: Str {
   gardens          | "Gardens"
   history          | "History"
@@ -41,6 +45,7 @@ pub data Outing {
   day: Weekday,
   price: Price,
   walk: Metres,
+  seats: Seats? = none,  // This is none if there's no limit.
 }
 
 pub fn suits(outing: Outing, member: Member) -> Bool {

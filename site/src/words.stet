@@ -18,7 +18,8 @@ pub fn signed(change: Int) -> Text {
 
 pub fn particulars(outing: Outing) -> Text {
   price = if outing.price == 0 { "Free" } else { money(outing.price) }
-  "{outing.day.short} · {price} · {distance(outing.walk)}"
+  limit = if outing.seats is some(seats) { " · {seats.with_noun("seat", "seats")}" } else { "" }
+  "{outing.day.short} · {price} · {distance(outing.walk)}{limit}"
 }
 
 // Joins the items as a sentence would, as in "tea, cake and jam".

@@ -12,6 +12,7 @@ pub type Elsewhere =
   | moved_to_another_day
   | repriced
   | given_another_walk
+  | given_seats
   | deleted
   | chosen
   | pinned
@@ -44,6 +45,7 @@ pub fn lunch_after(change: Elsewhere) -> Outing? {
     :moved_to_another_day => Outing { ..lunch, day: :monday }
     :repriced => Outing { ..lunch, price: 1 }
     :given_another_walk => Outing { ..lunch, walk: 1 }
+    :given_seats => Outing { ..lunch, seats: 1 }
     :deleted => none
     :chosen | :pinned | :made_room | :left_nobody_out => lunch
   }

@@ -92,7 +92,7 @@ view BarRow(bar: Bar, longest: Int) {
     <button
       class="ghost icon small change"
       aria-label="Change {@outing.name}"
-      data-tip="Change the day, price or walk"
+      data-tip="Change the day, price, walk or seats"
       on.click={outing_editor.open(@outing)}
     >
       <Icon name={icons.pencil}/>

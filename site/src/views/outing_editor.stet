@@ -3,7 +3,10 @@ import icons { Icon }
 import unicode
 import widgets/dialog
 import widgets/toasts
-import ../reach { Interest, Member, Metres, Outing, Price, Weekday, left_out, popularity }
+import ../reach {
+  Interest, Member, Metres, Outing, Price, Weekday, left_out, max_seats, popularity,
+}
+import ../seat_limit
 import ../spelling { key_for }
 import ../state
 import ../tailoring { change_in_total, cheaper, made_for, shorter }
@@ -35,13 +38,16 @@ view OutingForm(start: Outing, on.close) {
   var day = start.day
   var price: Price? = start.price
   var walk: Metres? = start.walk
+  var seats = seat_limit.write(start.seats)
 
   // The outing as it was before anything was typed, and what another tab has done to it since.
   var seen = start
   var news: Text? = none
 
-  // This is none while the price or the walk is blank or mistyped.
-  live draft = if @price is some(price) and @walk is some(walk) {
+  live limit = seat_limit.read(@seats)
+
+  // This is none while the price or the walk is blank, or either of those or the seats is mistyped.
+  live draft = if @price is some(price) and @walk is some(walk) and @limit != :mistyped {
     some(Outing {
       id: @seen.id,
       name: unicode.trim(@name),
@@ -49,6 +55,7 @@ view OutingForm(start: Outing, on.close) {
       day: @day,
       price,
       walk,
+      seats: @limit.seats(),
     })
   } else {
     none
@@ -91,6 +98,10 @@ view OutingForm(start: Outing, on.close) {
     if @day == @seen.day { @day = latest.day }
     if @price == @seen.price { @price = latest.price }
     if @walk == @seen.walk { @walk = latest.walk }
+    if @limit != :mistyped and @limit.seats() == @seen.seats {
+      @seats = seat_limit.write(latest.seats)
+    }
+
     @seen = latest
   }
 
@@ -169,7 +180,8 @@ view OutingForm(start: Outing, on.close) {
           }
         </div>
       </div>
-      <Forecast draft={@draft} waiting={@waiting}/>
+      <SeatsField seats={edit @seats} is_mistyped={@limit == :mistyped}/>
+      if @limit != :mistyped { <Forecast draft={@draft} waiting={@waiting}/> }
       if @news is some(news) { <p class="alert warning" role="alert">{news}</p> }
       <footer>
         if not @is_new { <DeleteButton id={@seen.id} on.delete={delete()}/> }
@@ -221,6 +233,27 @@ view DayChooser(edit day: Weekday, draft: Outing?, waiting: [Member], is_in_seas
       }
     </div>
   </fieldset>
+}
+
+view SeatsField(edit seats: Text, is_mistyped: Bool) {
+  <label class="seats">
+    "Seats"
+    <input
+      aria-label="Seats"
+      aria-describedby="seats-help"
+      aria-invalid={is_mistyped}
+      inputmode="numeric"
+      autocomplete="off"
+      value={edit @seats}
+    />
+    <small id="seats-help" class.danger={is_mistyped} aria-live="polite">
+      if is_mistyped {
+        "Seats must be a whole number from 1 to {max_seats.with_commas()}, or blank for no limit."
+      } else {
+        "Leave it blank for no limit."
+      }
+    </small>
+  </label>
 }
 
 fn added_by(cut: Outing, draft: Outing, waiting: [Member]) -> Int {

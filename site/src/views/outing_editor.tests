@@ -152,7 +152,7 @@ test "a form that was already open doesn't put back the price that another tab c
   expect second.texts(css(`[aria-label="Steam railway"] small`))[0].contains("£12")
 }
 
-type Field = name | interest | day | price | walk
+type Field = name | interest | day | price | walk | seats
 
 // Changes one field of the form, and returns `outing` with that change.
 fn fill_in(tab: BrowserTab, field: Field, outing: Outing) -> Outing {
@@ -162,6 +162,7 @@ fn fill_in(tab: BrowserTab, field: Field, outing: Outing) -> Outing {
     :day => tab.click(css(".days button", showing: "Wed"))
     :price => tab.type("Price in pounds", "7")
     :walk => tab.type("Walk in metres", "7")
+    :seats => tab.type("Seats", "7")
   }
 
   match field {
@@ -170,11 +171,12 @@ fn fill_in(tab: BrowserTab, field: Field, outing: Outing) -> Outing {
     :day => Outing { ..outing, day: :wednesday }
     :price => Outing { ..outing, price: 7 }
     :walk => Outing { ..outing, walk: 7 }
+    :seats => Outing { ..outing, seats: 7 }
   }
 }
 
 test "a form saves just what was typed, and first tells of any change to its outing" {
-  set_time_limit(120s)
+  set_time_limit(180s)
   change = each(Elsewhere.all)
   (theirs, their_lunch) = (club_after(change), lunch_after(change))
   tab = open_tiny_club()
@@ -275,4 +277,48 @@ test "whatever another tab does, Save changes the total by the figure shown, or 
   tab.press_in(css("dialog .primary"), "enter")
   expect tab.count(css("dialog")) == 0 and tab.texts(css(".headline strong")) == ["{total}"]
   expect saved_club(tab).season.outings == moved
+}
+
+test "seats are shown, saved and undone like any other detail, even for a pinned outing" {
+  tab = open_tab("/")
+  tab.click("Pin West End matinée")
+  tab.click("Change West End matinée")
+  expect tab.value("Seats") == ""
+  tab.type("Seats", "12")
+  tab.click("Save")
+  details = css(`.pinned h3 + small, [aria-label="West End matinée"] .words small`)
+  expect tab.texts(details) == List.filled(2, "Wed · £48 · 800 m · 12 seats")
+  tab.click("Undo")
+  expect tab.texts(details) == List.filled(2, "Wed · £48 · 800 m")
+  tab.click("Redo")
+  tab.reload()
+  tab.click("Change West End matinée")
+  expect tab.value("Seats") == "12"
+  for (typed, shown) in [("1", " · 1 seat"), ("1000", " · 1,000 seats"), ("", "")] {
+    tab.type("Seats", typed)
+    tab.click("Save")
+    expect tab.texts(details) == List.filled(2, "Wed · £48 · 800 m{shown}")
+    tab.click("Change West End matinée")
+  }
+}
+
+test "seats that aren't a whole number from 1 to 1,000 can't be saved, and the form says why" {
+  tab = open_tab("/")
+  tab.click("Change West End matinée")
+  for typed in ["0", "-1", "1.5", "1001", "twelve"] {
+    tab.type("Seats", typed)
+    tab.press_in("Seats", "enter")
+    expect tab.is_disabled("Save") and tab.is_disabled("Undo")
+    expect tab.texts(css("dialog .danger"))
+      == ["Seats must be a whole number from 1 to 1,000, or blank for no limit."]
+  }
+
+  tab.type("Seats", "")
+  expect not tab.is_disabled("Save") and tab.count(css("dialog .danger")) == 0
+}
+
+test "a new outing starts with no limit" {
+  tab = open_tab("/")
+  tab.click("Add an outing of your own")
+  expect tab.value("Seats") == ""
 }
