@@ -36,6 +36,25 @@ fn can_all_sit(people: [Member], outings: [Outing], seats_in_set: Int = 0) -> Bo
       or can_all_sit(people, rest, seats_in_set: seats_in_set + seats))
 }
 
+// Whether these are the right names for an outing, given the names of those going on the others.
+pub fn is_fair_list(
+  members: [Member],
+  outing: Outing,
+  seated: [Text],
+  waiting: [Text],
+  others: [List<Text>],
+) -> Bool {
+  fans = members.filter(member => can_go(member, outing)).map(member => member.name)
+  sets = others.map(names => Set.of(names))
+  var ranked = List<Text>()
+  for seats_elsewhere in 0..=others.size {
+    ranked.append(fans.filter(name => sets.count(it => it.has(name)) == seats_elsewhere))
+  }
+
+  top = Set.of(ranked.first_items(outing.seats else ranked.size))
+  seated == fans.filter(name => top.has(name)) and waiting == ranked.filter(it => not top.has(it))
+}
+
 // These outings differ only in their interests and their seats, and about one in five has no limit.
 pub fn crowded_club(seed: Int, members: Size, outings: Size) -> (List<Member>, List<Outing>) {
   var dice = random.new(seed)
