@@ -1,7 +1,8 @@
 // The addition and the swap that would include the most people.
 import ./club { Club }
-import ./reach { Member, Outing, headcount, is_reached, reach, suits }
+import ./reach { Member, Outing, headcount, is_suited, members_at, positions, reach, suits }
 import ./season { Season, keeps_pins, swapped }
+import ./seating { who_has_one }
 
 // One change to the season, and the season that it leads to.
 pub data Suggestion { incoming: Outing, outgoing: Outing?, season: Season }
@@ -10,17 +11,18 @@ pub data Suggestion { incoming: Outing, outgoing: Outing?, season: Season }
 pub fn gained(members: [Member], before: [Outing], after: [Outing]) -> List<Member> {
   claim every member in result { members.has(member) }
   claim every member in members {
-    result.has(member) == (is_reached(member, after) and not is_reached(member, before))
+    result.has(member) == (is_suited(member, after) and not is_suited(member, before))
   }
 
-  members.filter(member => is_reached(member, after) and not is_reached(member, before))
+  (had_one, has_one) = (who_has_one(members, before), who_has_one(members, after))
+  members_at(members, positions(members).filter(at => has_one[at] and not had_one[at]))
 }
 
 pub fn lost(members: [Member], before: [Outing], after: [Outing]) -> List<Member> {
   claim result.size == losses(members, before, after)
   claim every member in result { members.has(member) }
   claim every member in members {
-    result.has(member) == (is_reached(member, before) and not is_reached(member, after))
+    result.has(member) == (is_suited(member, before) and not is_suited(member, after))
   }
 
   gained(members, after, before)

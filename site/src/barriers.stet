@@ -1,5 +1,5 @@
 // What stops a member from going.
-import ./reach { Interest, Member, Outing, Weekday, is_reached, suits }
+import ./reach { Interest, Member, Outing, Weekday, is_suited, suits }
 
 pub table Barrier | label: Str {
   interest        | "Nothing appeals"
@@ -43,7 +43,7 @@ pub fn stops(barrier: Barrier, member: Member, outings: [Outing]) -> Bool {
 }
 
 pub proof fn everyone_left_out_has_a_reason(member: Member, outings: [Outing]) {
-  claim is_reached(member, outings) or any barrier: Barrier { stops(barrier, member, outings) }
+  claim is_suited(member, outings) or any barrier: Barrier { stops(barrier, member, outings) }
 }
 
 pub proof fn no_reason_is_made_up(member: Member, outings: [Outing]) {
@@ -65,7 +65,7 @@ pub fn stopped_by(barrier: Barrier, people: [Member], outings: [Outing]) -> List
 // Whoever is left out is counted beside at least one of the reasons.
 pub proof fn nobody_is_missing_from_the_reasons(people: [Member], outings: [Outing]) {
   claim every member in people {
-    is_reached(member, outings)
+    is_suited(member, outings)
       or any barrier in Barrier.all { stopped_by(barrier, people, outings).has(member) }
   }
 }

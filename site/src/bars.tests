@@ -3,7 +3,7 @@ import ./tiny_club { band, castle, lunch, members, outings, roses, season_of }
 test "a bar has the outing's fans, and those who have nothing else" {
   season = season_of(3, [roses, castle])
   bars = outings.map(outing => bar_for(members, season, outing))
-  expect bars.map(bar => (bar.fans, bar.only_here)) == [(3, 1), (2, 0), (2, 1), (2, 2)]
+  expect bars.map(bar => (bar.fans, bar.worth)) == [(3, 1), (2, 0), (2, 1), (2, 2)]
 }
 
 test "equally popular outings keep their order" {

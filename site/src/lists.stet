@@ -1,5 +1,5 @@
 // Who goes on each outing, and who waits. Members go by their positions in the replies.
-import ./reach { Member, Outing, suits }
+import ./reach { Member, Outing, positions, suits }
 import ./season { has_distinct_ids }
 import ./seating { share_seats }
 
@@ -39,6 +39,28 @@ pub fn draw_up(members: [Member], season: [Outing]) -> List<OutingList> {
   lists
 }
 
+// The outings on which each member has a seat, in the season's order. The key is the member's name.
+pub fn trips_by_name(
+  members: [Member],
+  season: [Outing],
+  lists: [OutingList],
+) -> Map<Text, List<Outing>> {
+  var trips = Map<Text, List<Outing>>()
+  for outing in season {
+    for member in list_of(outing, lists).going {
+      trips.get_or_insert(members[member].name, []).push(outing)
+    }
+  }
+
+  trips
+}
+
+// Nobody is going on an outing that isn't in the season, or waiting for it.
+pub fn list_of(outing: Outing, lists: [OutingList]) -> OutingList {
+  lists.first_where(list => list.outing.id == outing.id)
+    else OutingList { outing, going: [], waiting: [] }
+}
+
 // One outing's list, if the others stay as they are.
 fn list_for(outing: Outing, members: [Member], lists: [OutingList]) -> OutingList {
   elsewhere = seats_held(members.size, lists.filter(list => list.outing != outing))
@@ -56,5 +78,3 @@ fn seats_held(member_count: Size, lists: [OutingList]) -> List<Int> {
 
   held
 }
-
-fn positions(members: [Member]) -> List<Int> { List.filled_by(members.size, at => at) }

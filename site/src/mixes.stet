@@ -2,7 +2,7 @@
 import ./bars { most_popular_first }
 import ./club { Club }
 import ./lemmas { is_choice, more_outings_reach_no_fewer, reach_in_two_parts }
-import ./reach { Member, Outing, headcount, left_out, popularity }
+import ./reach { Member, Outing, headcount, unsuited, popularity }
 import ./search { search }
 import ./season { Season, has_distinct_ids, keeps_pins }
 
@@ -34,7 +34,7 @@ pub fn best_mix(
 
   var filled = copy season, effort_left = effort
   filled.clear()
-  waiting = left_out(members, filled.outings)
+  waiting = unsuited(members, filled.outings)
   prove filled.outings == pinned
   mix = search(waiting, on_offer, filled.places - filled.outings.size, 0, edit effort_left)
   for at, outing in mix {

@@ -1,4 +1,6 @@
 // Who an outing reaches. Every figure on the page comes down to `suits` and `reach`.
+import ./lemmas
+import ./seating { who_has_one }
 
 pub type Pounds = Decimal(2)
 pub type Price = Pounds where 0 <= it, "can't be less than nothing"
@@ -73,60 +75,96 @@ pub fn suits(outing: Outing, member: Member) -> Bool {
     and member.free_days.has(outing.day)
 }
 
-pub fn is_reached(member: Member, outings: [Outing]) -> Bool {
+pub fn is_suited(member: Member, outings: [Outing]) -> Bool {
   claim result == any outing in outings { suits(outing, member) }
 
   outings.any(outing => suits(outing, member))
 }
 
-// What "reach" means in the claims: the number of members who have at least one outing to go on.
+// Those whom none of these outings suits, however many seats they have.
+pub fn unsuited(members: [Member], outings: [Outing]) -> List<Member> {
+  claim result == lemmas.unreached(members, outings)
+
+  members.filter(member => not is_suited(member, outings))
+}
+
+// How many members an outing suits, whatever its seats and whatever else is planned.
+pub fn popularity(members: [Member], outing: Outing) -> Size {
+  claim result == members.count(member => suits(outing, member))
+
+  members.count(member => suits(outing, member))
+}
+
+// What "reach" means in the claims: the most members who can each have a seat. An outing either
+// takes all of its fans, or only adds its seats to what the others reach, whichever is less.
 pub spec fn headcount(members: [Member], outings: [Outing]) -> Int {
-  members.count(member => any outing in outings { suits(outing, member) })
+  decreases outings.size
+
+  first = outings.first() else return 0
+  rest = lemmas.without(outings[1..], first)
+  if_all_fit = members.count(member => suits(first, member))
+    + headcount(members.filter(member => not suits(first, member)), rest)
+  seats = first.seats else return if_all_fit
+  min(if_all_fit, seats + headcount(members, rest))
+}
+
+// A member has an outing if there's room for them as well as for the earlier ones who have one.
+pub spec fn has_outing(members: [Member], outings: [Outing], at: Int) -> Bool {
+  0 <= at < members.size
+    and headcount(members[..at + 1], outings) > headcount(members[..at], outings)
 }
 
 pub fn reach(members: [Member], outings: [Outing]) -> Size {
   claim result == headcount(members, outings)
   claim result <= members.size
 
-  members.count(member => is_reached(member, outings))
+  who_has_one(members, outings).count(has_one => has_one)
 }
 
 pub fn reached(members: [Member], outings: [Outing]) -> List<Member> {
-  claim result.size == reach(members, outings)
-  claim every member in result { members.has(member) and is_reached(member, outings) }
-  claim every member in members { result.has(member) or not is_reached(member, outings) }
+  claim result.size == headcount(members, outings)
+  claim every member in result {
+    any at, it in members { it == member and has_outing(members, outings, at) }
+  }
 
-  members.filter(member => is_reached(member, outings))
+  claim every at, member in members { result.has(member) or not has_outing(members, outings, at) }
+
+  has_one = who_has_one(members, outings)
+  members_at(members, positions(members).filter(at => has_one[at]))
 }
 
 pub fn left_out(members: [Member], outings: [Outing]) -> List<Member> {
-  claim result.size == members.size - reach(members, outings)
-  claim every member in result { members.has(member) and not is_reached(member, outings) }
-  claim every member in members { result.has(member) or is_reached(member, outings) }
+  claim result.size == members.size - headcount(members, outings)
+  claim every member in result {
+    any at, it in members { it == member and not has_outing(members, outings, at) }
+  }
 
-  members.filter(member => not is_reached(member, outings))
+  claim every at, member in members { result.has(member) or has_outing(members, outings, at) }
+
+  has_one = who_has_one(members, outings)
+  members_at(members, positions(members).filter(at => not has_one[at]))
 }
 
-// How many members an outing suits, whatever else is planned.
-pub fn popularity(members: [Member], outing: Outing) -> Size {
-  claim result == headcount(members, [outing])
+pub fn positions(members: [Member]) -> List<Int> { List.filled_by(members.size, at => at) }
 
-  members.count(member => suits(outing, member))
+pub fn members_at(members: [Member], chosen: [Int]) -> List<Member> {
+  chosen.map(at => members[at])
 }
 
-// The members whom `outing` suits, and who have nothing among `others`.
-pub fn newcomers(members: [Member], others: [Outing], outing: Outing) -> List<Member> {
-  // This is just what adding the outing would add to the total.
-  claim headcount(members, others) + result.size == headcount(members, others + [outing])
-  claim every member in result { suits(outing, member) and not is_reached(member, others) }
+// What adding `outing` to `others` would add to the total. That may count members whom it doesn't
+// suit, if they get a seat that it frees.
+pub fn worth(members: [Member], others: [Outing], outing: Outing) -> Size {
+  claim headcount(members, others) + result == headcount(members, others + [outing])
 
-  members.filter(member => suits(outing, member) and not is_reached(member, others))
+  reach(members, others + [outing]) - reach(members, others)
 }
 
-// A second outing for people who already have one adds nothing to the total.
+// A second outing for people who are sure of a seat already adds nothing to the total.
 pub proof fn nobody_counts_twice(members: [Member], outings: [Outing], extra: Outing) {
   require every member in members {
-    if suits(extra, member) { is_reached(member, outings) }
+    if suits(extra, member) {
+      any outing in outings { outing.seats is none and suits(outing, member) }
+    }
   }
 
   claim headcount(members, outings + [extra]) == headcount(members, outings)

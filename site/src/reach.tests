@@ -1,3 +1,4 @@
+import ./advice { gained }
 import ./tiny_club { ann, band, castle, lunch, members, names, roses }
 
 test "any one of the four needs is enough to keep a member away" {
@@ -15,7 +16,7 @@ test "a price or a walk that's exactly at someone's limit is fine" {
 test "two outings can't share the four needs between them" {
   wrong_day = Outing { ..roses, day: :friday }
   too_dear = Outing { ..roses, price: 99 }
-  expect not is_reached(ann, [wrong_day, too_dear])
+  expect not is_suited(ann, [wrong_day, too_dear])
 }
 
 test "a member with two outings counts once" {
@@ -26,11 +27,19 @@ test "a member with two outings counts once" {
 }
 
 test "an outing's newcomers leave out those who already have one" {
-  expect names(newcomers(members, [roses], castle)) == ""
-  expect names(newcomers(members, [roses], band)) == "Dot"
-  expect names(newcomers(members, [roses], lunch)) == "Dot Eve"
+  expect names(gained(members, [roses], [roses, castle])) == ""
+  expect names(gained(members, [roses], [roses, band])) == "Dot"
+  expect names(gained(members, [roses], [roses, lunch])) == "Dot Eve"
+  expect [castle, band, lunch].map(outing => worth(members, [roses], outing)) == [0, 1, 2]
 }
 
 test "with no outings, or no members, nobody is reached" {
   expect reach(members, []) == 0 and reach([], [roses]) == 0
+}
+
+test "only those with a seat are reached, and another outing may free one" {
+  minibus = Outing { ..roses, seats: 2 }
+  expect names(reached(members, [minibus])) == "Ann Bob" and popularity(members, minibus) == 3
+  expect names(left_out(members, [minibus])) == "Cyd Dot Eve Fay"
+  expect worth(members, [minibus], castle) == 1
 }

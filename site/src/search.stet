@@ -2,7 +2,7 @@
 // enough, so this goes through the combinations, and skips those that can't win.
 import ./bars { most_popular_first }
 import ./lemmas { is_choice, without }
-import ./reach { Member, Outing, headcount, left_out, popularity, reach }
+import ./reach { Member, Outing, headcount, unsuited, popularity, reach }
 
 // Returns the best choice of up to `places` options, as long as that reaches more than `to_beat`.
 // Each comparison of a member with an outing uses up some `effort`. Once that's gone, the search
@@ -51,7 +51,7 @@ pub fn search(
       break
     }
 
-    waiting = left_out(members, [first])
+    waiting = unsuited(members, [first])
     prove waiting == lemmas.unreached(members, [first])
     still_to_beat = target - (members.size - waiting.size)
     rest = search(waiting, ranked[at + 1..], places - 1, still_to_beat, edit effort)

@@ -1,5 +1,5 @@
 // Who has an outing, when there aren't seats for everyone.
-import ./reach { Member, Outing, is_reached, suits }
+import ./reach { Member, Outing, is_suited, suits }
 import ./usher
 
 // One seat each for as many as possible, and the evidence that no more could have one. Members and
@@ -15,7 +15,7 @@ pub data Seating {
 // Says of each member whether they have an outing.
 pub fn who_has_one(members: [Member], outings: [Outing]) -> List<Bool> {
   if outings.all(outing => outing.seats is none) {
-    return members.map(member => is_reached(member, outings))
+    return members.map(member => is_suited(member, outings))
   }
 
   share_seats(members, each_once(outings)).seats.map(seat => seat is not none)

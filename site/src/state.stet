@@ -3,6 +3,7 @@ import storage
 import extra/undo
 import widgets/toasts
 import ./club { Club }
+import ./lists { draw_up, trips_by_name }
 import ./reach { Member, Outing }
 import ./sample { sample_club }
 import ./season { Season }
@@ -22,7 +23,13 @@ pub live on_offer = @saved.value.outings
 pub live season = @saved.value.season
 pub live reached = reach.reached(@members, @season.outings)
 pub live left_out = reach.left_out(@members, @season.outings)
+pub live lists = draw_up(@members, @season.outings)
+pub live trips = trips_by_name(@members, @season.outings, @lists)
 pub live selected = @left_out.filter(member => @selected_names.has(member.name))
+
+// These are the names of those who'd have an outing, if the preview came about.
+pub live previewed =
+  @preview.map(outings => Set.of(reach.reached(@members, outings).map(member => member.name)))
 
 // These are the people whom a suggestion or a new outing is meant for.
 pub live in_question = if @selected.is_empty() { @left_out } else { @selected }

@@ -8,7 +8,8 @@ type Usher {
   empty_seats: List<Int>,
   seating: Seating,
 
-  // `movers[from][to]` has those who were seated on `from`, and whom `to` suits. Some may have gone.
+  // `movers[from][to]` has those who were seated on `from`, and whom `to` suits. Some may have
+  // gone.
   movers: List<List<List<Int>>>,
 }
 

@@ -26,7 +26,7 @@ pub view Comparison() {
 
 view OwnSeason() {
   live now = state.reached.size
-  live previewed = if state.preview is some(outings) { reach(state.members, outings) } else { @now }
+  live previewed = state.previewed?.size else @now
 
   <div class="mix own">
     <MixName name="Your season" season={state.season}/>

@@ -1,6 +1,6 @@
 // Every member, drawn once, among those who have an outing or those who are left out.
 import widgets/list_keys
-import ../reach { Member, is_reached, suits }
+import ../reach { Member }
 import ../state
 import ./portrait { Mood, Portrait }
 
@@ -8,7 +8,7 @@ pub view Crowd() {
   <section class="panel crowd" aria-label="The members">
     <header>
       <h2>"Have an outing " <span class="count going">"{state.reached.size}"</span></h2>
-      <p>"Each dot is an outing that they can go on."</p>
+      <p>"Each dot is an outing that they have a seat on."</p>
     </header>
     if state.reached.is_empty() {
       <p class="nobody">"Nobody yet. Click an outing into the season."</p>
@@ -81,7 +81,7 @@ view LeftOut() {
 }
 
 view Goer(member: Member) {
-  live trips = state.season.outings.filter(outing => suits(outing, member))
+  live trips = state.trips.get(member.name) else []
   live label = "{member.name}: {@trips.map(outing => outing.name).join(", ")}"
 
   <li data-tip={@label}>
@@ -95,8 +95,8 @@ view Goer(member: Member) {
 }
 
 fn mood_of(member: Member) -> Mood {
-  has_outing = is_reached(member, state.season.outings)
-  would_have = if state.preview is some(outings) { is_reached(member, outings) } else { has_outing }
+  has_outing = state.trips.has(member.name)
+  would_have = if state.previewed is some(names) { names.has(member.name) } else { has_outing }
   match (has_outing, would_have) {
     (true, true) => :going
     (false, true) => :gaining

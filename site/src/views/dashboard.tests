@@ -219,7 +219,7 @@ fn expect_season_to_match(tab: BrowserTab, plan: Plan) {
   expect tab.texts(css(".tally")) == plan.chosen.map(outing => {
     fans = going(plan.members, [outing])
     only_here = not_going(fans, plan.chosen.filter(other => other != outing))
-    "{fans.size} going, {only_here.size} with no other"
+    "{fans.size} going. Taking it out would cost {only_here.size}."
   })
 
   totals = [plan.total(plan.popular_mix()), plan.total(plan.chosen), plan.best_total()]

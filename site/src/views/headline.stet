@@ -1,11 +1,11 @@
 // The total that the whole page is about.
-import ../reach { left_out }
+import ../reach { unsuited }
 import ../state
 
 pub view Headline() {
   live count = state.reached.size
   live waiting = state.left_out.size
-  live beyond_reach = left_out(state.members, state.on_offer)
+  live beyond_reach = unsuited(state.members, state.on_offer)
 
   fn explain_beyond_reach() {
     state.select(@beyond_reach)

@@ -2,6 +2,7 @@
 import icons { Icon }
 import widgets/toasts
 import ../bars { Bar, bar_for, most_popular_first }
+import ../lists { list_of }
 import ../state
 import ../words
 import ./full_season { FullSeason }
@@ -13,6 +14,7 @@ pub view OutingBars() {
   live outings = most_popular_first(state.members, state.on_offer)
   live rows = @outings.map(outing => bar_for(state.members, state.season, outing))
   live longest = max(1, @rows.first()?.fans else 0)
+  live has_limits = state.on_offer.any(outing => outing.seats is not none)
 
   <section class="panel outings" aria-labelledby="outings-title">
     <header>
@@ -21,7 +23,10 @@ pub view OutingBars() {
     </header>
     <ul class="key">
       <li><i class="new"></i>"New people"</li>
-      <li><i class="again"></i>"Already have an outing"</li>
+      <li>
+        <i class="again"></i>
+        if @has_limits { "Others it suits" } else { "Already have an outing" }
+      </li>
       <li><i class="going"></i>"In the season"</li>
     </ul>
     <ul class="bars" tabindex="-1">
@@ -36,7 +41,8 @@ view BarRow(bar: Bar, longest: Int) {
   var is_making_room = false
   live outing = bar.outing
   live is_chosen = state.season.has(@outing.id)
-  live filled = if @is_chosen { bar.fans } else { bar.only_here }
+  live list = list_of(@outing, state.lists)
+  live filled = if @is_chosen { @list.going.size } else { bar.worth }
   live outcome = if @is_chosen {
     state.season.others(@outing.id)
   } else {
@@ -83,9 +89,12 @@ view BarRow(bar: Bar, longest: Int) {
       </span>
       <span class="figure" class.nobody={@filled == 0} id="figure-{@outing.id}">
         if @is_chosen {
-          <b>"{bar.fans}"</b><small>" going"</small>
+          <b>"{@list.going.size}"</b><small>" going"</small>
+          if not @list.waiting.is_empty() {
+            <small class="queue">" {@list.waiting.size} waiting"</small>
+          }
         } else {
-          <b>"+{bar.only_here}"</b><small>" of {bar.fans}"</small>
+          <b>"+{bar.worth}"</b><small>" of {bar.fans}"</small>
         }
       </span>
     </PreviewButton>

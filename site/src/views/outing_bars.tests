@@ -1,5 +1,8 @@
 // The sample club's figures in the page tests were worked out apart from this program.
 import test_tabs { BrowserTab, css, open_tab }
+import ./seated_clubs {
+  castle, give_seats, harcombe, matinee, open_ann_bob_and_cy, open_small_matinee, total,
+}
 
 with test_tabs
 
@@ -29,4 +32,35 @@ test "a fourth favourite adds nobody" {
   tab.click("Cathedral and old town")
   expect tab.attribute("Cathedral and old town", "aria-pressed") == "true"
   expect tab.texts(css(".headline h2")) == ["30 of 96 members have an outing"]
+}
+
+fn figure(tab: BrowserTab, outing_name: Str) -> Text {
+  tab.texts(css("[aria-label=\"{outing_name}\"] .figure")).join("")
+}
+
+test "a bar counts seats, and keeps its place by how many it suits" {
+  tab = open_small_matinee()
+  expect figure(tab, harcombe) == "+11 of 27" and figure(tab, matinee) == "12 going 15 waiting"
+  expect tab.texts(css(".outing-name"))[..3] == [harcombe, matinee, castle]
+  expect tab.attribute(css("[aria-label=\"{matinee}\"] .fill"), "style") == "width: 44%;"
+}
+
+test "thirty seats go to thirty people, and a bar adds no more than its seats" {
+  tab = open_tab("/")
+  for outing in [harcombe, matinee, castle] { give_seats(tab, outing, 10) }
+  expect total(tab) == "30" and tab.count(css(".dots i")) == 30
+  expect tab.count(css(".dots i:only-child")) == 30
+  give_seats(tab, "Brass band in the park", 8)
+  expect figure(tab, "Brass band in the park") == "+8 of 21"
+}
+
+test "a bar may bring in someone it doesn't suit, by freeing a seat" {
+  tab = open_ann_bob_and_cy()
+  expect total(tab) == "2"
+  tab.click("Take out {matinee}")
+  expect tab.attribute(css(".reached > li"), "data-tip") == "Ann: {harcombe}"
+  expect figure(tab, matinee) == "+1 of 1"
+  tab.hover(matinee)
+  expect tab.count(css(".gaining")) == 1 and tab.count(css(`[aria-label="Bob"] .gaining`)) == 1
+  expect tab.texts(css(".previewed")) == ["→ 2"]
 }

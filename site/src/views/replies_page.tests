@@ -3,6 +3,7 @@ import ../club { Club }
 import ../reach { Member }
 import ../tiny_club { ann, outings, season_of }
 import ./other_tab { save_elsewhere, saved_club }
+import ./seated_clubs { open_ann_bob_and_cy }
 
 with test_tabs
 
@@ -247,4 +248,14 @@ test "a file that only just fits isn't opened unless its download would fit too"
   expect tab.texts(css(".replies h2")) == [if is_opened { "1 reply" } else { "96 replies" }]
   drop(tab, tab.downloads()[0].body)
   expect tab.count(css(".replies .alert")) == 0
+}
+
+test "the table only gives the outings on which a member has a seat" {
+  tab = open_ann_bob_and_cy()
+  tab.click("Replies")
+  expect [1, 2, 3].map(number => row(tab, number)) == [
+    "Ann | Gardens, Theatre | Tue, Wed | £60 | 5 km | Has an outing | West End matinée",
+    "Bob | Gardens | Tue | £60 | 5 km | Has an outing | Harcombe House gardens",
+    "Cy | Gardens | Tue | £60 | 5 km | Left out | ",
+  ]
 }

@@ -1,7 +1,7 @@
-// Every reply, with the outings in the season that suit it.
+// Every reply, with the outings on which its member has a seat.
 import fields
 import extra/data_table { DataTable, column }
-import ../reach { Member, Metres, Pounds, suits }
+import ../reach { Member, Metres, Pounds }
 import ../state
 import ../words
 import ./portrait { Portrait }
@@ -19,7 +19,7 @@ data ReplyRow {
 ReplyRow is fields.Fields
 
 fn row_for(member: Member) -> ReplyRow {
-  outings = state.season.outings.filter(outing => suits(outing, member))
+  outings = state.trips.get(member.name) else []
   ReplyRow {
     name: member.name,
     interests: member.interests.map(interest => interest.label).join(", "),

@@ -1,6 +1,7 @@
 // The season as a row of tickets, with a blank for each place that's still open.
 import icons { Icon }
 import ../bars { bar_for }
+import ../lists { list_of }
 import ../reach { Outing }
 import ../state
 import ../words
@@ -50,14 +51,17 @@ pub view Tickets() {
 view Ticket(outing: Outing) {
   live is_pinned = state.season.is_pinned(outing.id)
   live bar = bar_for(state.members, state.season, outing)
+  live list = list_of(outing, state.lists)
 
   <li class="ticket light" class.pinned={@is_pinned}>
     <div class="face">
       <h3><InterestIcon interest={outing.interest}/><span>{outing.name}</span></h3>
       <small>{words.particulars(outing)}</small>
       <small class="tally">
-        "{@bar.fans} going, "
-        <b class.nobody={@bar.only_here == 0}>"{@bar.only_here} with no other"</b>
+        "{@list.going.size} going"
+        if not @list.waiting.is_empty() { ", {@list.waiting.size} waiting" }
+        ". "
+        <b class.nobody={@bar.worth == 0}>"Taking it out would cost {@bar.worth}."</b>
       </small>
     </div>
     <div class="stub">

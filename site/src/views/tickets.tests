@@ -1,19 +1,20 @@
 import test_tabs { BrowserTab, css, open_tab }
+import ./seated_clubs { open_small_matinee, total }
 
 with test_tabs
 
 fn tickets(tab: BrowserTab) -> List<Text> { tab.texts(css(".ticket h3")) }
 
-test "each ticket says who's going, and who has nothing else" {
+test "each ticket says who's going, and what taking it out would cost" {
   tab = open_tab("/")
   expect tickets(tab) == ["Harcombe House gardens", "West End matinée", "Castle ramparts tour"]
   expect tab.count(css(".blank")) == 2
   tab.click("Walled garden by minibus")
   expect tab.texts(css(".tally")) == [
-    "27 going, 0 with no other",
-    "27 going, 1 with no other",
-    "26 going, 0 with no other",
-    "20 going, 15 with no other",
+    "27 going. Taking it out would cost 0.",
+    "27 going. Taking it out would cost 1.",
+    "26 going. Taking it out would cost 0.",
+    "20 going. Taking it out would cost 15.",
   ]
   expect tab.count(css(".blank")) == 1
 }
@@ -53,4 +54,12 @@ test "the button for more places stays put as the tickets wrap" {
   before = tab.bounding_box("One outing more").y
   for _ in 0..3 { tab.click("One outing more") }
   expect tab.bounding_box("One outing more").y == before
+}
+
+test "a ticket counts those with a seat, and those who are waiting" {
+  tab = open_small_matinee()
+  expect total(tab) == "65"
+  expect tab.texts(css(".tally"))[0] == "12 going, 15 waiting. Taking it out would cost 12."
+  tab.click("Undo")
+  expect total(tab) == "74"
 }

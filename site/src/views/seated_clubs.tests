@@ -1,0 +1,44 @@
+// The plans that the tests of seats start from.
+import test_tabs { BrowserTab, css, open_tab, wait }
+
+pub const harcombe = "Harcombe House gardens"
+pub const matinee = "West End matinée"
+pub const castle = "Castle ramparts tour"
+
+pub fn give_seats(tab: BrowserTab, outing_name: Str, seats: Int) {
+  tab.click("Change {outing_name}")
+  tab.type("Seats", "{seats}")
+  tab.click("Save")
+}
+
+pub fn total(tab: BrowserTab) -> Text { tab.texts(css(".headline strong")).join("") }
+
+// This is the best mix, with 12 seats for the matinée.
+pub fn open_small_matinee() -> BrowserTab {
+  tab = open_tab("/")
+  tab.click("Best mix: use it")
+  give_seats(tab, matinee, 12)
+  tab
+}
+
+// Harcombe and the matinée have one seat each. Both suit Ann, and only Harcombe suits Bob and Cy.
+pub fn open_ann_bob_and_cy() -> BrowserTab {
+  tab = open_with_replies([
+    "Ann,Gardens Theatre,Tue Wed,60,5000",
+    "Bob,Gardens,Tue,60,5000",
+    "Cy,Gardens,Tue,60,5000",
+  ])
+  for outing in [harcombe, matinee] { give_seats(tab, outing, 1) }
+  tab
+}
+
+pub fn open_with_replies(rows: [Text]) -> BrowserTab {
+  tab = open_tab("/")
+  tab.click("Replies")
+  file = "Name,Interests,Free days,Budget,Longest walk\n{rows.join("\n")}"
+  tab.add_file("club.csv", "text/csv", file.bytes)
+  tab.drop_files(css(".replies"), ["club.csv"])
+  wait(1s)
+  tab.click("Plan the season")
+  tab
+}
