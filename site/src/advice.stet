@@ -1,6 +1,6 @@
 // The addition and the swap that would include the most people.
 import ./club { Club }
-import ./reach { Member, Outing, headcount, is_suited, members_at, positions, reach, suits }
+import ./reach { Member, Outing, has_outing, headcount, members_at, positions }
 import ./season { Season, keeps_pins, swapped }
 import ./seating { who_has_one }
 
@@ -9,10 +9,12 @@ pub data Suggestion { incoming: Outing, outgoing: Outing?, season: Season }
 
 // Who would get their first outing if the season went from `before` to `after`.
 pub fn gained(members: [Member], before: [Outing], after: [Outing]) -> List<Member> {
-  claim every member in result { members.has(member) }
-  claim every member in members {
-    result.has(member) == (is_suited(member, after) and not is_suited(member, before))
+  claim result.size == losses(members, after, before)
+  claim every member in result {
+    any at, it in members { it == member and loses(members, after, before, at) }
   }
+
+  claim every at, member in members { result.has(member) or not loses(members, after, before, at) }
 
   (had_one, has_one) = (who_has_one(members, before), who_has_one(members, after))
   members_at(members, positions(members).filter(at => has_one[at] and not had_one[at]))
@@ -20,10 +22,11 @@ pub fn gained(members: [Member], before: [Outing], after: [Outing]) -> List<Memb
 
 pub fn lost(members: [Member], before: [Outing], after: [Outing]) -> List<Member> {
   claim result.size == losses(members, before, after)
-  claim every member in result { members.has(member) }
-  claim every member in members {
-    result.has(member) == (is_suited(member, before) and not is_suited(member, after))
+  claim every member in result {
+    any at, it in members { it == member and loses(members, before, after, at) }
   }
+
+  claim every at, member in members { result.has(member) or not loses(members, before, after, at) }
 
   gained(members, after, before)
 }
@@ -51,10 +54,10 @@ spec fn beats(
   selected: [Member],
 ) -> Bool {
   if headcount(members, rival) <= headcount(members, season.outings) { return false }
-  if not selected.is_empty() and headcount(selected, rival) == 0 { return false }
+  if not selected.is_empty() and included(members, selected, rival) == 0 { return false }
   chosen = suggestion?.season.outings else return true
-  if headcount(selected, rival) != headcount(selected, chosen) {
-    headcount(selected, rival) > headcount(selected, chosen)
+  if included(members, selected, rival) != included(members, selected, chosen) {
+    included(members, selected, rival) > included(members, selected, chosen)
   } else if headcount(members, rival) != headcount(members, chosen) {
     headcount(members, rival) > headcount(members, chosen)
   } else {
@@ -63,10 +66,17 @@ spec fn beats(
 }
 
 spec fn losses(members: [Member], before: [Outing], after: [Outing]) -> Int {
-  members.count(member => {
-    (any outing in before { suits(outing, member) })
-      and not any outing in after { suits(outing, member) }
-  })
+  range_list(0, members.size).count(at => loses(members, before, after, at))
+}
+
+spec fn loses(members: [Member], before: [Outing], after: [Outing], at: Int) -> Bool {
+  has_outing(members, before, at) and not has_outing(members, after, at)
+}
+
+// How many of the selected would have a seat, when all of the members are after one.
+spec fn included(members: [Member], selected: [Member], outings: [Outing]) -> Int {
+  range_list(0, members.size)
+    .count(at => has_outing(members, outings, at) and selected.has(members[at]))
 }
 
 // A swap changes the two outings that it names, and nothing else.
@@ -88,7 +98,7 @@ pub fn best_addition(
     headcount(members, it.season.outings) > headcount(members, season.outings)
       and it.season.outings == season.outings + [it.incoming]
       and on_offer.has(it.incoming)
-      and (selected.is_empty() or headcount(selected, it.season.outings) > 0)
+      and (selected.is_empty() or included(members, selected, it.season.outings) > 0)
       and keeps_pins(season, it.season)
       and it.season.places == season.places
       and it.outgoing is none
@@ -126,7 +136,7 @@ pub fn best_swap(
       and keeps_pins(season, it.season)
       and is_as_described(season, it)
       and on_offer.has(it.incoming)
-      and (selected.is_empty() or headcount(selected, it.season.outings) > 0)
+      and (selected.is_empty() or included(members, selected, it.season.outings) > 0)
   }
 
   // No swap does better, and there's a suggestion whenever one would help.
@@ -209,7 +219,7 @@ fn best_of(
   claim if result is some(it) {
     choices.has(it)
       and headcount(members, it.season.outings) > headcount(members, season.outings)
-      and (selected.is_empty() or headcount(selected, it.season.outings) > 0)
+      and (selected.is_empty() or included(members, selected, it.season.outings) > 0)
   }
 
   claim if selected.is_empty() {
@@ -222,14 +232,23 @@ fn best_of(
     not beats(it.season.outings, result, members, season, selected)
   }
 
-  total = reach(members, season.outings)
-  helpful = choices.filter(it => {
-    reach(members, it.season.outings) > total
-      and (selected.is_empty() or reach(selected, it.season.outings) > 0)
-  })
+  had_one = who_has_one(members, season.outings)
+  is_selected = members.map(member => selected.has(member))
+  total = had_one.count(it => it)
+  scored = choices.map(it => (it, score(members, is_selected, had_one, it.season.outings)))
+  helpful =
+    scored.filter(((_, it)) => it.total > total and (selected.is_empty() or it.included > 0))
+  (best, _) = try helpful.max_by(((_, it)) => (it.included, it.total, -it.losses))
+  best
+}
 
-  helpful.max_by(it => {
-    after = it.season.outings
-    (reach(selected, after), reach(members, after), -lost(members, season.outings, after).size)
-  })
+data Score { included: Int, total: Int, losses: Int }
+
+fn score(members: [Member], is_selected: [Bool], had_one: [Bool], after: [Outing]) -> Score {
+  (everyone, has_one) = (positions(members), who_has_one(members, after))
+  Score {
+    included: everyone.count(at => is_selected[at] and has_one[at]),
+    total: has_one.count(it => it),
+    losses: everyone.count(at => had_one[at] and not has_one[at]),
+  }
 }

@@ -58,3 +58,14 @@ test "gains and losses are named" {
   expect names(gained(members, [roses], [band])) == "Dot"
   expect names(lost(members, [roses], [band])) == "Ann Bob"
 }
+
+test "a suggestion only includes a selected member who'd have a seat" {
+  lunch_for_one = Outing { ..lunch, seats: 1 }
+  expect in_words(best_addition(members, [lunch_for_one], season_of(3, []), [dot])) == "Lunch"
+  expect best_addition(members, [lunch_for_one], season_of(3, []), [eve]) is none
+}
+
+test "a suggestion may include someone by freeing a seat for them" {
+  season = season_of(2, [Outing { ..roses, seats: 2 }])
+  expect in_words(best_addition(members, [castle, lunch], season, [cyd])) == "Castle"
+}

@@ -1,6 +1,6 @@
 // The addition and the swap that would include more people.
 import ../advice { Suggestion, best_addition, best_swap, gained, lost }
-import ../reach { reach }
+import ../reach { is_suited, reach }
 import ../state
 import ../words
 import ./outing_editor { NewOutingButton }
@@ -32,6 +32,7 @@ view Offer(suggestion: Suggestion, is_main: Bool) {
   live total = reach(state.members, @after)
   live winners = gained(state.members, state.season.outings, @after)
   live losers = lost(state.members, state.season.outings, @after)
+  live included = @winners.count(member => state.selected_names.has(member.name))
   live is_swap = suggestion.outgoing is not none
 
   <article class="offer" class.swap={@is_swap} class.addition={not @is_swap}>
@@ -46,7 +47,7 @@ view Offer(suggestion: Suggestion, is_main: Bool) {
       </h3>
       <p>
         "Brings in {words.who(@winners)}"
-        if state.selected.size > 1 { " ({reach(state.selected, @after)} of the selected)" }
+        if state.selected.size > 1 { " ({@included} of the selected)" }
         if not @losers.is_empty() {
           ", but " <span class="loss">"leaves out {words.who(@losers)}"</span>
         } else if @is_swap {
@@ -70,8 +71,12 @@ view Offer(suggestion: Suggestion, is_main: Bool) {
 
 fn why_none() -> Text {
   if state.left_out.is_empty() { return "There’s nobody left to include." }
-  if reach(state.in_question, state.on_offer) == 0 {
+  if not state.in_question.any(member => is_suited(member, state.on_offer)) {
     return "None of the outings on offer suits them. Changing a day, a price or a walk might."
+  }
+
+  if state.season.has_room() {
+    return "No other outing on offer would get them a seat. More seats on one that suits them might."
   }
 
   swap = if state.selected.is_empty() {

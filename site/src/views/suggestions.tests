@@ -1,4 +1,5 @@
 import test_tabs { BrowserTab, css, open_tab }
+import ./seated_clubs { matinee, open_ann_bob_and_cy, open_small_matinee }
 
 with test_tabs
 
@@ -67,4 +68,25 @@ test "a double click accepts one suggestion" {
   tab = open_tab("/")
   tab.double_click("Add it")
   expect total(tab) == "51"
+}
+
+test "the suggested swap counts seats, and keeps a pinned outing that has few" {
+  tab = open_small_matinee()
+  expect offer(tab, "swap")[..2] == ["+9", "Swap West End matinée for Castle ramparts tour"]
+  expect offer(tab, "swap")[2].ends_with("That makes 74.")
+  tab.click("Pin {matinee}")
+  tab.click("Swap them")
+  expect total(tab) == "70" and tab.texts(css(".pinned h3")) == [matinee]
+}
+
+test "an addition is suggested for whoever it frees a seat for, and not for the next in line" {
+  tab = open_ann_bob_and_cy()
+  tab.click("Take out {matinee}")
+  tab.click("Bob")
+  expect offer(tab, "addition") == ["+1", "Add West End matinée", "Brings in Bob. That makes 2."]
+  tab.click("Cy")
+  expect offer(tab, "addition")[2] == "Brings in Bob (1 of the selected). That makes 2."
+  tab.click(css(`button[aria-label="Bob"]`))
+  expect tab.texts(css(".offer, .no-offer"))
+    == ["No other outing on offer would get them a seat. More seats on one that suits them might."]
 }
