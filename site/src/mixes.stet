@@ -1,9 +1,9 @@
 // Whole seasons to compare with. Each keeps what's pinned, and fills the other places.
 import ./bars { most_popular_first }
 import ./club { Club }
-import ./lemmas { is_choice, more_outings_reach_no_fewer, reach_in_two_parts }
-import ./reach { Member, Outing, headcount, unsuited, popularity }
-import ./search { search }
+import ./lemmas { is_choice, more_outings_reach_no_fewer }
+import ./reach { Member, Outing, headcount, popularity }
+import ./search { Contest, search }
 import ./season { Season, has_distinct_ids, keeps_pins }
 
 // This keeps a search to a fraction of a second, and is far more than the sample club needs.
@@ -34,9 +34,10 @@ pub fn best_mix(
 
   var filled = copy season, effort_left = effort
   filled.clear()
-  waiting = unsuited(members, filled.outings)
+  contest = Contest(members, filled.outings)
+  options = on_offer.filter(outing => not contest.full.has(outing))
   prove filled.outings == pinned
-  mix = search(waiting, on_offer, filled.places - filled.outings.size, 0, edit effort_left)
+  (mix, _) = search(contest, options, filled.places - filled.outings.size, 0, edit effort_left)
   for at, outing in mix {
     invariant filled.outings.size <= pinned.size + at
     invariant every it in filled.outings { on_offer.has(it) }
@@ -45,12 +46,6 @@ pub fn best_mix(
   }
 
   proof more_outings_reach_no_fewer(members, pinned + mix, filled.outings)
-  prove every rival: List<Outing> {
-    headcount(members, pinned + rival) == headcount(members, pinned) + headcount(waiting, rival)
-  } by {
-    reach_in_two_parts(members, pinned, rival)
-  }
-
   BestMix { season: filled, is_certain: effort_left > 0 }
 }
 

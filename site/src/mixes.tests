@@ -1,3 +1,4 @@
+import ./plain_seats { crowded_club }
 import ./reach { Interest, reach }
 import ./sample { sample_club }
 import ./tiny_club { ann, band, castle, lunch, members, outings, roses, season_of }
@@ -53,4 +54,21 @@ test "the best mix matches a search of every combination" (
   on_offer = Interest.all.map(interest => Outing { ..roses, id: Int(interest), interest })
   found = best_mix(people, on_offer, Season(places))
   expect reach(people, found.season.outings) == most_by_trying_all(people, [], on_offer, places)
+}
+
+test "with seats and pins too, the best mix matches a search of every combination" {
+  set_time_limit(120s)
+  for seed in 0..300 {
+    (people, on_offer) = crowded_club(seed, members: 5 + seed % 23, outings: 8)
+    (places, pinned) = (2 + seed % 4, on_offer[..seed % 3])
+    found = best_mix(people, on_offer, season_of(places, pinned, pinned: pinned))
+    most = most_by_trying_all(people, pinned, on_offer[pinned.size..], places - pinned.size)
+    expect found.is_certain and reach(people, found.season.outings) == most
+  }
+}
+
+test "the popular mix goes by fans, and the best mix by seats" {
+  minibus = Outing { ..roses, seats: 1 }
+  expect popular_mix(members, [minibus, castle], Season(1)).outings == [minibus]
+  expect best_mix(members, [minibus, castle], Season(1)).season.outings == [castle]
 }

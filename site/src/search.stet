@@ -1,85 +1,90 @@
 // The search for the few outings that reach the most people. Taking the longest bar each time isn't
 // enough, so this goes through the combinations, and skips those that can't win.
-import ./bars { most_popular_first }
 import ./lemmas { is_choice, without }
-import ./reach { Member, Outing, headcount, unsuited, popularity, reach }
+import ./reach { Member, Outing, headcount, popularity, unsuited }
+import ./seating { full_outings }
 
-// Returns the best choice of up to `places` options, as long as that reaches more than `to_beat`.
-// Each comparison of a member with an outing uses up some `effort`. Once that's gone, the search
-// finishes the combination that it's on, and returns the best so far.
+// What's still open once some outings are chosen. The `full` ones have turned someone away, so
+// their seats may yet change hands. All the others have room for every one of their fans, who are
+// settled. `members` are those who aren't.
+pub type Contest { pub readonly members: List<Member>, pub readonly full: List<Outing> }
+  claim headcount(@members, @full) == seats_on(@full)
+
+pub fn Contest.new(members: [Member], chosen: [Outing]) -> Contest {
+  claim every more: List<Outing> {
+    headcount(members, chosen + more)
+      == members.size - result.members.size + headcount(result.members, result.full + more)
+  }
+
+  claim every outing in result.full { chosen.has(outing) }
+
+  full = full_outings(members, chosen)
+  Contest { members: unsuited(members, chosen.filter(outing => not full.has(outing))), full }
+}
+
+// Returns the best choice of up to `places` options, as long as that reaches more than `to_beat`,
+// and how many it reaches along with the full outings. Each comparison of a member with an outing
+// uses up some `effort`. Once that's gone, the search finishes the combination that it's on, and
+// returns the best so far.
 pub fn search(
-  members: [Member],
+  contest: Contest,
   options: [Outing],
   places: Size,
   to_beat: Int,
   edit effort: Int,
-) -> List<Outing> {
-  claim is_choice(result, options, places)
+) -> (List<Outing>, Int) {
+  claim is_choice(result.0, options, places)
+  claim result.1 == headcount(contest.members, contest.full + result.0)
   claim effort <= old effort
   claim if effort > 0 {
     every rival: List<Outing> {
       if is_choice(rival, options, places) {
-        headcount(members, rival) <= max(to_beat, headcount(members, result))
+        headcount(contest.members, contest.full + rival) <= max(to_beat, result.1)
       }
     }
   }
 
-  if places == 0 { return [] }
+  (members, full) = (contest.members, contest.full)
+  seated = seats_on(full)
+  if places == 0 { return ([], seated) }
   effort -= members.size * options.size
-  ranked = most_popular_first(members, options)
-  var best = List<Outing>(), most = 0
+  ranked = options.sorted_by(outing => -most_going(members, outing))
+  var best = List<Outing>(), most = seated
   for at, first in ranked {
-    invariant is_choice(best, options, places) and most == headcount(members, best)
+    invariant is_choice(best, options, places) and most == headcount(members, full + best)
 
     // Any rival that could still win is made of the options that haven't been tried.
     invariant if effort > 0 {
       every rival: List<Outing> {
-        if is_choice(rival, options, places) and headcount(members, rival) > max(to_beat, most) {
+        if is_choice(rival, options, places) and headcount(members, full + rival) > max(to_beat, most) {
           is_choice(rival, ranked[at..], places)
         }
       }
     }
 
     target = max(to_beat, most)
-    if ceiling(members, ranked[at..], places) <= target {
-      prove every rival: List<Outing> {
-        if is_choice(rival, ranked[at..], places) { headcount(members, rival) <= target }
-      } by {
-        lemmas.no_choice_beats_the_ceiling(members, ranked[at..], places, rival)
-      }
+    if seated + ceiling(members, ranked[at..], places) <= target { break }
 
-      break
-    }
-
-    waiting = unsuited(members, [first])
-    prove waiting == lemmas.unreached(members, [first])
-    still_to_beat = target - (members.size - waiting.size)
-    rest = search(waiting, ranked[at + 1..], places - 1, still_to_beat, edit effort)
-    proof lemmas.reach_in_two_parts(members, [first], rest)
-    mix = [first] + rest
-    total = reach(members, mix)
-
-    // The search above has dealt with every rival that has `first` in it.
-    prove every rival: List<Outing> {
-      if effort > 0 and is_choice(rival, ranked[at..], places) and rival.has(first) {
-        headcount(members, rival) <= max(target, total)
-      }
-    } by {
-      lemmas.choice_without_first(rival, ranked[at..], places)
-      lemmas.reach_in_two_parts(members, [first], without(rival, first))
-      lemmas.more_outings_reach_no_fewer(members, rival, [first] + without(rival, first))
-    }
-
-    if total > most { (best, most) = (mix, total) }
+    chosen = full + [first]
+    effort -= members.size * chosen.count(outing => outing.seats is not none)
+    next = Contest(members, chosen)
+    settled = members.size - next.members.size
+    (rest, reached) = search(next, ranked[at + 1..], places - 1, target - settled, edit effort)
+    if settled + reached > most { (best, most) = ([first] + rest, settled + reached) }
     if effort <= 0 { break }
   }
 
-  best
+  (best, most)
 }
 
-// What the first few outings would reach if no two of them pleased the same person.
+// What the first few outings would add if no two of them pleased the same person.
 fn ceiling(members: [Member], ranked: [Outing], places: Size) -> Int {
-  claim result == lemmas.fans_of_first(members, ranked, places)
-
-  ranked[..min(places, ranked.size)].sum(outing => popularity(members, outing))
+  ranked[..min(places, ranked.size)].sum(outing => most_going(members, outing))
 }
+
+fn most_going(members: [Member], outing: Outing) -> Int {
+  fans = popularity(members, outing)
+  min(fans, outing.seats else fans)
+}
+
+fn seats_on(full: [Outing]) -> Int { full.sum(outing => Int(outing.seats else 0)) }

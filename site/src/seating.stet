@@ -21,6 +21,22 @@ pub fn who_has_one(members: [Member], outings: [Outing]) -> List<Bool> {
   share_seats(members, each_once(outings)).seats.map(seat => seat is not none)
 }
 
+// The outings that turn someone away, even after moving all who can be moved.
+pub fn full_outings(members: [Member], outings: [Outing]) -> List<Outing> {
+  if outings.all(outing => outing.seats is none) { return [] }
+  distinct = each_once(outings)
+  closed_before(members.size, share_seats(members, distinct), distinct)
+}
+
+fn closed_before(moment: Int, seating: Seating, outings: [Outing]) -> List<Outing> {
+  var closed = List<Outing>()
+  for at, outing in outings {
+    if seating.closed_at[at] < moment { closed.push(outing) }
+  }
+
+  closed
+}
+
 pub fn share_seats(members: [Member], outings: [Outing]) -> Seating {
   fans = outings.map(outing => members.map(member => suits(outing, member)))
   seating = usher.propose(members.size, fans, outings.map(it => it.seats else members.size))

@@ -1,4 +1,5 @@
 import test_tabs { BrowserTab, css, open_tab }
+import ./seated_clubs { castle, give_seats, harcombe, matinee, open_small_matinee }
 
 with test_tabs
 
@@ -92,4 +93,22 @@ test "after any key, a preview is either gone or what its button would now give"
   expect tab.texts(css(".previewed")) == [""]
   tab.hover(button)
   expect shown == [""] or shown == tab.texts(css(".previewed"))
+}
+
+test "the best mix leaves out an outing that has too few seats, unless it's pinned" {
+  tab = open_small_matinee()
+  expect totals(tab) == "30 65 74"
+  tab.click("Pin {matinee}")
+  expect totals(tab) == "30 65 70"
+  tab.click("Best mix: use it")
+  expect totals(tab) == "30 70 70"
+}
+
+test "both mixes count seats" {
+  tab = open_tab("/")
+  for outing in [harcombe, matinee, castle] { give_seats(tab, outing, 10) }
+  expect totals(tab) == "30 30 73"
+  for _ in 0..2 { tab.click("One outing fewer") }
+  give_seats(tab, castle, 4)
+  expect tab.texts(css(".popular b")) == ["24"]
 }
