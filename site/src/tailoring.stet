@@ -1,5 +1,7 @@
 // Ways to fit an outing to the people who are waiting for one.
-import ./reach { Interest, Member, Outing, Weekday, headcount, popularity, reach, suits }
+import ./reach {
+  Interest, Member, Metres, Outing, Pounds, Price, Weekday, headcount, popularity, reach, suits,
+}
 import ./season { Season, swapped }
 
 // What saving an outing with these details would do to the season's total.
@@ -16,45 +18,81 @@ pub fn change_in_total(members: [Member], season: Season, revised: Outing) -> In
   reach(members, after.outings) - reach(members, season.outings)
 }
 
-// The smallest cut in price that would bring in someone else.
-pub fn cheaper(outing: Outing, waiting: [Member]) -> Outing? {
+// The smallest cut in price that would bring more people in, beside the `others` in the season.
+pub fn cheaper(members: [Member], others: [Outing], outing: Outing) -> Outing? {
+  require every other in others { other.id != outing.id }
   claim if result is some(it) {
     it == Outing { ..outing, price: it.price }
       and it.price < outing.price
-      and popularity(waiting, it) > popularity(waiting, outing)
+      and brings_in_more(members, others, it, outing)
   }
 
   // No smaller cut would do, and there's a hint whenever a cut would help.
-  claim every member in waiting {
-    if suits(Outing { ..outing, price: 0 }, member) and not suits(outing, member) {
-      result is some(it) and it.price >= member.budget
+  claim every price: Price {
+    if brings_in_more(members, others, Outing { ..outing, price }, outing) {
+      result is some(it) and it.price >= price
     }
   }
 
-  free = Outing { ..outing, price: 0 }
-  priced_out = waiting.filter(member => suits(free, member) and not suits(outing, member))
-  nearest = try priced_out.max_by(member => member.budget)
-  Outing { ..outing, price: nearest.budget }
+  smallest_cut(members, others, outing, :price)
 }
 
-// The smallest cut in the walk that would bring in someone else.
-pub fn shorter(outing: Outing, waiting: [Member]) -> Outing? {
+// The smallest cut in the walk that would bring more people in.
+pub fn shorter(members: [Member], others: [Outing], outing: Outing) -> Outing? {
+  require every other in others { other.id != outing.id }
   claim if result is some(it) {
     it == Outing { ..outing, walk: it.walk }
       and it.walk < outing.walk
-      and popularity(waiting, it) > popularity(waiting, outing)
+      and brings_in_more(members, others, it, outing)
   }
 
-  claim every member in waiting {
-    if suits(Outing { ..outing, walk: 0 }, member) and not suits(outing, member) {
-      result is some(it) and it.walk >= member.longest_walk
+  claim every walk: Metres {
+    if brings_in_more(members, others, Outing { ..outing, walk }, outing) {
+      result is some(it) and it.walk >= walk
     }
   }
 
-  seated = Outing { ..outing, walk: 0 }
-  tired_out = waiting.filter(member => suits(seated, member) and not suits(outing, member))
-  nearest = try tired_out.max_by(member => member.longest_walk)
-  Outing { ..outing, walk: nearest.longest_walk }
+  smallest_cut(members, others, outing, :walk)
+}
+
+spec fn brings_in_more(members: [Member], others: [Outing], cut: Outing, outing: Outing) -> Bool {
+  headcount(members, others + [cut]) > headcount(members, others + [outing])
+}
+
+// A price is cut by the penny, and a walk by the metre.
+type Demand = price | walk
+type Amount = Int where 0 <= it
+
+// A deeper cut never reaches fewer, so this halves the gap between an amount that's low enough and
+// one that isn't.
+fn smallest_cut(members: [Member], others: [Outing], outing: Outing, demand: Demand) -> Outing? {
+  total = reach(members, others + [outing])
+  var low_enough: Amount = 0, too_high = amount_of(demand, outing)
+  if reach(members, others + [cut_to(low_enough, demand, outing)]) <= total { return none }
+  while too_high - low_enough > 1 {
+    middle = low_enough + (too_high - low_enough) / 2
+    if reach(members, others + [cut_to(middle, demand, outing)]) > total {
+      low_enough = middle
+    } else {
+      too_high = middle
+    }
+  }
+
+  cut_to(low_enough, demand, outing)
+}
+
+fn amount_of(demand: Demand, outing: Outing) -> Amount {
+  match demand {
+    :price => outing.price.units
+    :walk => outing.walk
+  }
+}
+
+fn cut_to(amount: Amount, demand: Demand, outing: Outing) -> Outing {
+  match demand {
+    :price => Outing { ..outing, price: Pounds.units(amount) }
+    :walk => Outing { ..outing, walk: amount }
+  }
 }
 
 // An unnamed outing with the interest and the day that the most of these people share, and a price

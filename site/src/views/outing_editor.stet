@@ -4,7 +4,7 @@ import unicode
 import widgets/dialog
 import widgets/toasts
 import ../reach {
-  Interest, Member, Metres, Outing, Price, Weekday, left_out, max_seats, popularity,
+  Interest, Member, Metres, Outing, Price, Weekday, left_out, max_seats, popularity, worth,
 }
 import ../seat_limit
 import ../spelling { key_for }
@@ -67,8 +67,7 @@ view OutingForm(start: Outing, on.close) {
 
   live can_save = @draft is not none and not @name_key.is_empty() and not @is_name_taken
 
-  // These are the people who'd have nothing without this outing.
-  live waiting = left_out(state.members, state.season.others(@seen.id))
+  live others = state.season.others(@seen.id)
   live is_new = @seen.id == draft_id
   live is_in_season = state.season.has(@seen.id)
   live change = @draft.map(outing => change_in_total(state.members, state.season, outing))
@@ -157,31 +156,31 @@ view OutingForm(start: Outing, on.close) {
           </select>
         </label>
       </div>
-      <DayChooser day={edit @day} draft={@draft} waiting={@waiting} is_in_season={@is_in_season}/>
+      <DayChooser day={edit @day} draft={@draft} others={@others} is_in_season={@is_in_season}/>
       <div class="fields">
         <div>
           <label>"Price in pounds" <input inputmode="decimal" value={edit @price}/></label>
-          if @draft is some(draft) and cheaper(draft, @waiting) is some(cut) {
+          if @draft is some(draft) and cheaper(state.members, @others, draft) is some(cut) {
             <Hint
               amount={words.money(cut.price)}
-              more={added_by(cut, draft, @waiting)}
+              more={added_by(cut, draft, @others)}
               on.accept={@price = cut.price}
             />
           }
         </div>
         <div>
           <label>"Walk in metres" <input inputmode="numeric" value={edit @walk}/></label>
-          if @draft is some(draft) and shorter(draft, @waiting) is some(cut) {
+          if @draft is some(draft) and shorter(state.members, @others, draft) is some(cut) {
             <Hint
               amount={words.distance(cut.walk)}
-              more={added_by(cut, draft, @waiting)}
+              more={added_by(cut, draft, @others)}
               on.accept={@walk = cut.walk}
             />
           }
         </div>
       </div>
       <SeatsField seats={edit @seats} is_mistyped={@limit == :mistyped}/>
-      if @limit != :mistyped { <Forecast draft={@draft} waiting={@waiting}/> }
+      if @limit != :mistyped { <Forecast draft={@draft} others={@others}/> }
       if @news is some(news) { <p class="alert warning" role="alert">{news}</p> }
       <footer>
         if not @is_new { <DeleteButton id={@seen.id} on.delete={delete()}/> }
@@ -194,7 +193,7 @@ view OutingForm(start: Outing, on.close) {
   </dialog.AlertDialog>
 }
 
-view DayChooser(edit day: Weekday, draft: Outing?, waiting: [Member], is_in_season: Bool) {
+view DayChooser(edit day: Weekday, draft: Outing?, others: [Outing], is_in_season: Bool) {
   <fieldset>
     <legend>
       if is_in_season {
@@ -224,7 +223,7 @@ view DayChooser(edit day: Weekday, draft: Outing?, waiting: [Member], is_in_seas
             if change is some(it) {
               {words.signed(it)}
             } else if moved is some(outing) {
-              "+{popularity(waiting, outing)}"
+              "+{worth(state.members, others, outing)}"
             } else {
               "?"
             }
@@ -256,8 +255,8 @@ view SeatsField(edit seats: Text, is_mistyped: Bool) {
   </label>
 }
 
-fn added_by(cut: Outing, draft: Outing, waiting: [Member]) -> Int {
-  popularity(waiting, cut) - popularity(waiting, draft)
+fn added_by(cut: Outing, draft: Outing, others: [Outing]) -> Int {
+  worth(state.members, others, cut) - worth(state.members, others, draft)
 }
 
 view Hint(amount: Str, more: Int, on.accept) {
@@ -275,13 +274,20 @@ view DeleteButton(id: Int, on.delete) {
   </button>
 }
 
-view Forecast(draft: Outing?, waiting: [Member]) {
+view Forecast(draft: Outing?, others: [Outing]) {
+  // These are the people who'd have nothing without this outing.
+  live waiting = left_out(state.members, others)
+
   <p class="forecast" role="status">
     if draft is some(outing) {
+      (with_nothing, added) = (popularity(@waiting, outing), worth(state.members, others, outing))
       "It suits "
       <b>{popularity(state.members, outing).with_noun("member", "members")}</b>
       ", including "
-      <b>"{popularity(waiting, outing)}"</b> " with nothing else in the season."
+      <b>"{with_nothing}"</b> " with nothing else in the season."
+      if added != with_nothing {
+        " Counting seats, it adds " <b>"{added}"</b> " to the total."
+      }
     } else {
       "Give a price such as 12.50 and a walk such as 800, to see who could come."
     }

@@ -7,6 +7,7 @@ import ./other_tab {
   Elsewhere, club_after, lunch_after, open_tiny_club, save_elsewhere, saved_club,
 }
 import ./plain_plan { going }
+import ./seated_clubs { matinee, open_ann_bob_and_cy, open_small_matinee, total }
 
 with test_tabs
 
@@ -266,8 +267,8 @@ test "whatever another tab does, Save changes the total by the figure shown, or 
   save_elsewhere(tab, theirs, is_heard: each(true, false))
   moved =
     theirs.season.outings.map(it => if it == roses { Outing { ..it, day: :friday } } else { it })
-  total = going(theirs.members, moved).size
-  change = total - going(theirs.members, theirs.season.outings).size
+  saved_total = going(theirs.members, moved).size
+  change = saved_total - going(theirs.members, theirs.season.outings).size
   if chosen_figure(tab) != change {
     tab.press_in(css("dialog .primary"), "enter")
     expect saved_club(tab) == theirs and tab.has_text(css("dialog .alert"), "Another tab")
@@ -275,7 +276,7 @@ test "whatever another tab does, Save changes the total by the figure shown, or 
 
   expect chosen_figure(tab) == change
   tab.press_in(css("dialog .primary"), "enter")
-  expect tab.count(css("dialog")) == 0 and tab.texts(css(".headline strong")) == ["{total}"]
+  expect tab.count(css("dialog")) == 0 and tab.texts(css(".headline strong")) == ["{saved_total}"]
   expect saved_club(tab).season.outings == moved
 }
 
@@ -321,4 +322,32 @@ test "a new outing starts with no limit" {
   tab = open_tab("/")
   tab.click("Add an outing of your own")
   expect tab.value("Seats") == ""
+}
+
+test "the days and the hints count seats" {
+  tab = open_small_matinee()
+  tab.click("Change Walled garden by minibus")
+  expect days(tab) == "Mon 0, Tue +10, Wed +7, Thu +8, Fri +3"
+  tab.click("Cancel")
+  tab.click("Change {matinee}")
+  expect tab.count(css(".hint")) == 0
+  expect tab.texts(css(".forecast")) == [
+    "It suits 27 members, including 21 with nothing else in the season. "
+      + "Counting seats, it adds 12 to the total.",
+  ]
+  tab.type("Seats", "16")
+  expect days(tab) == "Mon −12, Tue +4, Wed +4, Thu +4, Fri −6"
+  tab.type("Seats", "")
+  expect tab.texts(css(".hint")) == ["At £8, 1 more could come"]
+  tab.click("Save")
+  expect total(tab) == "74"
+}
+
+test "the days of an outing that isn't in the season count the seats that it would free" {
+  tab = open_ann_bob_and_cy()
+  tab.click("Take out {matinee}")
+  tab.click("Change {matinee}")
+  expect days(tab) == "Mon +0, Tue +1, Wed +1, Thu +0, Fri +0"
+  tab.type("Price in pounds", "70")
+  expect tab.texts(css(".hint")) == ["At £60, 1 more could come"]
 }
