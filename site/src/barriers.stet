@@ -1,25 +1,29 @@
 // What stops a member from going.
-import ./reach { Interest, Member, Outing, Weekday, is_suited, suits }
+import ./reach { Interest, Member, Outing, Weekday, suits }
 
 pub table Barrier | label: Str {
   interest        | "Nothing appeals"
   day             | "Not free that day"
   price           | "Costs too much"
   walk            | "Too far to walk"
+  seat            | "No seat left"
 }
 
+// This is asked of someone who's left out, so if an outing suits them, it has no seat for them.
 pub fn blocks(barrier: Barrier, outing: Outing, member: Member) -> Bool {
   match barrier {
     :interest => not member.interests.has(outing.interest)
     :day => not member.free_days.has(outing.day)
     :price => outing.price > member.budget
     :walk => outing.walk > member.longest_walk
+    :seat => suits(outing, member)
   }
 }
 
-// Everything that keeps a member from one outing.
+// Everything that keeps a member who's left out from one outing in the season.
 pub fn barriers_to(outing: Outing, member: Member) -> List<Barrier> {
-  claim result.is_empty() == suits(outing, member)
+  claim not result.is_empty()
+  claim if suits(outing, member) { result == [:seat] } else { not result.has(:seat) }
   claim result.has(:interest) == not member.interests.has(outing.interest)
   claim result.has(:day) == not member.free_days.has(outing.day)
   claim result.has(:price) == (outing.price > member.budget)
@@ -43,7 +47,7 @@ pub fn stops(barrier: Barrier, member: Member, outings: [Outing]) -> Bool {
 }
 
 pub proof fn everyone_left_out_has_a_reason(member: Member, outings: [Outing]) {
-  claim is_suited(member, outings) or any barrier: Barrier { stops(barrier, member, outings) }
+  claim any barrier: Barrier { stops(barrier, member, outings) }
 }
 
 pub proof fn no_reason_is_made_up(member: Member, outings: [Outing]) {
@@ -52,6 +56,7 @@ pub proof fn no_reason_is_made_up(member: Member, outings: [Outing]) {
   claim stops(:day, member, outings) == any it in wanted { not member.free_days.has(it.day) }
   claim stops(:price, member, outings) == any it in wanted { it.price > member.budget }
   claim stops(:walk, member, outings) == any it in wanted { it.walk > member.longest_walk }
+  claim stops(:seat, member, outings) == any it in outings { suits(it, member) }
 }
 
 pub fn stopped_by(barrier: Barrier, people: [Member], outings: [Outing]) -> List<Member> {
@@ -65,13 +70,12 @@ pub fn stopped_by(barrier: Barrier, people: [Member], outings: [Outing]) -> List
 // Whoever is left out is counted beside at least one of the reasons.
 pub proof fn nobody_is_missing_from_the_reasons(people: [Member], outings: [Outing]) {
   claim every member in people {
-    is_suited(member, outings)
-      or any barrier in Barrier.all { stopped_by(barrier, people, outings).has(member) }
+    any barrier in Barrier.all { stopped_by(barrier, people, outings).has(member) }
   }
 }
 
 // The secretary is never sent to mend the wrong thing. If a member is only given one reason to miss
-// an outing, then putting that right is enough.
+// an outing, then putting that right is enough for it to suit them.
 pub proof fn mending_the_only_barrier_is_enough(outing: Outing, member: Member) {
   spec barriers = barriers_to(outing, member)
   claim if barriers == [:price] { suits(Outing { ..outing, price: member.budget }, member) }

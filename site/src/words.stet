@@ -41,6 +41,7 @@ pub fn obstacles(outing: Outing, member: Member) -> Text {
     :day => "not free on {outing.day.label}s"
     :price => "{money(outing.price - member.budget)} over budget"
     :walk => "{distance(outing.walk - member.longest_walk)} too far"
+    :seat => "full, with no seat left"
   }))
 }
 

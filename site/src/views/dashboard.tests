@@ -282,9 +282,9 @@ fn use_control(tab: BrowserTab, edit plan: Plan, control: Control, pick: Size) {
       press(tab, labelled(member.name))
       plan.toggle_selected(member)
     }
-    :reason if plan.selected.size != 1 and not plan.reasons()[pick % 4].is_empty() => {
-      press(tab, ".barrier:nth-child({pick % 4 + 1})")
-      plan.selected = plan.reasons()[pick % 4]
+    :reason if plan.selected.size != 1 and not plan.reasons()[pick % 5].is_empty() => {
+      press(tab, ".barrier:nth-child({pick % 5 + 1})")
+      plan.selected = plan.reasons()[pick % 5]
     }
     :addition | :swap => {
       move = checked_suggestion(tab, plan, control.name) else return

@@ -43,7 +43,7 @@ pub fn Plan.wanted_by(self, member: Member) -> List<Outing> {
   @chosen.filter(outing => member.interests.has(outing.interest))
 }
 
-// The people beside each reason: nothing appeals, the day, the price and the walk.
+// The people beside each reason: nothing appeals, the day, the price, the walk and no seat left.
 pub fn Plan.reasons(self) -> List<List<Member>> {
   people = if @selected.is_empty() { @left_out() } else { @selected }
   [
@@ -51,6 +51,7 @@ pub fn Plan.reasons(self) -> List<List<Member>> {
     people.filter(it => @wanted_by(it).any(outing => not it.free_days.has(outing.day))),
     people.filter(it => @wanted_by(it).any(outing => outing.price > it.budget)),
     people.filter(it => @wanted_by(it).any(outing => outing.walk > it.longest_walk)),
+    people.filter(it => @chosen.any(outing => can_go(it, outing))),
   ]
 }
 

@@ -1,7 +1,7 @@
 // What stops the selected people, or everyone who's left out if nobody is selected.
 import icons { Icon }
 import ../barriers { Barrier, favourite_interest, freest_day, stopped_by, wanted_by }
-import ../reach { Member, suits }
+import ../reach { Member, Outing, reached, suits }
 import ../state
 import ../words
 
@@ -10,7 +10,15 @@ table drawing(barrier: Barrier) -> icons.Drawing {
   :day      => icons.calendar
   :price    => icons.wallet
   :walk     => icons.footprints
+  :seat     => icons.armchair
 }
+
+// For each outing that has a limit, these are the names of those who'd have an outing if it were
+// added. The stories share this, since there may be hundreds of them.
+live seated_with = Map.of(state.on_offer.filter(outing => outing.seats is not none), outing => {
+  seated = reached(state.members, state.season.outings + [outing])
+  (outing.id, Set.of(seated.map(member => member.name)))
+})
 
 pub view Reasons() {
   <section class="panel reasons" id="reasons" aria-label="What stops them" tabindex="-1">
@@ -68,11 +76,14 @@ view Summary(people: [Member]) {
 
 view Story(member: Member) {
   live wanted = wanted_by(member, state.season.outings)
-  live options = state.on_offer.filter(outing => suits(outing, member))
+  live suitable = state.on_offer.filter(outing => suits(outing, member))
+  live untried = @suitable.filter(outing => not state.season.has(outing.id))
+  live options = @untried.filter(outing => would_get_a_seat(member, outing))
+  live too_small = @untried.filter(outing => not @options.has(outing))
 
   <ul class="reply">
     for barrier in Barrier.all {
-      <li><Icon name={drawing(barrier)}/>{answer(barrier, member)}</li>
+      if answer(barrier, member) is some(text) { <li><Icon name={drawing(barrier)}/>{text}</li> }
     }
   </ul>
   <ul class="obstacles">
@@ -82,16 +93,24 @@ view Story(member: Member) {
     }
   </ul>
   <p class="note options">
-    if @options.is_empty() {
+    if @suitable.is_empty() {
       "None of the outings on offer would suit."
-    } else {
-      "Could go on: {@options.map(outing => outing.name).join(", ")}."
+    } else if @untried.is_empty() {
+      "None of the other outings on offer would suit."
     }
+    if not @options.is_empty() { "Could go on: {names(@options)}." }
+    if not @too_small.is_empty() { " Too few seats on: {names(@too_small)}." }
   </p>
 }
 
+fn would_get_a_seat(member: Member, outing: Outing) -> Bool {
+  @seated_with.get(outing.id).map(seated => seated.has(member.name)) else true
+}
+
+fn names(outings: [Outing]) -> Text { outings.map(outing => outing.name).join(", ") }
+
 // The part of a member's reply that decides this barrier.
-fn answer(barrier: Barrier, member: Member) -> Text {
+fn answer(barrier: Barrier, member: Member) -> Text? {
   match barrier {
     :interest if member.interests.is_empty() => "No interests given"
     :interest => "Likes {words.listed(member.interests.map(it => Text(it.name)))}"
@@ -99,5 +118,6 @@ fn answer(barrier: Barrier, member: Member) -> Text {
     :day => "Free {member.free_days.map(day => day.short).join(", ")}"
     :price => "Up to {words.money(member.budget)}"
     :walk => "Walks {words.distance(member.longest_walk)}"
+    :seat => none
   }
 }

@@ -1,4 +1,5 @@
 import test_tabs { BrowserTab, css, open_tab }
+import ./seated_clubs { give_seats, open_ann_bob_and_cy, open_small_matinee, with_no_seat }
 
 with test_tabs
 
@@ -8,12 +9,12 @@ fn counts(tab: BrowserTab) -> Text { tab.texts(css(".barrier b")).join(" ") }
 
 test "the reasons are for everyone left out, until a reason is clicked" {
   tab = open_tab("/")
-  expect title(tab) == "What stops the 66 left out" and counts(tab) == "30 21 29 24"
+  expect title(tab) == "What stops the 66 left out" and counts(tab) == "30 21 29 24 0"
   expect tab.texts(css(".reasons .note b")) == ["music (30)", "Monday (48)"]
   expect tab.attribute(css(".barrier:nth-child(2) i"), "style") == "width: 31%;"
 
   tab.click("Costs too much: select these 29")
-  expect title(tab) == "What stops these 29" and counts(tab) == "0 15 29 20"
+  expect title(tab) == "What stops these 29" and counts(tab) == "0 15 29 20 0"
   expect tab.texts(css(".reasons .note b"))[..2] == ["gardens (20)", "Monday (24)"]
   expect tab.count(css(`.left-out [aria-pressed="true"]`)) == 29
   tab.click("Clear the selection")
@@ -37,7 +38,7 @@ test "several people are summed up, and listed one by one" {
   tab = open_tab("/")
   tab.click("Ada Whitlock")
   tab.click("Beryl Hume")
-  expect title(tab) == "What stops these 2" and counts(tab) == "1 1 1 1"
+  expect title(tab) == "What stops these 2" and counts(tab) == "1 1 1 1 0"
   tab.click("One by one")
   expect tab.texts(css(".obstacles li")) == [
     "Harcombe House gardens: not free on Tuesdays, £9 over budget and 1.5 km too far.",
@@ -76,4 +77,29 @@ test "after a reason is pressed, Tab goes on among the reasons" {
   tab.press_in("Costs too much: select these 29", "enter")
   tab.press("tab")
   expect tab.is_focused("Not free that day: select these 15")
+}
+
+test "those with no seat left are a fifth reason" {
+  tab = open_small_matinee()
+  expect counts(tab) == "0 22 10 5 9"
+  tab.click("No seat left: select these 9")
+  tab.click("One by one")
+  expect tab.texts(css(".stories h3")) == with_no_seat
+  expect tab.count(css(".obstacles li", text: "West End matinée: full, with no seat left.")) == 9
+}
+
+test "a story names the full outing, and doesn't offer it" {
+  tab = open_ann_bob_and_cy()
+  tab.click("Cy")
+  expect tab.texts(css(".obstacles li")) == ["Harcombe House gardens: full, with no seat left."]
+  expect tab.texts(css(".options")) == ["None of the other outings on offer would suit."]
+}
+
+test "a story only offers an outing that would have a seat for them" {
+  tab = open_tab("/")
+  tab.click("Beryl Hume")
+  for (seats, options) in [(1, "Too few seats on"), (15, "Could go on")] {
+    give_seats(tab, "Afternoon tea dance", seats)
+    expect tab.texts(css(".options")) == ["{options}: Afternoon tea dance."]
+  }
 }

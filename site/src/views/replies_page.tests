@@ -114,11 +114,11 @@ test "the largest file is opened whole, counted and saved" {
   expect tab.texts(css(".replies h2")) == ["1,000 replies"]
   tab.click("Plan the season")
   expect tab.texts(css(".headline h2")) == ["600 of 1,000 members have an outing"]
-  expect tab.texts(css(".barrier b")) == ["400", "0", "0", "0"]
+  expect tab.texts(css(".barrier b")) == ["400", "0", "0", "0", "0"]
   tab.click("Add it")
   tab.reload()
   expect tab.texts(css(".crowd .count")) == ["800", "200"]
-  expect tab.texts(css(".barrier b")) == ["0", "0", "200", "0"]
+  expect tab.texts(css(".barrier b")) == ["0", "0", "200", "0", "0"]
 }
 
 test "two files that are dropped together are refused" {
@@ -211,7 +211,7 @@ test "a shorter walk, in any unit, leaves its member out as too far to walk" {
   drop_ann(tab, walk)
   expect row(tab, 1) == "Ann Lee | Theatre | Wed | £48 | {shown} | Left out | "
   tab.click("Plan the season")
-  expect tab.texts(css(".barrier b")) == ["0", "0", "0", "1"]
+  expect tab.texts(css(".barrier b")) == ["0", "0", "0", "1", "0"]
 }
 
 test "a walk of two metres is still two metres when its download is opened" {
