@@ -8,6 +8,7 @@ import ./club { Club }
 import ./reach { Outing }
 import ./state
 import ./views/dashboard { Dashboard }
+import ./views/lists_page { ListsPage }
 import ./views/outing_editor
 import ./views/replies_page { RepliesPage }
 import ./views/tickets
@@ -47,6 +48,7 @@ claim before state.start_again() { dialog.confirm returned true }
 table Screen | label: Str {
   plan       | "Plan the season"
   replies    | "Replies"
+  lists      | "Lists"
 }
 
 type Step = back | forward
@@ -96,6 +98,7 @@ view Page() {
         match @screen {
           :plan => <Dashboard/>
           :replies => <RepliesPage/>
+          :lists => <ListsPage/>
         }
       </tabs.Panel>
     </main>

@@ -132,11 +132,11 @@ test "an older save isn't taken for another tab's, once there's no room for a ne
   expect total(tab) == "61"
 }
 
-test "both screens fit a phone, a tablet and a laptop" {
+test "every screen fits a phone, a tablet and a laptop" {
   tab = open_tab("/")
   for width in [340, 820, 1200] {
     tab.resize(width, 800)
-    for screen in ["Replies", "Plan the season"] {
+    for screen in ["Replies", "Lists", "Plan the season"] {
       tab.click(screen)
       expect not tab.overflows_horizontally(css("html"))
     }

@@ -65,7 +65,7 @@ pub fn search(
     target = max(to_beat, most)
     if seated + ceiling(members, ranked[at..], places) <= target { break }
 
-    chosen = full + [first]
+    chosen = contest.full[..] + [first]
     effort -= members.size * chosen.count(outing => outing.seats is not none)
     next = Contest(members, chosen)
     settled = members.size - next.members.size

@@ -1,0 +1,93 @@
+import test_tabs { BrowserTab, css, open_tab }
+import ./seated_clubs {
+  castle, give_seats, harcombe, matinee, open_ann_bob_and_cy, open_small_matinee, open_with_replies,
+  total, with_no_seat,
+}
+
+with test_tabs
+
+fn on_sheet(tab: BrowserTab, title: Str, selector: Str) -> List<Text> {
+  tab.texts(css(".sheet[aria-label=\"{title}\"] {selector}"))
+}
+
+fn going(tab: BrowserTab, title: Str) -> List<Text> { on_sheet(tab, title, "ul li") }
+
+fn waiting(tab: BrowserTab, title: Str) -> List<Text> { on_sheet(tab, title, "ol li") }
+
+fn all_text(tab: BrowserTab) -> List<Text> { tab.texts(css(".sheet :is(h2, h3, p, li)")) }
+
+test "the lists come most popular first, and end with those who are left out" {
+  tab = open_tab("/")
+  tab.click("Best mix: use it")
+  tab.click("Lists")
+  titles: List<Text> = [
+    matinee,
+    "Brass band in the park",
+    "Walled garden by minibus",
+    "Bowls and a pub lunch",
+    "Steam railway",
+  ]
+  expect tab.texts(css(".sheet h2")) == titles + ["Left out (22)"]
+  expect titles.map(title => going(tab, title).size) == [27, 21, 20, 16, 11]
+  expect tab.count(css(".sheet ol")) == 0 and going(tab, "Left out").size == 22
+}
+
+test "those with no seat left head the waiting list" {
+  tab = open_small_matinee()
+  tab.click("Lists")
+  expect on_sheet(tab, matinee, "h3") == ["Going (12)", "Waiting list (15)"]
+  expect going(tab, matinee).size == 12 and waiting(tab, matinee).size == 15
+  expect waiting(tab, matinee)[..9] == with_no_seat
+}
+
+test "the lists give each outing's details, and nothing of a member but the name" {
+  tab = open_ann_bob_and_cy()
+  tab.click("Lists")
+  expect all_text(tab).join(" | ")
+    == "Harcombe House gardens | Gardens · Tue · £34 · 2.5 km · 1 seat | Going (1) | Bob | "
+      + "Waiting list (2) | Cy | Ann | "
+      + "West End matinée | Theatre · Wed · £48 · 800 m · 1 seat | Going (1) | Ann | Nobody is waiting. | "
+      + "Castle ramparts tour | History · Tue · £26 · 2.2 km | Nobody is going. | "
+      + "Left out (1) | Cy"
+}
+
+test "the lists are the same after a reload, with a pin, and with the outings in another order" {
+  tab = open_tab("/")
+  for outing in [harcombe, matinee, castle] { give_seats(tab, outing, 10) }
+  tab.click("Lists")
+  before = all_text(tab)
+  expect Set.of([harcombe, matinee, castle].flat_map(title => going(tab, title))).size == 30
+  tab.reload()
+  tab.click("Lists")
+  expect all_text(tab) == before
+  tab.click("Plan the season")
+  tab.click("Clear the season")
+  for outing in [castle, matinee, harcombe] { tab.click(outing) }
+  tab.click("Pin {castle}")
+  tab.click("Lists")
+  expect all_text(tab) == before
+}
+
+test "second seats are shared out evenly, and the earliest reply gets the spare one" {
+  tab = open_with_replies(
+    ["Zoe", "Bob", "Cy"].map(name => "{name},Gardens Theatre History,Tue Wed,60,5000")
+  )
+  for outing in [harcombe, matinee] { give_seats(tab, outing, 2) }
+  expect total(tab) == "3"
+  tab.click("Lists")
+  expect going(tab, castle) == ["Zoe", "Bob", "Cy"]
+  lists =
+    [harcombe, matinee].map(title => (going(tab, title).join(" "), waiting(tab, title).join(" ")))
+  expect lists.sorted() == [("Zoe Bob", "Cy"), ("Zoe Cy", "Bob")]
+}
+
+test "the lists say so when there are no outings, or nobody is left out" {
+  tab = open_with_replies(["Ann,Theatre,Wed,60,5000"])
+  tab.click("Lists")
+  expect on_sheet(tab, "Left out", "p") == ["Nobody is left out."]
+  tab.click("Plan the season")
+  tab.click("Clear the season")
+  tab.click("Lists")
+  expect all_text(tab) == ["Left out (1)", "Ann"]
+  expect tab.has_text(css(".lists > header"), "There are no outings in the season yet.")
+}
