@@ -93,6 +93,12 @@ h1, h2 { font-family: var(--font-heading) }
   .panel { padding-inline: 0.8rem }
 }
 
+/* The lists are printed by themselves. */
+@media print {
+  body:has(.lists) { background: none }
+  .app:has(.lists) > :not(main), main:has(.lists) > .alert { display: none }
+}
+
 @media (prefers-reduced-motion: reduce) {
   * { animation: none !important; transition: none !important }
 }

@@ -1,4 +1,5 @@
 // The lists that get handed round. They hold nothing of a member but the name.
+import csv
 import ./bars { most_popular_first }
 import ./lists { OutingList }
 import ./reach { Member, Outing }
@@ -23,4 +24,18 @@ pub fn Handout.new(
   })
 
   Handout { sheets, left_out: left_out.map(member => member.name) }
+}
+
+pub fn Handout.csv_text(self) -> Text {
+  var writer = csv.Writer.for_people(',')
+  writer.write_row(["Outing", "Name", "Status"])
+  for sheet in @sheets {
+    for name in sheet.going { writer.write_row([sheet.outing.name, name, "Going"]) }
+    for name in sheet.waiting { writer.write_row([sheet.outing.name, name, "Waiting"]) }
+  }
+
+  for name in @left_out { writer.write_row(["", name, "Left out"]) }
+
+  // Excel needs this mark to read the file as UTF-8.
+  "\u{feff}{writer.take_text()}"
 }

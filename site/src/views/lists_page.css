@@ -9,3 +9,12 @@
 .names { columns: 13rem; margin: 0; padding: 0 }
 .names li { margin: 0; margin-inline-start: 2.4rem; padding-block: 0.1rem; break-inside: avoid }
 .names li::marker { color: var(--muted-foreground) }
+
+@media print {
+  .lists, .sheet { display: block; padding: 0 }
+  .lists > header { display: none }
+  .sheet { background: none; box-shadow: none }
+  .sheet + .sheet { break-before: page }
+  .sheet h3, .sheet > p { margin: 1.2rem 0 0.4rem }
+  .sheet h3 { break-after: avoid }
+}

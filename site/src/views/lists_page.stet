@@ -1,4 +1,6 @@
 // Who's going on each outing, who's waiting and who's left out, to hand round.
+import browser
+import icons { Icon }
 import ../handout { Handout, Sheet }
 import ../state
 import ../words
@@ -12,6 +14,14 @@ pub view ListsPage() {
         if @handout.sheets.is_empty() { "There are no outings in the season yet. " }
         "These lists are for handing round, so they only give people’s names."
       </p>
+      <div class="row">
+        <button on.click={Files.download(File([@handout.csv_text()], "lists.csv"))}>
+          <Icon name={icons.download}/>"Download"
+        </button>
+        <button class="primary" on.click={Window.print()}>
+          <Icon name={icons.printer}/>"Print"
+        </button>
+      </div>
     </header>
     for sheet in @handout.sheets key sheet.outing.id { <OutingSheet sheet={sheet}/> }
     <section class="panel sheet" aria-label="Left out">

@@ -91,3 +91,38 @@ test "the lists say so when there are no outings, or nobody is left out" {
   expect all_text(tab) == ["Left out (1)", "Ann"]
   expect tab.has_text(css(".lists > header"), "There are no outings in the season yet.")
 }
+
+test "the download has the same names in the same order" {
+  tab = open_ann_bob_and_cy()
+  tab.click("Lists")
+  tab.click("Download")
+  rows: List<Text> = [
+    "Outing,Name,Status",
+    "Harcombe House gardens,Bob,Going",
+    "Harcombe House gardens,Cy,Waiting",
+    "Harcombe House gardens,Ann,Waiting",
+    "West End matinée,Ann,Going",
+    ",Cy,Left out",
+  ]
+  expect tab.downloads()[0].body == "\u{feff}{rows.join("\r\n")}\r\n".bytes
+}
+
+test "a printout has just the lists, with no tabs, buttons or notices" {
+  tab = open_tab("/")
+  tab.click("Best mix: use it")
+  tab.click("Pin {matinee}")
+  tab.click(matinee)
+  tab.click("Lists")
+  lists = all_text(tab)
+  unwanted = [
+    "Replies",
+    "Undo",
+    "Print",
+    "Download",
+    "{matinee} is pinned. Unpin it to take it out.",
+  ]
+  expect unwanted.all(it => tab.is_visible(it))
+  tab.set_printing(true)
+  expect not unwanted.any(it => tab.is_visible(it))
+  expect tab.count(css(".sheet")) == 6 and all_text(tab) == lists
+}
