@@ -32,6 +32,7 @@ pub fn propose(member_count: Size, take fans: List<List<Bool>>, take seats: List
 
 // If there's no room to be made, the outings that were tried stay closed to every later member.
 fn Usher.admit(edit self, member: Int) {
+  if @emptiest_for(member) is some(outing) { return @sit(member, outing) }
   for outing in 0..@fans.size {
     if @fans[outing][member] and @make_room(outing, member) {
       @sit(member, outing)
@@ -42,6 +43,16 @@ fn Usher.admit(edit self, member: Int) {
       return
     }
   }
+}
+
+// Starting with the outing that has the most empty seats saves nearly all of the moving.
+fn Usher.emptiest_for(self, member: Int) -> Int? {
+  var emptiest: Int? = none, most = 0
+  for outing, empty in @empty_seats {
+    if empty > most and @fans[outing][member] { (emptiest, most) = (some(outing), empty) }
+  }
+
+  emptiest
 }
 
 // Returns false if the outing is full, and none of its members can be moved to another.
