@@ -26,7 +26,8 @@
 .mark { grid-area: mark; display: grid; place-items: center; height: 2rem; border-radius: 50%; background: var(--secondary); color: var(--muted-foreground); transition: background 0.3s }
 .words { grid-area: words; display: flex; flex-wrap: wrap; align-items: baseline; justify-content: space-between; gap: 0 0.5rem }
 .outing-name { font-size: 0.89rem; font-weight: 600; overflow-wrap: anywhere }
-.words small, .figure small { color: var(--muted-foreground); font-size: 0.78rem; white-space: pre }
+.words small, .figure small { color: var(--muted-foreground); font-size: 0.78rem }
+.figure small { white-space: pre }
 
 .track { grid-area: track; position: relative; height: 0.65rem }
 .track span { position: absolute; inset-block: 0; inset-inline-start: 0; border-radius: 3px; transition: width 0.6s var(--glide), background 0.3s }
