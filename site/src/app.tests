@@ -168,3 +168,26 @@ test "a press leaves the keyboard in the part of the page where it was" {
   tab.press_in(control, "enter")
   expect tab.count(css("{part}:focus, {part} :focus")) == 1
 }
+
+test "a plan that was saved before outings had seats opens with no limits" {
+  outing = `{"id":1,"name":"Play","interest":"theatre","day":"friday","price":9.00,"walk":80}`
+  reply = `"interests":["theatre"],"free_days":["friday"],"budget":9.00,"longest_walk":80`
+  tab = open_tab("/")
+  tab.store(
+    :local,
+    "club",
+    `{"members":[{"name":"Ann",`
+      + reply
+      + `},{"name":"Bob",`
+      + reply
+      + `}],"outings":[`
+      + outing
+      + `],"season":{"places":2,"outings":[`
+      + outing
+      + `],"pins":[1]}}`,
+  )
+  tab.reload()
+  expect total(tab) == "2" and tab.count(css("main .alert")) == 0
+  expect tab.texts(css(".pinned small"))
+    == ["Fri · £9 · 80 m", "2 going. Taking it out would cost 2."]
+}

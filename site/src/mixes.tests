@@ -1,3 +1,4 @@
+import random
 import ./plain_seats { crowded_club }
 import ./reach { Interest, reach }
 import ./sample { sample_club }
@@ -71,4 +72,14 @@ test "the popular mix goes by fans, and the best mix by seats" {
   minibus = Outing { ..roses, seats: 1 }
   expect popular_mix(members, [minibus, castle], Season(1)).outings == [minibus]
   expect best_mix(members, [minibus, castle], Season(1)).season.outings == [castle]
+}
+
+test "the sample club's best five are certain, whatever seats the outings have" {
+  set_time_limit(120s)
+  var dice = random.new(1)
+  for most in 1..=30 {
+    on_offer =
+      sample_club.outings.map(it => Outing { ..it, seats: most - dice.below(min(most, 5)) })
+    expect best_mix(sample_club.members, on_offer, Season(5)).is_certain
+  }
 }

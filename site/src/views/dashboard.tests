@@ -3,24 +3,19 @@ import json
 import random
 import test_tabs { BrowserTab, css, open_tab }
 import ../club { Club }
+import ../plain_seats { can_go, going, is_fair_list }
 import ../reach { Interest, Member, Outing, Pounds, Weekday }
 import ../season { Places, Season }
-import ./plain_plan { Move, Plan, can_go, going, not_going }
+import ./plain_plan { Move, Plan }
 
 with test_tabs
 
-fn goers(club: Club, outing_names: [Text]) -> Set<Text> {
-  var names = Set<Text>()
-  for outing in club.outings {
-    for member in club.members {
-      if outing_names.has(outing.name) and can_go(member, outing) { names.add(member.name) }
-    }
-  }
-
-  names
+fn goers(club: Club, outing_names: [Text]) -> List<Member> {
+  going(club.members, club.outings.filter(outing => outing_names.has(outing.name)))
 }
 
-// The limits come in a few steps, so that a price often equals a budget.
+// The limits come in a few steps, so that a price often equals a budget. From seed 8 on, most
+// outings have only a few seats.
 fn random_club(seed: u8, members: Size, outings: Size, places: Places) -> Club {
   var dice = random.new(seed)
   people = List.filled_by(members, i => Member {
@@ -38,6 +33,7 @@ fn random_club(seed: u8, members: Size, outings: Size, places: Places) -> Club {
     day: Weekday.all[dice.below(Weekday.all.size)],
     price: Pounds.units(500 * dice.below(3)),
     walk: 200 * dice.below(3),
+    seats: if seed >= 8 and dice.below(5) > 0 { some(1 + dice.below(6)) } else { none },
   })
 
   Club(people, on_offer, Season(places))
@@ -71,8 +67,8 @@ fn expect_figures_to_match(tab: BrowserTab, club: Club) {
 }
 
 test "in any club, the figures are right, and each swap adds what it says and keeps the pin" {
-  set_time_limit(120s)
-  club = random_club(u8(each(0..8)), members: 25, outings: 7, places: 3)
+  set_time_limit(240s)
+  club = random_club(u8(each(0..16)), members: 25, outings: 7, places: 3)
   tab = open_club(club)
   for name in ["Outing 0", "Outing 1", "Outing 2"] {
     expect_figures_to_match(tab, club)
@@ -109,11 +105,23 @@ fn expect_reasons_to_match(tab: BrowserTab, plan: Plan) {
   if tab.count(css(".reasons details:not([open])")) == 1 { press(tab, ".reasons summary") }
   expect tab.texts(css(".obstacles li")) == plan.selected.flat_map(it => obstacles(plan, it))
   expect tab.texts(css(".options")) == plan.selected.map(member => {
-    names = plan.on_offer.filter(outing => can_go(member, outing)).map(outing => outing.name)
-    if names.is_empty() {
-      "None of the outings on offer would suit."
+    if not plan.on_offer.any(outing => can_go(member, outing)) {
+      return "None of the outings on offer would suit."
+    }
+
+    var (with_room, without) = (List<Text>(), List<Text>())
+    for outing in plan.unchosen().filter(it => can_go(member, it)) {
+      has_seat = going(plan.members, plan.chosen + [outing]).has(member)
+      if has_seat { with_room.push(outing.name) } else { without.push(outing.name) }
+    }
+
+    var parts = List<Text>()
+    if not with_room.is_empty() { parts.push("Could go on: {with_room.join(", ")}.") }
+    if not without.is_empty() { parts.push("Too few seats on: {without.join(", ")}.") }
+    if parts.is_empty() {
+      "None of the other outings on offer would suit."
     } else {
-      "Could go on: {names.join(", ")}."
+      parts.join(" ")
     }
   })
 }
@@ -128,6 +136,7 @@ fn obstacles(plan: Plan, member: Member) -> List<Text> {
     if not member.free_days.has(outing.day) { parts.push("not free on {outing.day.label}s") }
     if pounds > 0 { parts.push("£{pounds} over budget") }
     if metres > 0 { parts.push("{metres} m too far") }
+    if parts.is_empty() { parts.push("full, with no seat left") }
     "{outing.name}: {in_a_list(parts)}."
   })
 }
@@ -151,7 +160,7 @@ fn checked_suggestion(tab: BrowserTab, plan: Plan, kind: Str) -> Move? {
 
   var story = "Brings in {who(plan.winners(move))}"
   if plan.selected.size > 1 {
-    story.add(" ({going(plan.selected, move.after).size} of the selected)")
+    story.add(" ({plan.with_a_seat(plan.selected, move.after).size} of the selected)")
   }
 
   if not plan.losers(move).is_empty() {
@@ -179,11 +188,15 @@ fn expect_advice_to_match(tab: BrowserTab, plan: Plan) {
 fn why_nothing_is_suggested(plan: Plan) -> Text {
   if plan.left_out().is_empty() { return "There’s nobody left to include." }
   people = if plan.selected.is_empty() { plan.left_out() } else { plan.selected }
-  if going(people, plan.on_offer).is_empty() {
+  if not people.any(member => plan.on_offer.any(outing => can_go(member, outing))) {
     return "None of the outings on offer suits them. Changing a day, a price or a walk might."
   }
 
-  expect plan.chosen.size == plan.places
+  if plan.chosen.size < plan.places {
+    expect plan.on_offer.any(outing => outing.seats is not none)
+    return "No other outing on offer would get them a seat. More seats on one that suits them might."
+  }
+
   pins = if plan.pinned.is_empty() { "" } else { "with these pins " }
   if plan.selected.is_empty() {
     "The season is full, and {pins}no single swap reaches more people."
@@ -193,8 +206,8 @@ fn why_nothing_is_suggested(plan: Plan) -> Text {
 }
 
 test "in any club, the reasons and both suggestions follow whoever is selected" {
-  set_time_limit(120s)
-  club = random_club(u8(each(0..8)), members: 25, outings: 7, places: 3)
+  set_time_limit(240s)
+  club = random_club(u8(each(0..16)), members: 25, outings: 7, places: 3)
   tab = open_club(club)
   var plan = Plan { members: club.members, on_offer: club.outings, places: 3 }
   for outing in club.outings[..2] {
@@ -217,9 +230,10 @@ fn expect_season_to_match(tab: BrowserTab, plan: Plan) {
   expect tab.texts(css(".pinned h3")) == plan.kept().map(outing => outing.name)
   expect tab.count(css(".blank")) == plan.places - plan.chosen.size
   expect tab.texts(css(".tally")) == plan.chosen.map(outing => {
-    fans = going(plan.members, [outing])
-    only_here = not_going(fans, plan.chosen.filter(other => other != outing))
-    "{fans.size} going. Taking it out would cost {only_here.size}."
+    (taken, fans) = (plan.seats_taken(outing), plan.fans(outing))
+    waiting = if taken < fans { ", {fans - taken} waiting" } else { "" }
+    cost = plan.total(plan.chosen) - plan.total(plan.chosen.filter(other => other != outing))
+    "{taken} going{waiting}. Taking it out would cost {cost}."
   })
 
   totals = [plan.total(plan.popular_mix()), plan.total(plan.chosen), plan.best_total()]
@@ -309,8 +323,8 @@ fn use_control(tab: BrowserTab, edit plan: Plan, control: Control, pick: Size) {
 }
 
 test "in any club, the whole dashboard agrees with a plain model after each press" {
-  set_time_limit(120s)
-  seed = u8(each(0..8))
+  set_time_limit(240s)
+  seed = u8(each(0..16))
   club = random_club(seed, members: 25, outings: 7, places: 3)
   tab = open_club(club)
   var plan = Plan { members: club.members, on_offer: club.outings, places: 3 }
@@ -326,9 +340,31 @@ test "in any club, the whole dashboard agrees with a plain model after each pres
   }
 }
 
-test "in any club, each day in the form gives just what saving on it does to the total" {
+test "in any club, the lists are fair, and agree with the dots" {
   set_time_limit(120s)
-  seed = u8(each(0..8))
+  club = random_club(u8(each(8..16)), members: 25, outings: 7, places: 5)
+  tab = open_club(club)
+  chosen = club.outings[..5]
+  for outing in chosen { press(tab, labelled(outing.name)) }
+  with_an_outing = going(club.members, chosen).map(member => member.name)
+  dots =
+    List.filled_by(with_an_outing.size, i => tab.count(css(".reached > :nth-child({i + 1}) i")))
+  tab.press_in("Lists", "enter")
+  seated = chosen.map(outing => tab.texts(css("[aria-label=\"{outing.name}\"] ul li")))
+  for at, outing in chosen {
+    waiting = tab.texts(css("[aria-label=\"{outing.name}\"] ol li"))
+    expect is_fair_list(club.members, outing, seated[at], waiting, seated[..at] + seated[at + 1..])
+  }
+
+  expect Set.of(seated.flatten()) == Set.of(with_an_outing)
+  expect dots == with_an_outing.map(name => seated.count(names => names.has(name)))
+  expect tab.texts(css(`[aria-label="Left out"] li`))
+    == club.members.map(member => member.name).filter(name => not with_an_outing.has(name))
+}
+
+test "in any club, each day in the form gives just what saving on it does to the total" {
+  set_time_limit(240s)
+  seed = u8(each(0..16))
   club = random_club(seed, members: 25, outings: 7, places: 3)
   tab = open_club(club)
   var plan = Plan { members: club.members, on_offer: club.outings, places: 3 }

@@ -1,4 +1,8 @@
-import test_tabs { BrowserTab, css, open_tab }
+import test_tabs { BrowserTab, css, open_blank_tab, open_tab }
+import ../club { Club }
+import ../reach { Member, Outing }
+import ../tiny_club { ann, roses, season_of }
+import ./other_tab { save_elsewhere }
 import ./seated_clubs {
   castle, give_seats, harcombe, matinee, open_ann_bob_and_cy, open_small_matinee, open_with_replies,
   total, with_no_seat,
@@ -125,4 +129,20 @@ test "a printout has just the lists, with no tabs, buttons or notices" {
   tab.set_printing(true)
   expect not unwanted.any(it => tab.is_visible(it))
   expect tab.count(css(".sheet")) == 6 and all_text(tab) == lists
+}
+
+// Everyone can go on everything, so the 900 seats go to the first 900 replies, one each.
+test "the largest club is shared among ten outings with limits" {
+  set_time_limit(120s)
+  members = List.filled_by(1000, i => Member { ..ann, name: "Member {i}" })
+  outings = List.filled_by(10, id => Outing { ..roses, id, name: "Outing {id}", seats: 90 })
+  tab = open_blank_tab()
+  save_elsewhere(tab, Club(members, outings, season_of(10, outings)))
+  tab.visit("/")
+  expect total(tab) == "900" and tab.count(css(".dots i")) == 900
+  tab.press_in("Take out Outing 3", "enter")
+  expect total(tab) == "810"
+  tab.press_in("Lists", "enter")
+  expect going(tab, "Left out") == members[810..].map(member => member.name)
+  expect waiting(tab, "Outing 9")[..190] == going(tab, "Left out")
 }

@@ -1,4 +1,5 @@
 import test_tabs { BrowserTab, css, open_tab }
+import ../plain_seats { going }
 import ../reach { Outing }
 import ../sample { sample_club }
 import ../tiny_club { band, castle, lunch, roses }
@@ -6,7 +7,6 @@ import ../typists { respelled }
 import ./other_tab {
   Elsewhere, club_after, lunch_after, open_tiny_club, save_elsewhere, saved_club,
 }
-import ./plain_plan { going }
 import ./seated_clubs { matinee, open_ann_bob_and_cy, open_small_matinee, total }
 
 with test_tabs

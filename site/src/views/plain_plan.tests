@@ -1,5 +1,6 @@
 // What the dashboard should show, worked out slowly from the brief. This shares only types with the
 // page's own code, so that a slip there isn't repeated here.
+import ../plain_seats { can_go, going, not_going }
 import ../reach { Member, Outing }
 
 pub data Plan {
@@ -14,29 +15,26 @@ pub data Plan {
 // An addition or a swap, with the title that the page gives it and the outings that it leads to.
 pub data Move { title: Text, after: List<Outing> }
 
-pub fn can_go(member: Member, outing: Outing) -> Bool {
-  member.interests.has(outing.interest)
-    and member.free_days.has(outing.day)
-    and member.budget >= outing.price
-    and member.longest_walk >= outing.walk
-}
-
-pub fn going(people: [Member], outings: [Outing]) -> List<Member> {
-  people.filter(member => outings.any(outing => can_go(member, outing)))
-}
-
-pub fn not_going(people: [Member], outings: [Outing]) -> List<Member> {
-  people.filter(member => not outings.any(outing => can_go(member, outing)))
-}
-
 pub fn Plan.total(self, outings: [Outing]) -> Int { going(@members, outings).size }
 
 pub fn Plan.left_out(self) -> List<Member> { not_going(@members, @chosen) }
 
-pub fn Plan.winners(self, move: Move) -> List<Member> { going(@left_out(), move.after) }
+pub fn Plan.winners(self, move: Move) -> List<Member> { @with_a_seat(@left_out(), move.after) }
 
 pub fn Plan.losers(self, move: Move) -> List<Member> {
-  not_going(going(@members, @chosen), move.after)
+  before = going(@members, @chosen)
+  not_going(@members, move.after).filter(member => before.has(member))
+}
+
+// Those of these people who'd have an outing, when all of the members are after one.
+pub fn Plan.with_a_seat(self, people: [Member], outings: [Outing]) -> List<Member> {
+  going(@members, outings).filter(member => people.has(member))
+}
+
+pub fn Plan.fans(self, outing: Outing) -> Int { @members.count(member => can_go(member, outing)) }
+
+pub fn Plan.seats_taken(self, outing: Outing) -> Int {
+  min(@fans(outing), outing.seats else @members.size)
 }
 
 pub fn Plan.wanted_by(self, member: Member) -> List<Outing> {
@@ -72,8 +70,8 @@ pub fn Plan.swaps(self) -> List<Move> {
 // The moves that the page may suggest. There are several if they tie on every count.
 pub fn Plan.best_of(self, moves: [Move]) -> List<Move> {
   var best = moves.filter(it => @total(it.after) > @total(@chosen))
-  if not @selected.is_empty() { best.retain(it => not going(@selected, it.after).is_empty()) }
-  best = highest(best, it => going(@selected, it.after).size)
+  if not @selected.is_empty() { best.retain(it => not @with_a_seat(@selected, it.after).is_empty()) }
+  best = highest(best, it => @with_a_seat(@selected, it.after).size)
   best = highest(best, it => @total(it.after))
   highest(best, it => -@losers(it).size)
 }
@@ -88,14 +86,14 @@ pub fn Plan.swapped(self, outgoing: Outing, incoming: Outing) -> List<Outing> {
 
 // The pins, and then the outings with the most fans. A tie goes to the one that was offered first.
 pub fn Plan.popular_mix(self) -> List<Outing> {
-  ranked = @on_offer.filter(it => not @pinned.has(it)).sorted_by(it => -@total([it]))
+  ranked = @on_offer.filter(it => not @pinned.has(it)).sorted_by(it => -@fans(it))
   @kept() + ranked[..min(ranked.size, @places - @pinned.size)]
 }
 
 // This tries every mix that keeps the pins.
 pub fn Plan.best_total(self) -> Int {
   var mixes: List<List<Outing>> = [@kept()]
-  for outing in @on_offer {
+  for outing in @on_offer.filter(it => not @pinned.has(it)) {
     with_room = mixes.filter(mix => mix.size < @places)
     mixes.append(with_room.map(mix => mix + [outing]))
   }
@@ -112,7 +110,7 @@ pub fn Plan.toggle_pin(edit self, outing: Outing) {
 // Whoever gets an outing leaves the selection.
 pub fn Plan.choose(edit self, outings: [Outing]) {
   @chosen = outings
-  @selected = not_going(@selected, outings)
+  @selected = @left_out().filter(member => @selected.has(member))
 }
 
 pub fn Plan.toggle_selected(edit self, member: Member) {
