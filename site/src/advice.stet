@@ -1,5 +1,6 @@
 // The addition and the swap that would include the most people.
 import ./club { Club }
+import ./lemmas
 import ./reach { Member, Outing, has_outing, headcount, members_at, positions }
 import ./season { Season, keeps_pins, swapped }
 import ./seating { who_has_one }
@@ -32,10 +33,15 @@ pub fn lost(members: [Member], before: [Outing], after: [Outing]) -> List<Member
 }
 
 pub proof fn gains_and_losses_add_up(members: [Member], before: [Outing], after: [Outing]) {
-  claim headcount(members, after)
-    == headcount(members, before)
-      + gained(members, before, after).size
-      - lost(members, before, after).size
+  claim if gained(members, before, after) returns winners
+      and lost(members, before, after) returns losers {
+    headcount(members, after) == headcount(members, before) + winners.size - losers.size
+  }
+
+  lemmas.heads_add_up(members, before, members.size)
+  lemmas.heads_add_up(members, after, members.size)
+  prove headcount(members, after) + losses(members, before, after)
+    == headcount(members, before) + losses(members, after, before)
 }
 
 spec fn total_after(members: [Member], season: Season, suggestion: Suggestion?) -> Int {
@@ -233,9 +239,22 @@ fn best_of(
   }
 
   had_one = who_has_one(members, season.outings)
+  proof lemmas.heads_add_up(members, season.outings, members.size)
   is_selected = members.map(member => selected.has(member))
   total = had_one.count(it => it)
+  prove total == headcount(members, season.outings)
   scored = choices.map(it => (it, score(members, is_selected, had_one, it.season.outings)))
+  prove every at, (it, points) in scored {
+    it == choices[at]
+      and points.total == headcount(members, it.season.outings)
+      and points.included == included(members, selected, it.season.outings)
+      and points.losses == losses(members, season.outings, it.season.outings)
+  }
+
+  prove if selected.is_empty() {
+    every it in choices { included(members, selected, it.season.outings) == 0 }
+  }
+
   helpful =
     scored.filter(((_, it)) => it.total > total and (selected.is_empty() or it.included > 0))
   (best, _) = try helpful.max_by(((_, it)) => (it.included, it.total, -it.losses))
@@ -245,6 +264,14 @@ fn best_of(
 data Score { included: Int, total: Int, losses: Int }
 
 fn score(members: [Member], is_selected: [Bool], had_one: [Bool], after: [Outing]) -> Score {
+  spec all = range_list(0, members.size)
+  claim result.total == headcount(members, after)
+  claim result.included
+    == all.count(at => is_selected.get(at) == true and has_outing(members, after, at))
+  claim result.losses
+    == all.count(at => had_one.get(at) == true and not has_outing(members, after, at))
+
+  proof lemmas.heads_add_up(members, after, members.size)
   (everyone, has_one) = (positions(members), who_has_one(members, after))
   Score {
     included: everyone.count(at => is_selected[at] and has_one[at]),

@@ -1,5 +1,6 @@
 // Whole seasons to compare with. Each keeps what's pinned, and fills the other places.
 import ./bars { most_popular_first }
+import ./bottlenecks
 import ./club { Club }
 import ./lemmas { is_choice, more_outings_reach_no_fewer }
 import ./reach { Member, Outing, headcount, popularity }
@@ -38,14 +39,37 @@ pub fn best_mix(
   options = on_offer.filter(outing => not contest.full.has(outing))
   prove filled.outings == pinned
   (mix, _) = search(contest, options, filled.places - filled.outings.size, 0, edit effort_left)
+  prove every outing in mix { on_offer.has(outing) }
   for at, outing in mix {
     invariant filled.outings.size <= pinned.size + at
     invariant every it in filled.outings { on_offer.has(it) }
+    invariant every it in pinned { filled.outings.has(it) }
+    invariant every it in mix[..at] { filled.outings.has(it) }
 
+    prove on_offer.has(outing) and filled.has_room()
+    prove every it in filled.outings { it.id != outing.id or it == outing }
     filled.add(outing)
+    prove filled.outings.has(outing)
   }
 
   proof more_outings_reach_no_fewer(members, pinned + mix, filled.outings)
+
+  // A rival gains nothing by naming a pinned outing again.
+  prove every rival: List<Outing> {
+    if effort_left > 0 and is_choice(rival, on_offer, season.places - pinned.size) {
+      headcount(members, pinned + rival) <= headcount(members, pinned + mix)
+    }
+  } by {
+    rest = lemmas.apart_from(rival, contest.full)
+    prove is_choice(rest, options, season.places - pinned.size)
+    more_outings_reach_no_fewer(members, pinned + rival, pinned + rest)
+    prove headcount(contest.members, contest.full + rest)
+      <= max(0, headcount(contest.members, contest.full + mix))
+    prove headcount(contest.members, contest.full + mix) >= 0 by {
+      bottlenecks.the_bottleneck_is_met(contest.members, contest.full + mix)
+    }
+  }
+
   BestMix { season: filled, is_certain: effort_left > 0 }
 }
 
@@ -93,6 +117,6 @@ pub fn only_pins(take season: Season) -> Season {
 // A club refuses a season that loses a pin. This says that it never refuses a mix.
 pub proof fn both_mixes_are_allowed(club: Club) {
   spec start = only_pins(club.season)
-  claim club.allows(best_mix(club.members, club.outings, start).season)
+  claim if best_mix(club.members, club.outings, start) returns best { club.allows(best.season) }
   claim club.allows(popular_mix(club.members, club.outings, start))
 }

@@ -1,4 +1,5 @@
 // Who an outing reaches. Every figure on the page comes down to `suits` and `reach`.
+import ./bottlenecks
 import ./lemmas
 import ./seating { who_has_one }
 
@@ -90,7 +91,10 @@ pub fn unsuited(members: [Member], outings: [Outing]) -> List<Member> {
 
 // How many members an outing suits, whatever its seats and whatever else is planned.
 pub fn popularity(members: [Member], outing: Outing) -> Size {
+  claim result == headcount(members, [Outing { ..outing, seats: none }])
   claim result == members.count(member => suits(outing, member))
+
+  proof seats_only_matter_with_limits(members, [Outing { ..outing, seats: none }])
 
   members.count(member => suits(outing, member))
 }
@@ -98,6 +102,8 @@ pub fn popularity(members: [Member], outing: Outing) -> Size {
 // What "reach" means in the claims: the most members who can each have a seat. An outing either
 // takes all of its fans, or only adds its seats to what the others reach, whichever is less.
 pub spec fn headcount(members: [Member], outings: [Outing]) -> Int {
+  opaque
+
   decreases outings.size
 
   first = outings.first() else return 0
@@ -118,6 +124,7 @@ pub fn reach(members: [Member], outings: [Outing]) -> Size {
   claim result == headcount(members, outings)
   claim result <= members.size
 
+  proof lemmas.heads_add_up(members, outings, members.size)
   who_has_one(members, outings).count(has_one => has_one)
 }
 
@@ -129,6 +136,7 @@ pub fn reached(members: [Member], outings: [Outing]) -> List<Member> {
 
   claim every at, member in members { result.has(member) or not has_outing(members, outings, at) }
 
+  proof lemmas.heads_add_up(members, outings, members.size)
   has_one = who_has_one(members, outings)
   members_at(members, positions(members).filter(at => has_one[at]))
 }
@@ -141,11 +149,16 @@ pub fn left_out(members: [Member], outings: [Outing]) -> List<Member> {
 
   claim every at, member in members { result.has(member) or has_outing(members, outings, at) }
 
+  proof lemmas.heads_add_up(members, outings, members.size)
   has_one = who_has_one(members, outings)
   members_at(members, positions(members).filter(at => not has_one[at]))
 }
 
-pub fn positions(members: [Member]) -> List<Int> { List.filled_by(members.size, at => at) }
+pub fn positions(members: [Member]) -> List<Int> {
+  claim result == range_list(0, members.size)
+
+  List.filled_by(members.size, at => at)
+}
 
 pub fn members_at(members: [Member], chosen: [Int]) -> List<Member> {
   chosen.map(at => members[at])
@@ -155,7 +168,9 @@ pub fn members_at(members: [Member], chosen: [Int]) -> List<Member> {
 // suit, if they get a seat that it frees.
 pub fn worth(members: [Member], others: [Outing], outing: Outing) -> Size {
   claim headcount(members, others) + result == headcount(members, others + [outing])
+  claim result <= lemmas.turnout(members, outing)
 
+  proof lemmas.no_outing_adds_more_than_its_turnout(members, others, outing)
   reach(members, others + [outing]) - reach(members, others)
 }
 
@@ -168,4 +183,33 @@ pub proof fn nobody_counts_twice(members: [Member], outings: [Outing], extra: Ou
   }
 
   claim headcount(members, outings + [extra]) == headcount(members, outings)
+
+  lemmas.more_outings_reach_no_fewer(members, outings, outings + [extra])
+  bottlenecks.the_bottleneck_is_met(members, outings)
+  bottlenecks.no_bound_is_passed(
+    members,
+    outings + [extra],
+    bottlenecks.bottleneck(members, outings),
+  )
+}
+
+// With no limits, the members who have an outing are just those whom one suits.
+pub proof fn seats_only_matter_with_limits(members: [Member], outings: [Outing]) {
+  require every outing in outings { outing.seats is none }
+  claim headcount(members, outings) == members.count(member => is_suited(member, outings))
+  claim every at, member in members {
+    has_outing(members, outings, at) == is_suited(member, outings)
+  }
+
+  bottlenecks.the_bottleneck_is_met(members, outings)
+  prove bottlenecks.bottleneck(members, outings).size == 0
+  prove every at, member in members {
+    has_outing(members, outings, at) == is_suited(member, outings)
+  } by {
+    bottlenecks.the_bottleneck_is_met(members[..at], outings)
+    bottlenecks.the_bottleneck_is_met(members[..at + 1], outings)
+    prove bottlenecks.bottleneck(members[..at], outings).size == 0
+    prove bottlenecks.bottleneck(members[..at + 1], outings).size == 0
+    prove members[..at + 1] == members[..at] + [member]
+  }
 }

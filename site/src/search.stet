@@ -1,5 +1,6 @@
 // The search for the few outings that reach the most people. Taking the longest bar each time isn't
 // enough, so this goes through the combinations, and skips those that can't win.
+import ./bottlenecks
 import ./lemmas { is_choice, without }
 import ./reach { Member, Outing, headcount, popularity, unsuited }
 import ./seating { full_outings }
@@ -8,7 +9,7 @@ import ./seating { full_outings }
 // their seats may yet change hands. All the others have room for every one of their fans, who are
 // settled. `members` are those who aren't.
 pub type Contest { pub readonly members: List<Member>, pub readonly full: List<Outing> }
-  claim headcount(@members, @full) == seats_on(@full)
+  claim headcount(@members, @full) == bottlenecks.seats_on(@full)
 
 pub fn Contest.new(members: [Member], chosen: [Outing]) -> Contest {
   claim every more: List<Outing> {
@@ -19,7 +20,16 @@ pub fn Contest.new(members: [Member], chosen: [Outing]) -> Contest {
   claim every outing in result.full { chosen.has(outing) }
 
   full = full_outings(members, chosen)
-  Contest { members: unsuited(members, chosen.filter(outing => not full.has(outing))), full }
+  unsettled = unsuited(members, chosen.filter(outing => not full.has(outing)))
+  prove every more: List<Outing> {
+    headcount(members, chosen + more)
+      == members.size - unsettled.size + headcount(unsettled, full + more)
+  } by {
+    lemmas.reach_in_two_parts(members, chosen, full, more)
+  }
+
+  proof lemmas.reach_in_two_parts(members, chosen, full, [])
+  Contest { members: unsettled, full }
 }
 
 // Returns the best choice of up to `places` options, as long as that reaches more than `to_beat`,
@@ -56,20 +66,41 @@ pub fn search(
     // Any rival that could still win is made of the options that haven't been tried.
     invariant if effort > 0 {
       every rival: List<Outing> {
-        if is_choice(rival, options, places) and headcount(members, full + rival) > max(to_beat, most) {
+        if is_choice(rival, options, places)
+            and headcount(members, full + rival) > max(to_beat, most) {
           is_choice(rival, ranked[at..], places)
         }
       }
     }
 
     target = max(to_beat, most)
-    if seated + ceiling(members, ranked[at..], places) <= target { break }
+    if seated + ceiling(members, ranked[at..], places) <= target {
+      prove every rival: List<Outing> {
+        if is_choice(rival, ranked[at..], places) { headcount(members, full + rival) <= target }
+      } by {
+        lemmas.no_choice_beats_the_ceiling(members, full, ranked[at..], places, rival)
+      }
+
+      break
+    }
 
     chosen = contest.full[..] + [first]
     effort -= members.size * chosen.count(outing => outing.seats is not none)
     next = Contest(members, chosen)
     settled = members.size - next.members.size
     (rest, reached) = search(next, ranked[at + 1..], places - 1, target - settled, edit effort)
+    prove full + ([first] + rest) == chosen + rest
+
+    // The search above has dealt with every rival that has `first` in it.
+    prove every rival: List<Outing> {
+      if effort > 0 and is_choice(rival, ranked[at..], places) and rival.has(first) {
+        headcount(members, full + rival) <= max(target, settled + reached)
+      }
+    } by {
+      lemmas.choice_without_first(rival, ranked[at..], places)
+      lemmas.more_outings_reach_no_fewer(members, full + rival, chosen + without(rival, first))
+    }
+
     if settled + reached > most { (best, most) = ([first] + rest, settled + reached) }
     if effort <= 0 { break }
   }
@@ -79,12 +110,20 @@ pub fn search(
 
 // What the first few outings would add if no two of them pleased the same person.
 fn ceiling(members: [Member], ranked: [Outing], places: Size) -> Int {
+  claim result == lemmas.turnout_of_first(members, ranked, places)
+
   ranked[..min(places, ranked.size)].sum(outing => most_going(members, outing))
 }
 
 fn most_going(members: [Member], outing: Outing) -> Int {
+  claim result == lemmas.turnout(members, outing)
+
   fans = popularity(members, outing)
   min(fans, outing.seats else fans)
 }
 
-fn seats_on(full: [Outing]) -> Int { full.sum(outing => Int(outing.seats else 0)) }
+fn seats_on(full: [Outing]) -> Int {
+  claim result == bottlenecks.seats_on(full)
+
+  full.sum(outing => Int(outing.seats else 0))
+}

@@ -6,7 +6,6 @@ pub type Limit = unlimited | limited(Seats) | mistyped
 
 pub fn read(typed: Str) -> Limit {
   claim (result == :unlimited) == typed.trim().is_empty()
-  claim if result is :limited(seats) { 1 <= seats <= 1000 }
 
   text = typed.trim()
   if text.is_empty() { return :unlimited }

@@ -1,4 +1,5 @@
 // Ways to fit an outing to the people who are waiting for one.
+import ./lemmas
 import ./reach {
   Interest, Member, Metres, Outing, Pounds, Price, Weekday, headcount, popularity, reach, suits,
 }
@@ -66,10 +67,51 @@ type Amount = Int where 0 <= it
 // A deeper cut never reaches fewer, so this halves the gap between an amount that's low enough and
 // one that isn't.
 fn smallest_cut(members: [Member], others: [Outing], outing: Outing, demand: Demand) -> Outing? {
+  require every other in others { other.id != outing.id }
+  claim if result is some(it) {
+    it == cut_to(amount_of(demand, it), demand, outing)
+      and amount_of(demand, it) < amount_of(demand, outing)
+      and brings_in_more(members, others, it, outing)
+  }
+
+  claim every amount: Amount {
+    if brings_in_more(members, others, cut_to(amount, demand, outing), outing) {
+      result is some(it) and amount_of(demand, it) >= amount
+    }
+  }
+
+  prove every low: Amount {
+    every high: Amount {
+      if low <= high {
+        headcount(members, others + [cut_to(high, demand, outing)])
+          <= headcount(members, others + [cut_to(low, demand, outing)])
+      }
+    }
+  } by {
+    (harder, easier) = (cut_to(high, demand, outing), cut_to(low, demand, outing))
+    lemmas.an_easier_outing_reaches_no_fewer(members, others, harder, easier)
+  }
+
+  prove every amount: Amount {
+    headcount(members, others + [cut_to(amount, demand, outing)])
+      <= headcount(members, others + [cut_to(0, demand, outing)])
+  } by {
+    lemmas.an_easier_outing_reaches_no_fewer(
+      members,
+      others,
+      cut_to(amount, demand, outing),
+      cut_to(0, demand, outing),
+    )
+  }
+
   total = reach(members, others + [outing])
   var low_enough: Amount = 0, too_high = amount_of(demand, outing)
   if reach(members, others + [cut_to(low_enough, demand, outing)]) <= total { return none }
   while too_high - low_enough > 1 {
+    invariant low_enough < too_high <= amount_of(demand, outing)
+    invariant brings_in_more(members, others, cut_to(low_enough, demand, outing), outing)
+    invariant not brings_in_more(members, others, cut_to(too_high, demand, outing), outing)
+
     middle = low_enough + (too_high - low_enough) / 2
     if reach(members, others + [cut_to(middle, demand, outing)]) > total {
       low_enough = middle

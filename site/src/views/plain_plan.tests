@@ -70,7 +70,10 @@ pub fn Plan.swaps(self) -> List<Move> {
 // The moves that the page may suggest. There are several if they tie on every count.
 pub fn Plan.best_of(self, moves: [Move]) -> List<Move> {
   var best = moves.filter(it => @total(it.after) > @total(@chosen))
-  if not @selected.is_empty() { best.retain(it => not @with_a_seat(@selected, it.after).is_empty()) }
+  if not @selected.is_empty() {
+    best.retain(it => not @with_a_seat(@selected, it.after).is_empty())
+  }
+
   best = highest(best, it => @with_a_seat(@selected, it.after).size)
   best = highest(best, it => @total(it.after))
   highest(best, it => -@losers(it).size)

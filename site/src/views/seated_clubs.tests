@@ -22,7 +22,10 @@ pub fn open_small_matinee() -> BrowserTab {
 }
 
 // These are the nine whom that leaves out.
-pub const with_no_seat: List<Text> = ["June Appleby", "Maureen Kelly", "Mei Wong", "Muriel Gale", "Pauline West", "Rose Tembo", "Terence Boyd", "Ursula Klein", "Vera Sokol"]
+pub const with_no_seat: List<Text> = [
+  "June Appleby", "Maureen Kelly", "Mei Wong", "Muriel Gale", "Pauline West", "Rose Tembo",
+  "Terence Boyd", "Ursula Klein", "Vera Sokol",
+]
 
 // Harcombe and the matinée have one seat each. Both suit Ann, and only Harcombe suits Bob and Cy.
 pub fn open_ann_bob_and_cy() -> BrowserTab {
