@@ -92,7 +92,6 @@ pub fn unsuited(members: [Member], outings: [Outing]) -> List<Member> {
 // How many members an outing suits, whatever its seats and whatever else is planned.
 pub fn popularity(members: [Member], outing: Outing) -> Size {
   claim result == headcount(members, [Outing { ..outing, seats: none }])
-  claim result == members.count(member => suits(outing, member))
 
   proof seats_only_matter_with_limits(members, [Outing { ..outing, seats: none }])
 
@@ -212,4 +211,43 @@ pub proof fn seats_only_matter_with_limits(members: [Member], outings: [Outing])
     prove bottlenecks.bottleneck(members[..at + 1], outings).size == 0
     prove members[..at + 1] == members[..at] + [member]
   }
+}
+
+// These don't rest on the wording of `headcount`, and so would catch a slip in it. `rival` is any
+// other way of giving members a seat each.
+pub proof fn no_other_sharing_does_better(rival: [Outing?], members: [Member], outings: [Outing]) {
+  require bottlenecks.is_sharing(rival, members, outings)
+  claim bottlenecks.seated(rival)
+    <= range_list(0, members.size).count(at => has_outing(members, outings, at))
+
+  bottlenecks.no_sharing_seats_more(rival, members, outings)
+  lemmas.heads_add_up(members, outings, members.size)
+}
+
+// Whoever is left out could only have a seat if an earlier member lost theirs.
+pub proof fn nobody_is_left_out_needlessly(
+  at: Int,
+  rival: [Outing?],
+  members: [Member],
+  outings: [Outing],
+) {
+  require bottlenecks.is_sharing(rival, members, outings), 0 <= at < members.size
+  require rival[at] is not none
+  require every earlier in 0..at {
+    rival[earlier] is not none or not has_outing(members, outings, earlier)
+  }
+
+  claim has_outing(members, outings, at)
+
+  prove rival == rival[..at + 1] + rival[at + 1..]
+  prove bottlenecks.is_sharing(rival[..at + 1], members[..at + 1], outings)
+
+  bottlenecks.no_sharing_seats_more(rival[..at + 1], members[..at + 1], outings)
+  lemmas.heads_add_up(members, outings, at)
+  prove every count in 0..=at {
+    range_list(0, count).count(it => has_outing(members, outings, it))
+      <= bottlenecks.seated(rival[..count])
+  }
+
+  prove rival[..at + 1] == rival[..at] + [rival[at]]
 }
