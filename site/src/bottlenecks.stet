@@ -110,6 +110,8 @@ pub proof fn no_sharing_seats_more(given: [Outing?], members: [Member], outings:
   full = bottleneck(members, outings)
   the_bottleneck_is_met(members, outings)
   full_outings_hold_their_seats(given, full)
+
+  // Whoever has a seat is either on a full outing, or suits another.
   seated_in_two_parts(given, members, outings, full)
 }
 

@@ -67,7 +67,6 @@ pub proof fn an_easier_outing_reaches_no_fewer(
   in_its_place = full.map(outing => if outing == easier { harder } else { outing })
   the_bottleneck_is_met(members, others + [easier])
   no_bound_is_passed(members, others + [harder], in_its_place)
-  prove seats_on(in_its_place) == seats_on(full)
   prove every member in members {
     if suits_another(member, others + [harder], in_its_place) {
       suits_another(member, others + [easier], full)
@@ -108,7 +107,6 @@ pub proof fn one_more_member_adds_one_at_most(members: [Member], outings: [Outin
     == headcount(members[..at], outings) + Int(has_outing(members, outings, at))
 
   (before, after) = (members[..at], members[..at + 1])
-  prove after == before + [members[at]]
   the_bottleneck_is_met(before, outings)
   the_bottleneck_is_met(after, outings)
   no_bound_is_passed(before, outings, bottleneck(after, outings))
@@ -211,7 +209,6 @@ pub proof fn no_choice_beats_the_ceiling(
   if rival.is_empty() { return }
   if rival.has(ranked[0]) {
     rest = without(rival, ranked[0])
-    choice_without_first(rival, ranked, places)
     no_choice_beats_the_ceiling(members, full, ranked[1..], places - 1, rest)
     no_outing_adds_more_than_its_turnout(members, full + rest, ranked[0])
     more_outings_reach_no_fewer(members, full + rival, full + rest + [ranked[0]])

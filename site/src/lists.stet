@@ -136,11 +136,7 @@ fn seats_held(member_count: Size, lists: [OutingList]) -> List<Int> {
 
   var held = List.filled(member_count, 0)
   for at, list in lists {
-    invariant held.size == member_count
-    invariant every member, count in held { count == seats_in(lists[..at], member) }
-
     for done, goer in list.going {
-      invariant held.size == member_count
       invariant every member, count in held {
         count == seats_in(lists[..at], member) + list.going[..done].count(it => it == member)
       }

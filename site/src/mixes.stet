@@ -39,12 +39,9 @@ pub fn best_mix(
   options = on_offer.filter(outing => not contest.full.has(outing))
   prove filled.outings == pinned
   (mix, _) = search(contest, options, filled.places - filled.outings.size, 0, edit effort_left)
-  prove every outing in mix { on_offer.has(outing) }
   for at, outing in mix {
     invariant filled.outings.size <= pinned.size + at
     invariant every it in filled.outings { on_offer.has(it) }
-    invariant every it in pinned { filled.outings.has(it) }
-    invariant every it in mix[..at] { filled.outings.has(it) }
 
     prove on_offer.has(outing) and filled.has_room()
     prove every it in filled.outings { it.id != outing.id or it == outing }

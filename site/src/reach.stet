@@ -93,8 +93,6 @@ pub fn unsuited(members: [Member], outings: [Outing]) -> List<Member> {
 pub fn popularity(members: [Member], outing: Outing) -> Size {
   claim result == headcount(members, [Outing { ..outing, seats: none }])
 
-  proof seats_only_matter_with_limits(members, [Outing { ..outing, seats: none }])
-
   members.count(member => suits(outing, member))
 }
 
@@ -209,7 +207,6 @@ pub proof fn seats_only_matter_with_limits(members: [Member], outings: [Outing])
     bottlenecks.the_bottleneck_is_met(members[..at + 1], outings)
     prove bottlenecks.bottleneck(members[..at], outings).size == 0
     prove bottlenecks.bottleneck(members[..at + 1], outings).size == 0
-    prove members[..at + 1] == members[..at] + [member]
   }
 }
 
@@ -239,15 +236,10 @@ pub proof fn nobody_is_left_out_needlessly(
 
   claim has_outing(members, outings, at)
 
-  prove rival == rival[..at + 1] + rival[at + 1..]
-  prove bottlenecks.is_sharing(rival[..at + 1], members[..at + 1], outings)
-
   bottlenecks.no_sharing_seats_more(rival[..at + 1], members[..at + 1], outings)
   lemmas.heads_add_up(members, outings, at)
   prove every count in 0..=at {
     range_list(0, count).count(it => has_outing(members, outings, it))
       <= bottlenecks.seated(rival[..count])
   }
-
-  prove rival[..at + 1] == rival[..at] + [rival[at]]
 }

@@ -89,7 +89,6 @@ pub fn search(
     next = Contest(members, chosen)
     settled = members.size - next.members.size
     (rest, reached) = search(next, ranked[at + 1..], places - 1, target - settled, edit effort)
-    prove full + ([first] + rest) == chosen + rest
 
     // The search above has dealt with every rival that has `first` in it.
     prove every rival: List<Outing> {

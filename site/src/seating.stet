@@ -74,7 +74,6 @@ pub fn share_seats(members: [Member], outings: [Outing]) -> Seating {
   } by {
     as_many_as_can_be(at, seating, members, outings)
     as_many_as_can_be(at + 1, seating, members, outings)
-    prove seating.seats[..at + 1] == seating.seats[..at] + [seat]
   }
 
   seating
@@ -176,8 +175,6 @@ proof fn as_many_as_can_be(count: Int, seating: Seating, members: [Member], outi
   prove every at, outing in outings { full.has(outing) == (seating.closed_at[at] < count) }
   prove every at, outing in outings {
     given.count(seat => seat == outing) == seats.count(seat => seat == at)
-  } by {
-    prove every seat in seats { (outing_at(seat, outings) == outing) == (seat == at) }
   }
 
   prove every at in 0..outings.size {
@@ -185,14 +182,7 @@ proof fn as_many_as_can_be(count: Int, seating: Seating, members: [Member], outi
       and if seating.closed_at[at] < count {
         seats.count(seat => seat == at) == seating.seats.count(seat => seat == at)
       }
-  } by {
-    prove seating.seats == seats + seating.seats[count..]
-    prove if seating.closed_at[at] < count {
-      every seat in seating.seats[count..] { seat != at }
-    }
   }
 
-  prove bottlenecks.is_sharing(given, members[..count], outings)
   bottlenecks.sharing_meets_a_bound(given, members[..count], outings, full)
-  prove every seat in seats { (outing_at(seat, outings) is not none) == (seat is not none) }
 }
