@@ -9,10 +9,13 @@ five reach 74.
   reach. Point at one first to see who they are.
 - **Click the people left out,** or one of the reasons, to see what stops them. The suggested
   addition and swap then aim at those people.
-- **Pin** an outing that has to stay, or take the **best mix** for the places that you have.
+- **Pin** an outing that has to stay, or take the **best mix** for as many outings as you have room for.
 - **Change an outing** with its pencil, or add your own. The form shows the new people it would
   reach on each day, and what a lower price or a shorter walk would do. If it's in the season, each
   day shows how saving the form on that day would change the total.
+- **Give an outing seats** in the same form, if it can't take everyone.
+- **Lists** gives who's going on each outing, its waiting list, and who's left out. Print them, each
+  starting a sheet, or download them as CSV.
 - **Replies** lists the answers, and opens your own club's from a CSV file. Download the made-up ones
   to see the layout.
 
@@ -45,13 +48,20 @@ It's written in Stet, whose pages are experimental. It has only been tried in Ch
 These are proved for any members and outings. The files are in site/src. A proof is about what's
 worked out or saved. None says what's drawn, or that nothing panics.
 
-- **A member is reached only by an outing that they want, can afford, are free for and can manage
-  on foot,** and any such outing reaches them (reach.stet).
-- **Each member counts once.** The total is the number of members with at least one such outing, and
-  everyone else is left out (reach.stet). No two members have exactly the same name (club.stet).
+- **An outing suits a member just when they want it, can afford it, are free for it and can manage
+  it on foot** (reach.stet). Nobody else is on its lists (lists.stet).
+- **Each member counts once.** The total is the number of members who have an outing, and everyone
+  else is left out (reach.stet). No two members have exactly the same name (club.stet).
+- **No other way of sharing the seats gives more members an outing,** and whoever is left out could
+  only have one if an earlier member lost theirs (reach.stet). The seats are checked on every call
+  for this, as described below.
+- **No outing has more going than it has seats. Nobody waits while a seat is empty, or is held by
+  someone who ranks below them.** Everyone it suits is either going, in the order of the replies, or
+  waiting, in the order of the ranking (lists.stet).
+- **With no limits, the members who have an outing are just those whom one suits** (reach.stet).
 - **A suggested swap always reaches more people, and keeps every pinned outing.** It changes only
   the two outings that it names. A suggested addition also reaches more people and keeps the pins.
-  If people are selected, a suggestion reaches at least one of them (advice.stet).
+  If people are selected, at least one of them would have a seat (advice.stet).
 - **Of the swaps that would do that, the best is suggested,** and likewise of the additions. The best
   reaches the most of the selected people, then the most members, and then takes the fewest people's
   only outing away. The lists of who gains and who loses are exact (advice.stet).
@@ -59,23 +69,26 @@ worked out or saved. None says what's drawn, or that nothing panics.
   and only the outing form can change it. This covers any control that's added later. It leaves out
   Undo, Redo, Start again and another tab's saves, which bring a whole plan with its own pins. Start
   again always asks first (app.stet).
-- **A bar's figure is just what adding that outing would add to the total,** and a ticket's "with no
-  other" is just what taking it out would cost (bars.stet).
-- **No other way of filling the unpinned places reaches more people than the best mix**
+- **A bar's figure is just what adding that outing would add to the total,** and a ticket's is just
+  what taking it out would cost (bars.stet).
+- **No other way of filling the season around its pins reaches more people than the best mix**
   (mixes.stet, search.stet). The search has a limit on its work, which a large club with dozens of
-  outings can reach. The page then says "Best mix found", and there may be a better one.
-- **The most popular mix** only passes over an outing if its places have all gone to pins, or to
-  outings with at least as many fans (mixes.stet).
+  outings can reach, and so can a long season of outings with few seats. The page then says "Best
+  mix found", and there may be a better one.
+- **The most popular mix** only passes over an outing if the season is full of pins, or of outings
+  with at least as many fans (mixes.stet).
 - **Everyone who's left out has a reason, and no reason is made up.** That holds for the people who
   are counted beside each reason, and for what's listed against one person and one outing. A day, a
-  price or a walk only counts if it's in the way of an outing that they want. The top interest and
-  the best day are those that the most of them share (barriers.stet).
+  price or a walk only counts if it's in the way of an outing that they want, and "No seat left"
+  only if one suits them. The top interest and the best day are those that the most of them share
+  (barriers.stet). That reasons are only asked for those who are left out is only tested.
 - **For an outing in the season, a day's figure is just what saving on that day does to the total,**
   in the plan that it was worked out from (tailoring.stet, club.stet). That the form passes it what's
   been typed is only tested.
-- **The form's hint is the smallest cut in the price or the walk that brings someone in.** It changes
-  nothing else, and there is one whenever such a cut would help (tailoring.stet).
-- **A season never has more outings than places, or the same one twice** (season.stet).
+- **The form's hint is the smallest cut in the price or the walk that brings more people in,**
+  counting seats. It changes nothing else, and there is one whenever such a cut would help
+  (tailoring.stet).
+- **A season never has more outings than it has room for, or the same one twice** (season.stet).
 - **New replies take the place of all the old ones, and leave the outings and the season alone.**
   Adding, changing or deleting an outing leaves the others, and the replies, alone (club.stet). A
   file that's accepted gives from 1 to 1,000 members, with no name twice (replies.stet). What counts
@@ -87,6 +100,11 @@ worked out or saved. None says what's drawn, or that nothing panics.
 
 ## What's checked as it runs
 
+- The code that finds the seats isn't proved. Each answer comes with the outings that are too full
+  to take anyone else, and is checked against them. It's proved that an answer which passes seats as
+  many as can be, and the right ones (seating.stet). Every figure with a limit in it rests on this.
+  The finished lists are checked to give a seat to just those members. If either check failed, that
+  part of the page would be blank and not wrong. That they pass is only tested.
 - Whenever the season is replaced, as by a suggestion or a mix, the club checks that the pinned
   outings are all there, unchanged, and that every outing is on offer. If not, the press fails and
   nothing changes. The proof about presses rests on this check. It's proved that every suggestion,
@@ -103,9 +121,15 @@ worked out or saved. None says what's drawn, or that nothing panics.
 - All that's drawn, and that each control gives the right rule the right people and outings. That
   includes passing the selection to the suggestions, and a pin button naming its own outing. Page
   tests compare the made-up club's figures with answers that were worked out separately. On random
-  clubs they press bars, pins, people, reasons, suggestions and mixes, and compare the figures,
-  reasons and suggestions with a plain model after each press (views/plain_plan.tests).
-- That the search for the best mix finishes within its limit for the made-up club.
+  clubs, with and without limits, they press bars, pins, people, reasons, suggestions and mixes, and
+  compare the figures, reasons and suggestions with a plain model after each press
+  (views/plain_plan.tests, plain_seats.tests).
+- That the lists are always finished, and don't depend on pins or on the order of clicks.
+- What the Lists tab and its download hold, and their order, and that a printout has nothing else.
+  That each list starts a sheet was only tried by hand.
+- Which seats the form accepts, and that a plan from before there were seats opens with no limits.
+- That the search for the best mix finishes within its limit for the made-up club, with no limits,
+  or with limits and five outings.
 - The first draft of a new outing, the form's other figures, and the wording and amounts in a reason.
 - That each row of a CSV file becomes a member with just what it says, up to a file of 1,000 on the
   page, and that a download reads back. So is what counts as the same name, for a member or an
@@ -117,10 +141,17 @@ worked out or saved. None says what's drawn, or that nothing panics.
 
 ## Where the brief was silent
 
-- A season has 1 to 10 places, and starts with 5. An outing has one of ten interests, and one day
-  from Monday to Friday.
+- A season has room for 1 to 10 outings, and starts with 5. An outing has one of ten interests, and
+  one day from Monday to Friday.
 - A budget is for each outing, and not for the season. A price or a walk that's exactly at someone's
   limit is fine. Outings fall on different dates.
+- Seats are typed as plain digits, or as "1,000".
+- The lists are worked out afresh from the plan, so any change to it may move people between
+  outings, or take a seat from someone. Equally popular outings are listed in the order of their bars.
+- A story only says "Could go on" of an outing that would get its member a seat if it were added. It
+  names any others that suit them as having too few seats.
+- In the lists' download, a name that a spreadsheet would take for a formula starts with an
+  apostrophe.
 - A suggested swap may take someone's only outing away, so long as the total rises. The page says
   so, and names them if there are three or fewer. Between equal swaps it picks the one where the
   fewest lose out.
