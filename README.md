@@ -17,7 +17,7 @@ five reach 74.
 - **Lists** gives who's going on each outing, its waiting list, and who's left out. Print them, each
   starting a sheet, or download them as CSV.
 - **Replies** lists the answers, and opens your own club's from a CSV file. Download the made-up ones
-  to see the layout.
+  to see the layout. **Add late replies** puts a file's replies after those that you have.
 
 The plan is saved in the browser. Undo (Ctrl+Z) goes back up to 100 changes, until a reload or a
 change in another tab.
@@ -42,6 +42,22 @@ It's written in Stet, whose pages are experimental. It has only been tried in Ch
   outing may bring in someone it doesn't suit, by freeing a seat elsewhere.
 - Someone who's left out, though an outing in the season suits them, has "No seat left".
 - The lists are for handing round, and show nobody's budget, walk or reasons.
+
+## Late replies
+
+- "Add late replies" takes one CSV file, laid out like any other. "Open your own" and dropping a file
+  replace all the replies.
+- Its replies go after those already there, in the file's order, so they're the later ones when seats
+  are shared. The outings, the season and the pins stay as they are. One Undo takes back the batch.
+- **A latecomer never leaves an earlier member without an outing,** though they may move someone
+  between outings.
+- **A file that's refused changes nothing.** It's refused whole if it has a fault, or would take the
+  club past 1,000 replies.
+- The ticket doesn't say what to do with a late reply from someone who has already replied. Since
+  each member counts once, it's a fault, and the page gives the name and its line. It never takes the
+  place of their first reply.
+- A batch is also refused if the download of all the replies would then be over 1 MB, and so wouldn't
+  open again.
 
 ## The rules, and what's proved
 
