@@ -7,6 +7,9 @@ import ./walks
 // Every member is drawn, and the suggestions are worked out again at each click.
 pub const max_replies = 1000
 
+// This is ten times what the most replies would usually take.
+pub const max_file_bytes = 1_000_000
+
 table Column | heading: Str {
   member     | "Name"
   interests  | "Interests"
@@ -19,22 +22,53 @@ table Column | heading: Str {
 pub data Unreadable { message: Text }
 
 // A file with any fault is refused whole, since a skipped row would leave someone out unseen.
-pub fn read(text: Str) -> List<Member> fails Unreadable {
+// A second reply is a fault, whether the first is in the file or among the `earlier` ones.
+pub fn read(text: Str, earlier: [Member] = []) -> List<Member> fails Unreadable {
   claim if succeeds { 1 <= result.size <= 1000 }
 
   // Nobody gets in twice.
   claim if succeeds {
     every later in 0..result.size {
-      every earlier in 0..later { key_for(result[earlier].name) != key_for(result[later].name) }
+      every first in 0..later { key_for(result[first].name) != key_for(result[later].name) }
     }
   }
 
-  members = read_rows(text) catch csv.ParseError(problem) {
+  claim if succeeds { are_all_new(result, earlier) }
+
+  members = read_rows(text, earlier) catch csv.ParseError(problem) {
     fail Unreadable { message: "Line {problem.line} isn’t valid CSV: {problem.kind.message()}." }
   }
 
   if members.is_empty() { fail Unreadable { message: "There are no replies in it." } }
   members
+}
+
+// The replies in a file that's to go after the `earlier` ones.
+pub fn read_late(text: Str, earlier: [Member]) -> List<Member> fails Unreadable {
+  claim if succeeds {
+    1 <= result.size <= 1000 - earlier.size and are_all_new(result, earlier)
+  }
+
+  late = read(text, earlier: earlier)
+  together = earlier + late
+  if together.size > max_replies {
+    fail Unreadable {
+      message: "That would make {together.size.with_commas()} replies, "
+        + "and the limit is {max_replies.with_commas()}.",
+    }
+  }
+
+  if write(together).size > max_file_bytes {
+    fail Unreadable { message: "With it, the replies’ download would be too large to open again." }
+  }
+
+  late
+}
+
+spec fn are_all_new(late: [Member], earlier: [Member]) -> Bool {
+  every latecomer in late {
+    every member in earlier { key_for(latecomer.name) != key_for(member.name) }
+  }
 }
 
 pub fn write(members: [Member]) -> Text {
@@ -54,7 +88,7 @@ pub fn write(members: [Member]) -> Text {
   "\u{feff}{writer.take_text()}"
 }
 
-fn read_rows(text: Str) -> List<Member> {
+fn read_rows(text: Str, earlier: [Member]) -> List<Member> {
   separator = csv.guess_separator(text)
   repaired = csv.repair(text, separator)
   var reader = csv.named_reader(repaired, separator)
@@ -63,6 +97,7 @@ fn read_rows(text: Str) -> List<Member> {
     fail Unreadable { message: "The first line has no “{missing.heading}” column." }
   }
 
+  earlier_names = Set.of(earlier.map(member => key_for(member.name)))
   var members = List<Member>(), lines_by_name = Map<Text, Int>()
   while reader.next() {
     invariant every member in members { lines_by_name.has(key_for(member.name)) }
@@ -74,8 +109,12 @@ fn read_rows(text: Str) -> List<Member> {
 
     member = read_member(reader)
     name_key = key_for(member.name)
-    if lines_by_name.get(name_key) is some(earlier) {
-      refuse(reader, "{member.name} has already replied on line {earlier}, and can only count once")
+    if earlier_names.has(name_key) {
+      refuse(reader, "{member.name} is already among your replies, and can only count once")
+    }
+
+    if lines_by_name.get(name_key) is some(line) {
+      refuse(reader, "{member.name} has already replied on line {line}, and can only count once")
     }
 
     lines_by_name[name_key] = reader.line

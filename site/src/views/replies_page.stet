@@ -5,15 +5,12 @@ import uploads
 import widgets/dialog
 import widgets/toasts
 import ../reach { Interest, Member }
-import ../replies
+import ../replies { max_file_bytes }
 import ../sample { sample_club }
 import ../state
 import ../walks
 import ../words
 import ./replies_table { RepliesTable }
-
-// This is ten times what the most replies would usually take.
-const max_file_bytes = 1_000_000
 
 pub view RepliesPage() {
   var problem: Text? = none
