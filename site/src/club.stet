@@ -14,7 +14,7 @@ pub type Club {
   // allow(slow-guard): a season has at most ten outings.
   claim every outing in @season.outings { @outings.has(outing) }
   // These hold for every way of changing a club, including any that's added later.
-  claim every method except [set_members] { @members == old @members }
+  claim every method except [set_members, add_members] { @members == old @members }
   claim every method except [offer, save_outing, delete_outing] { @outings == old @outings }
   claim every method {
     every id in old @season.pins { @season.has(id) }
@@ -123,4 +123,12 @@ pub fn Club.set_members(edit self, members: [Member]) {
   claim @members == members and @season == old @season
 
   @members = members
+}
+
+// Late replies go after those already there. The outings and the season stay.
+pub fn Club.add_members(edit self, late: [Member]) {
+  require has_distinct_names(@members + late)
+  claim @members == old @members + late and @season == old @season
+
+  @members.extend(late)
 }

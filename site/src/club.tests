@@ -32,6 +32,13 @@ test "new replies take the place of the old, and leave the season alone" {
   expect club == Club(members[4..], outings, pinned_club().season)
 }
 
+test "late replies go after the others, and leave the season alone" {
+  var club = pinned_club()
+  club.set_members(members[4..])
+  club.add_members(members[..2])
+  expect club == Club(members[4..] + members[..2], outings, pinned_club().season)
+}
+
 test "a season is refused if it drops, unpins or changes a pinned outing, or isn't on offer" {
   club = pinned_club()
   moved = Outing { ..band, day: :monday }

@@ -5,6 +5,7 @@ import widgets/toasts
 import ./club { Club }
 import ./lists { draw_up, trips_by_name }
 import ./reach { Member, Outing }
+import ./replies
 import ./sample { sample_club }
 import ./season { Season }
 
@@ -69,6 +70,19 @@ pub fn delete_outing(seen: Outing) { change_club(club => club.delete_outing(seen
 
 pub fn set_members(members: [Member]) { change_club(club => club.set_members(members)) }
 
+// Returns how many were added. The file is read against the latest replies, since another tab may
+// have added some.
+pub fn add_late_replies(text: Str) -> Int {
+  var added = 0
+  change_club(club => {
+    late = replies.read_late(text, club.members)
+    club.add_members(late)
+    added = late.size
+  })
+
+  added
+}
+
 // These three put a whole club in this one's place, with its own pins.
 pub fn start_again() {
   replace_club(club => @history.change(edit club, it => it = sample_club))
@@ -104,8 +118,8 @@ fn change_season(make_change: fn(edit Season)) {
   change_club(club => club.set_season(changed))
 }
 
-// Makes a change that Undo can take back.
-fn change_club(make_change: fn(edit Club)) {
+// Makes a change that Undo can take back. If it fails, nothing is saved.
+fn change_club<E>(make_change: fn(edit Club) fails E) {
   catch_up()
   was = copy @saved.value
   var now = copy was

@@ -1,4 +1,4 @@
-// The members' replies, and the way to open a club's own.
+// The members' replies, and the ways to open a club's own and add to them.
 import browser
 import icons { Icon }
 import uploads
@@ -36,6 +36,22 @@ pub view RepliesPage() {
     toasts.show("Opened {members.size.with_noun("reply", "replies")}.", kind: :success)
   }
 
+  // Each batch has to go in, and in the order that they were chosen.
+  action add_late(file: File) {
+    queue if running
+
+    added = state.add_late_replies(await read_text(file)) catch e {
+      @problem = "{Files.name(file)} wasn’t added. {e.message}"
+      return
+    }
+
+    @problem = none
+    toasts.show(
+      "Added {added.with_noun("reply", "replies")}, making {state.members.size.with_commas()}.",
+      kind: :success,
+    )
+  }
+
   action start_again() {
     skip if running
 
@@ -71,6 +87,15 @@ pub view RepliesPage() {
           >
             <Icon name={icons.folder_open}/>"Open your own"
           </uploads.FileButton>
+          // A file that's still being opened would replace the batch.
+          <uploads.FileButton
+            accept=".csv,text/csv"
+            multiple={false}
+            disabled={open.running}
+            on.files={for file in value { add_late(file) }}
+          >
+            <Icon name={icons.user_plus}/>"Add late replies"
+          </uploads.FileButton>
         </div>
       </header>
       if @problem is some(problem) { <p class="alert danger" role="alert">{problem}</p> }
@@ -88,6 +113,11 @@ pub view RepliesPage() {
           "from 1 to {walks.max_unclear_walk} needs “metres”, “km” or “miles” after it, since “2” or "
           "“2m” could mean metres or miles."
         </p>
+        <p>
+          "“Open your own” replaces all the replies, and so does dropping a file here. "
+          "“Add late replies” keeps them, and puts the file’s after them. That file has the same "
+          "headings, and only those who haven’t replied yet."
+        </p>
       </details>
       <RepliesTable/>
     </section>
@@ -99,12 +129,15 @@ fn read_file(file: File) -> List<Member> {
   // Whatever is opened has a download that's small enough to open too.
   claim if succeeds { replies.write(result).size <= max_file_bytes }
 
-  check_size(Files.size(file))
-  text = await Files.read_text(file)
-    else fail replies.Unreadable { message: "Save it as “CSV UTF-8”, and try again." }
-  members = replies.read(text)
+  members = replies.read(await read_text(file))
   check_size(replies.write(members).size)
   members
+}
+
+fn read_text(file: File) -> Text {
+  check_size(Files.size(file))
+  await Files.read_text(file)
+    else fail replies.Unreadable { message: "Save it as “CSV UTF-8”, and try again." }
 }
 
 fn check_size(bytes: Int) {

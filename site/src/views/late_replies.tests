@@ -1,0 +1,215 @@
+// Adding late replies, and what the other screens then show.
+import test_tabs { BrowserTab, css, open_tab, wait }
+import ../reach { Member }
+import ../sample { sample_club }
+import ../tiny_club { ann }
+import ./other_tab { save_elsewhere, saved_club }
+import ./seated_clubs { give_seats, harcombe, matinee, open_small_matinee, open_with_replies }
+
+with test_tabs
+
+const headings = "Name,Interests,Free days,Budget,Longest walk\n"
+
+const late_file = """
+  Name,Interests,Free days,Budget,Longest walk
+  Zena Hill,music,Mon,5,300
+  Abe Young,theatre,Wed,50,1 km
+  Bea North,boats,Thu,10,200
+  """
+
+fn choose(tab: BrowserTab, button: Str, bytes: [u8]) {
+  tab.click("Replies")
+  tab.add_file("late.csv", "text/csv", bytes)
+  tab.type(button, "late.csv")
+  wait(1s)
+}
+
+fn add(tab: BrowserTab, bytes: [u8]) { choose(tab, "Add late replies", bytes) }
+
+// The number of replies, and then any refusal.
+fn outcome(tab: BrowserTab) -> List<Text> { tab.texts(css(".replies h2, .replies .alert")) }
+
+fn headline(tab: BrowserTab) -> Text {
+  tab.click("Plan the season")
+  tab.texts(css(".headline h2")).join("")
+}
+
+fn going(tab: BrowserTab, title: Str) -> List<Text> {
+  tab.texts(css(".sheet[aria-label=\"{title}\"] ul li"))
+}
+
+fn waiting(tab: BrowserTab, title: Str) -> List<Text> {
+  tab.texts(css(".sheet[aria-label=\"{title}\"] ol li"))
+}
+
+fn last_names(tab: BrowserTab, count: Size) -> List<Text> {
+  saved_club(tab).members.last_items(count).map(member => member.name)
+}
+
+test "late replies go after the others, are counted, and last through a reload" {
+  tab = open_tab("/")
+  add(tab, late_file.bytes)
+  expect tab.is_visible("Added 3 replies, making 99.") and outcome(tab) == ["99 replies"]
+  tab.click("Download")
+  expect tab.downloads()[0].text().lines().last_items(4).map(line => Text(line.cut(',').0))
+    == ["Yusuf Demir", "Zena Hill", "Abe Young", "Bea North"]
+  expect headline(tab) == "31 of 99 members have an outing"
+  expect tab.is_visible("10 whom nothing on offer suits") and tab.texts(css(".best b")) == ["76"]
+  tab.reload()
+  expect headline(tab) == "31 of 99 members have an outing"
+}
+
+test "late replies leave the seats and the pins alone, and one Undo takes them all back" {
+  tab = open_small_matinee()
+  tab.click("Pin {matinee}")
+  tab.click("Lists")
+  before = going(tab, matinee)
+  add(tab, late_file.bytes)
+  tab.click("Lists")
+  expect going(tab, matinee) == before and before.size == 12
+  expect waiting(tab, matinee).size == 16
+  expect waiting(tab, matinee)[8..11] == ["Vera Sokol", "Abe Young", "Barry Stokes"]
+  band = going(tab, "Brass band in the park")
+  expect band.size == 22 and band[21] == "Zena Hill"
+  expect headline(tab) == "66 of 99 members have an outing"
+  expect tab.texts(css(".pinned h3")) == [matinee]
+  expect tab.texts(css(".barrier b")) == ["1", "22", "10", "5", "10"]
+  tab.click("Undo")
+  expect headline(tab) == "65 of 96 members have an outing"
+  tab.click("Redo")
+  expect headline(tab) == "66 of 99 members have an outing"
+}
+
+test "a latecomer may move an earlier member, but never leaves them out" {
+  tab = open_with_replies(["Ann,Gardens Theatre,Tue Wed,60,5000"])
+  for outing in [harcombe, matinee] { give_seats(tab, outing, 1) }
+  tab.click("Lists")
+  expect going(tab, harcombe) == ["Ann"] and going(tab, matinee) == ["Ann"]
+
+  add(tab, "{headings}Bob,Gardens,Tue,60,5000".bytes)
+  expect tab.is_visible("Added 1 reply, making 2.")
+  expect headline(tab) == "2 of 2 members have an outing"
+  tab.click("Lists")
+  expect going(tab, harcombe) == ["Bob"] and waiting(tab, harcombe) == ["Ann"]
+  expect going(tab, matinee) == ["Ann"]
+
+  add(tab, "{headings}Cy,Gardens,Tue,60,5000".bytes)
+  expect headline(tab) == "2 of 3 members have an outing"
+  tab.click("Lists")
+  expect going(tab, "Left out") == ["Cy"] and waiting(tab, harcombe) == ["Cy", "Ann"]
+}
+
+test "a late file with a fault changes nothing, and says what's wrong" {
+  tab = open_tab("/")
+  for (bytes, reason) in [
+    (
+      late_file.replace("1 km", "2").into_bytes(),
+      "On line 3, “2” could be metres or miles, so write metres, km or miles.",
+    ),
+    (concat([headings]), "There are no replies in it."),
+    (
+      late_file.replace("Bea North", "ada  WHITLOCK").into_bytes(),
+      "On line 4, ada WHITLOCK is already among your replies, and can only count once.",
+    ),
+    (concat([late_file, [u8(0xa3)]]), "Save it as “CSV UTF-8”, and try again."),
+    (List.filled(1_000_001, u8('a')), "It’s too large to be a list of replies."),
+  ] {
+    add(tab, bytes)
+    expect outcome(tab) == ["96 replies", "late.csv wasn’t added. {reason}"]
+    expect tab.is_disabled("Undo") and tab.stored(:local, "club") is none
+  }
+
+  add(tab, late_file.bytes)
+  expect outcome(tab) == ["99 replies"]
+}
+
+test "a batch can't be added twice, and its refusal leaves Undo and Redo as they were" {
+  tab = open_tab("/")
+  add(tab, late_file.bytes)
+  add(tab, "{headings}Bob,Gardens,Tue,60,5000".bytes)
+  tab.click("Undo")
+  add(tab, late_file.bytes)
+  expect outcome(tab) == [
+    "99 replies",
+    "late.csv wasn’t added. "
+      + "On line 2, Zena Hill is already among your replies, and can only count once.",
+  ]
+  tab.click("Redo")
+  expect outcome(tab)[0] == "100 replies"
+  for _ in 0..2 { tab.press("control+z") }
+  expect outcome(tab)[0] == "96 replies" and tab.is_disabled("Undo")
+}
+
+test "late replies may take the club to 1,000, and no further" {
+  set_time_limit(120s)
+  count = each(997, 998)
+  rows = List.filled_by(count, i => "Member {i + 1},Art,Mon,5,50\n").join("")
+  tab = open_tab("/")
+  choose(tab, "Open your own", "{headings}{rows}".bytes)
+  add(tab, late_file.bytes)
+  if count == 997 {
+    expect tab.is_visible("Added 3 replies, making 1,000.") and outcome(tab) == ["1,000 replies"]
+  } else {
+    expect outcome(tab) == [
+      "998 replies",
+      "late.csv wasn’t added. That would make 1,001 replies, and the limit is 1,000.",
+    ]
+  }
+}
+
+test "opening a file or dropping it still replaces the replies, as the help says" {
+  tab = open_tab("/")
+  choose(tab, "Open your own", late_file.bytes)
+  expect outcome(tab) == ["3 replies"]
+  tab.click("Undo")
+  expect outcome(tab) == ["96 replies"]
+  tab.drop_files(css(".replies"), ["late.csv"])
+  wait(1s)
+  expect outcome(tab) == ["3 replies"]
+  tab.click("How to lay out your own replies")
+  expect tab.has_text(
+    css("details[open]"),
+    "“Open your own” replaces all the replies, and so does dropping a file here. "
+      + "“Add late replies” keeps them, and puts the file’s after them.",
+  )
+}
+
+test "two tabs can each add a batch" {
+  (first, second) = (open_tab("/"), open_tab("/"))
+  add(first, late_file.bytes)
+  add(second, "{headings}Bob,Gardens,Tue,60,5000".bytes)
+  expect outcome(first) == ["100 replies"] and second.is_visible("Added 1 reply, making 100.")
+  expect last_names(first, 4) == ["Zena Hill", "Abe Young", "Bea North", "Bob"]
+}
+
+// This tab hasn't heard that another has added these members.
+fn open_tab_that_missed(names: [Text]) -> BrowserTab {
+  tab = open_tab("/")
+  var club = sample_club
+  club.add_members(names.map(name => Member { ..ann, name }))
+  save_elsewhere(tab, club, is_heard: false)
+  tab
+}
+
+test "a tab that's behind adds its batch after the other tab's" {
+  tab = open_tab_that_missed(["Bob"])
+  add(tab, late_file.bytes)
+  expect tab.is_visible("Added 3 replies, making 100.")
+  expect last_names(tab, 4) == ["Bob", "Zena Hill", "Abe Young", "Bea North"]
+  tab.click("Undo")
+  expect outcome(tab) == ["97 replies"] and tab.is_disabled("Undo")
+}
+
+test "a tab that's behind refuses a name that the other tab added, or a total that's now too high" {
+  set_time_limit(120s)
+  (count, reason) = each(
+    (0, "On line 3, Abe Young is already among your replies, and can only count once."),
+    (902, "That would make 1,001 replies, and the limit is 1,000."),
+  )
+  names: List<Text> = if count == 0 { ["ABE YOUNG"] } else { List.filled_by(count, i => "M{i}") }
+  tab = open_tab_that_missed(names)
+  before = saved_club(tab)
+  add(tab, late_file.bytes)
+  expect outcome(tab) == ["{96 + names.size} replies", "late.csv wasn’t added. {reason}"]
+  expect saved_club(tab) == before
+}
