@@ -189,5 +189,5 @@ test "a plan that was saved before outings had seats opens with no limits" {
   tab.reload()
   expect total(tab) == "2" and tab.count(css("main .alert")) == 0
   expect tab.texts(css(".pinned small"))
-    == ["Fri · £9 · 80 m", "2 going. Taking it out would cost 2."]
+    == ["Fri · £9 · 80 m", "2 going. Taking it out would cost 2 people."]
 }

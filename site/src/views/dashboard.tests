@@ -233,7 +233,8 @@ fn expect_season_to_match(tab: BrowserTab, plan: Plan) {
     (taken, fans) = (plan.seats_taken(outing), plan.fans(outing))
     waiting = if taken < fans { ", {fans - taken} waiting" } else { "" }
     cost = plan.total(plan.chosen) - plan.total(plan.chosen.filter(other => other != outing))
-    "{taken} going{waiting}. Taking it out would cost {cost}."
+    noun = if cost == 1 { "person" } else { "people" }
+    "{taken} going{waiting}. Taking it out would cost {cost} {noun}."
   })
 
   totals = [plan.total(plan.popular_mix()), plan.total(plan.chosen), plan.best_total()]

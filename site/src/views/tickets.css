@@ -2,8 +2,8 @@
 
 .tickets { flex: 1; display: grid; grid-template-columns: repeat(auto-fit, minmax(12.6rem, 1fr)); gap: 0.55rem; margin: 0; padding: 0; list-style: none; outline: none }
 
-/* There's room for two lines of title, so that a new ticket doesn't push the bars down. */
-.tickets > li { max-width: 20rem; min-height: 6.4rem; margin: 0; border-radius: 0.55rem }
+/* There's room for two lines of title and two of cost, so that a new ticket doesn't push the bars down. */
+.tickets > li { max-width: 20rem; min-height: 7.1rem; margin: 0; border-radius: 0.55rem }
 
 .blank { display: grid; place-items: center; border: 1.5px dashed #ffffff45; color: #ffffffb3; font-size: 0.87rem }
 
@@ -20,6 +20,7 @@
 .face h3 :global(svg) { flex: none; color: var(--going) }
 .face small { font-size: 0.76rem; line-height: 1.3; color: var(--muted-foreground) }
 .tally b { display: block; color: var(--going); font-weight: 500 }
+.tally span { white-space: nowrap }
 .tally b.nobody { color: inherit; font-weight: 400 }
 
 .stub { flex: none; display: grid; place-content: space-evenly center; width: 2rem; border-inline-start: 1.5px dashed #c4bba8 }

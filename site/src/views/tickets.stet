@@ -61,7 +61,9 @@ view Ticket(outing: Outing) {
         "{@list.going.size} going"
         if not @list.waiting.is_empty() { ", {@list.waiting.size} waiting" }
         ". "
-        <b class.nobody={@bar.worth == 0}>"Taking it out would cost {@bar.worth}."</b>
+        <b class.nobody={@bar.worth == 0}>
+          "Taking it out would cost " <span>"{@bar.worth.with_noun("person", "people")}."</span>
+        </b>
       </small>
     </div>
     <div class="stub">

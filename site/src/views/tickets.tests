@@ -1,5 +1,5 @@
 import test_tabs { BrowserTab, css, open_tab }
-import ./seated_clubs { open_small_matinee, total }
+import ./seated_clubs { give_seats, matinee, open_small_matinee, total }
 
 with test_tabs
 
@@ -11,10 +11,10 @@ test "each ticket says who's going, and what taking it out would cost" {
   expect tab.count(css(".blank")) == 2
   tab.click("Walled garden by minibus")
   expect tab.texts(css(".tally")) == [
-    "27 going. Taking it out would cost 0.",
-    "27 going. Taking it out would cost 1.",
-    "26 going. Taking it out would cost 0.",
-    "20 going. Taking it out would cost 15.",
+    "27 going. Taking it out would cost 0 people.",
+    "27 going. Taking it out would cost 1 person.",
+    "26 going. Taking it out would cost 0 people.",
+    "20 going. Taking it out would cost 15 people.",
   ]
   expect tab.count(css(".blank")) == 1
 }
@@ -59,7 +59,24 @@ test "the button for more places stays put as the tickets wrap" {
 test "a ticket counts those with a seat, and those who are waiting" {
   tab = open_small_matinee()
   expect total(tab) == "65"
-  expect tab.texts(css(".tally"))[0] == "12 going, 15 waiting. Taking it out would cost 12."
+  expect tab.texts(css(".tally"))[0] == "12 going, 15 waiting. Taking it out would cost 12 people."
   tab.click("Undo")
   expect total(tab) == "74"
+}
+
+test "what taking an outing out would cost is in people, so that it isn't read as money" {
+  tab = open_tab("/")
+  tab.click("Best mix: use it")
+  expect tab.texts(css(".tally b"))[0] == "Taking it out would cost 21 people."
+  give_seats(tab, matinee, 1)
+  expect tab.texts(css(".tally b"))[0] == "Taking it out would cost 1 person."
+}
+
+test "a ticket with a long name doesn't push the bars down" {
+  tab = open_tab("/")
+  tab.resize(1280, 800)
+  tab.click("Clear the season")
+  before = tab.bounding_box(css(".outings")).y
+  tab.click("Walled garden by minibus")
+  expect tab.bounding_box(css(".outings")).y == before
 }
