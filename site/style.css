@@ -90,6 +90,13 @@ h1, h2 { font-family: var(--font-heading) }
 @media (max-width: 640px) {
   .masthead { column-gap: 0.5rem }
   .masthead h1 { flex-basis: 100%; padding-top: 0.4rem }
+
+  /* This leaves room for Undo and Redo beside the tabs. */
+  .masthead [role="tablist"] { gap: 0.9rem }
+  .history { gap: 0 }
+  .history button { padding-inline: 0.45rem }
+  .history svg { display: none }
+
   .panel { padding-inline: 0.8rem }
 }
 

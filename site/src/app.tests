@@ -143,6 +143,34 @@ test "every screen fits a phone, a tablet and a laptop" {
   }
 }
 
+test "on a phone, Undo and Redo share a row with the tabs, under the title" {
+  tab = open_tab("/")
+  tab.resize(each(360, 390), 800)
+  (title, first) = (tab.bounding_box(css("h1")), tab.bounding_box("Plan the season"))
+  expect title.height < 40.0 and first.y < title.y + title.height + 1.0
+  for label in ["Replies", "Lists", "Undo", "Redo"] {
+    box = tab.bounding_box(label)
+    expect first.y <= box.y and box.y + box.height <= first.y + first.height
+  }
+
+  expect not tab.overflows_horizontally(css("html"))
+}
+
+test "on a phone, no button on the Replies tab is cut off" {
+  tab = open_tab("/")
+  tab.resize(390, 800)
+  tab.click("Replies")
+  panel = tab.bounding_box(css(".replies .panel"))
+  for label in [
+    "Start again", "Download", "Open your own", "Add late replies", "Filter by This season",
+    "Previous page", "Next page",
+  ] {
+    box = tab.bounding_box(label)
+    expect panel.x <= box.x and box.x + box.width <= min(390.0, panel.x + panel.width)
+    expect not tab.overflows_horizontally(label)
+  }
+}
+
 test "a phone keeps the total in sight beside the lowest bar" {
   tab = open_tab("/")
   tab.resize(390, 800)
