@@ -6,6 +6,7 @@ import widgets/toasts
 import widgets/tooltips
 import ./club { Club }
 import ./reach { Outing }
+import ./replies
 import ./state
 import ./views/dashboard { Dashboard }
 import ./views/lists_page { ListsPage }
@@ -44,6 +45,21 @@ claim never uses Storage.set except [
 ]
 
 claim before state.start_again() { dialog.confirm returned true }
+
+// The replies only change by a file that was accepted. A late one puts its replies after those that
+// it was read against, and changes nothing else.
+claim before state.save_step(was, now) {
+  now.members == was.members
+    or Club.set_members called
+    or now.outings == was.outings
+      and now.season == was.season
+      and any replies.read_late(_, earlier) returned late {
+        earlier == was.members and now.members == was.members + late
+      }
+}
+
+claim before state.set_members(members) { replies_page.read_file returned members }
+claim never uses Club.set_members except [state.set_members]
 
 table Screen | label: Str {
   plan       | "Plan the season"

@@ -1,6 +1,6 @@
 // Everything that the secretary works on: the replies, the outings on offer and the season.
 import json { Json }
-import ./reach { Member, Outing }
+import ./reach { Member, Outing, has_outing }
 import ./season { Season, has_distinct_ids, keeps_pins, swapped }
 
 pub type Club {
@@ -129,6 +129,11 @@ pub fn Club.set_members(edit self, members: [Member]) {
 pub fn Club.add_members(edit self, late: [Member]) {
   require has_distinct_names(@members + late)
   claim @members == old @members + late and @season == old @season
+
+  // Nobody loses their outing to a latecomer, though they may be moved to another.
+  claim every at in 0..old @members.size {
+    has_outing(@members, @season.outings, at) == old has_outing(@members, @season.outings, at)
+  }
 
   @members.extend(late)
 }

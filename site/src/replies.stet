@@ -49,6 +49,9 @@ pub fn read_late(text: Str, earlier: [Member]) -> List<Member> fails Unreadable 
     1 <= result.size <= 1000 - earlier.size and are_all_new(result, earlier)
   }
 
+  // The download of all the replies is still small enough to open.
+  claim if succeeds { write(earlier + result).size <= max_file_bytes }
+
   late = read(text, earlier: earlier)
   together = earlier + late
   if together.size > max_replies {

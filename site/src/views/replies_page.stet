@@ -19,6 +19,8 @@ pub view RepliesPage() {
   action open(files: List<File>) {
     restart if running
 
+    claim never uses Storage.set except [state.set_members]
+
     if files.size > 1 {
       @problem = "Those {files.size} files weren’t opened. "
         + "Put all the replies in one file, and try again."
@@ -39,6 +41,8 @@ pub view RepliesPage() {
   // Each batch has to go in, and in the order that they were chosen.
   action add_late(file: File) {
     queue if running
+
+    claim never uses Storage.set except [state.add_late_replies]
 
     added = state.add_late_replies(await read_text(file)) catch e {
       @problem = "{Files.name(file)} wasn’t added. {e.message}"
