@@ -105,10 +105,17 @@ worked out or saved. None says what's drawn, or that nothing panics.
   counting seats. It changes nothing else, and there is one whenever such a cut would help
   (tailoring.stet).
 - **A season never has more outings than it has room for, or the same one twice** (season.stet).
-- **New replies take the place of all the old ones, and leave the outings and the season alone.**
-  Adding, changing or deleting an outing leaves the others, and the replies, alone (club.stet). A
-  file that's accepted gives from 1 to 1,000 members, with no name twice (replies.stet). What counts
-  as the same name is only tested.
+- **Replies that are opened take the place of all the old ones, and leave the outings and the season
+  alone.** Adding, changing or deleting an outing leaves the others, and the replies, alone
+  (club.stet). A file that's accepted gives from 1 to 1,000 members, with no name twice
+  (replies.stet). What counts as the same name is only tested.
+- **Late replies go after the others, and leave the outings, the season and the pins alone. Each
+  earlier member has an outing afterwards just if they had one before** (club.stet, app.stet). A late
+  file that's accepted repeats nobody's name, and leaves the club with at most 1,000 replies
+  (replies.stet). That a sound file is accepted is only tested.
+- **The replies only change by a file that was accepted,** apart from Undo, Redo, Start again and
+  another tab's saves (app.stet). That a refused file leaves all else alone too, including what can be
+  undone, is only tested.
 - **A walk that's read is never longer than what was written, nor a whole metre shorter,** and 1 to
   19 is never taken for metres with no unit or just "m". **Any walk, written as Download writes it,
   reads back the same** (walks.stet). These are about the text of one cell. Getting that into and out
@@ -129,8 +136,9 @@ worked out or saved. None says what's drawn, or that nothing panics.
 - An outing is only changed or deleted if it's still just as its form had it. It's proved that no
   other outing is touched. That the form passes the outing that it showed is only tested.
 - A file is only opened if it and its download are both within 1 MB, so that the download opens too.
-- Names are checked for repeats whenever replies are opened. A saved plan is checked against the
-  rules for a club and a season whenever it's read, and isn't used if it breaks one.
+  For a late file, that's the download of all the replies.
+- Names are checked for repeats whenever replies are opened or added. A saved plan is checked against
+  the rules for a club and a season whenever it's read, and isn't used if it breaks one.
 
 ## What's only tested
 
@@ -153,6 +161,11 @@ worked out or saved. None says what's drawn, or that nothing panics.
   difference.
 - Saving, undo, and two tabs at once, including that the plan whose pins are kept is the latest one,
   and that an open form keeps its typing and the other tab's changes.
+- That a late file is read just as if it were opened, the line and the counts that the page gives,
+  and that one Undo takes back the batch. So is that it's checked against the latest replies, if
+  another tab has changed them.
+- That the top of the page takes two rows on a phone, from 360 pixels wide. Undo and Redo have no
+  icons there.
 - That no two outings are given the same name, which the form checks.
 
 ## Where the brief was silent
@@ -174,7 +187,7 @@ worked out or saved. None says what's drawn, or that nothing panics.
 - Clicking an outing into a full season lists every way to make room, including any that would lower
   the total. Those are choices and not suggestions, and each shows its gain or loss.
 - A pin keeps an outing in the season, and doesn't stop the secretary from changing its details.
-- Delete and opening a file don't ask first, since Undo takes either back.
+- Delete, and opening or adding a file, don't ask first, since Undo takes them back.
 - A saved plan that can't be read isn't offered back. The page warns, and shows the made-up club.
 - Two tabs that save within a few milliseconds of each other may lose a change, with no notice.
 - A tab that missed another's save catches up at the next change. If that was a change to the season
