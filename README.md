@@ -61,11 +61,14 @@ It's written in Stet, whose pages are experimental. It has only been tried in Ch
 
 ## The rules, and what's proved
 
-These are proved for any members and outings. The files are in site/src. A proof is about what's
-worked out or saved. None says what's drawn, or that nothing panics.
+These are proved for any members and outings, in the named files in site/src. A proof is about what's
+worked out, or how a change is made. None says what's drawn, or that the page never hits an error.
 
-- **An outing suits a member just when they want it, can afford it, are free for it and can manage
-  it on foot** (reach.stet). Nobody else is on its lists (lists.stet).
+They share one gap: **it's only tested that the page makes the change that you asked for.** That
+includes saving just what's typed in a form, and taking in every reply from a file that's accepted.
+
+- **An outing suits a member exactly when they want it, can afford it, are free for it and can
+  manage it on foot** (reach.stet). Nobody else is on its lists (lists.stet).
 - **Each member counts once.** The total is the number of members who have an outing, and everyone
   else is left out (reach.stet). No two members have exactly the same name (club.stet).
 - **No other way of sharing the seats gives more members an outing,** and whoever is left out could
@@ -74,23 +77,24 @@ worked out or saved. None says what's drawn, or that nothing panics.
 - **No outing has more going than it has seats. Nobody waits while a seat is empty, or is held by
   someone who ranks below them.** Everyone it suits is either going, in the order of the replies, or
   waiting, in the order of the ranking (lists.stet).
-- **With no limits, the members who have an outing are just those whom one suits** (reach.stet).
+- **With no limits on seats, a member has an outing exactly when one in the season suits them**
+  (reach.stet).
 - **A suggested swap always reaches more people, and keeps every pinned outing.** It changes only
   the two outings that it names. A suggested addition also reaches more people and keeps the pins.
-  If people are selected, at least one of them would have a seat (advice.stet).
-- **Of the swaps that would do that, the best is suggested,** and likewise of the additions. The best
-  reaches the most of the selected people, then the most members, and then takes the fewest people's
-  only outing away. The lists of who gains and who loses are exact (advice.stet).
+  If people are selected, either kind gets at least one of them a seat (advice.stet).
+- **The best such swap is the one suggested,** and so is the best such addition. The best reaches
+  the most of the selected people, then the most members, and then takes the fewest people's only
+  outing away. The lists of who gains and who loses are exact (advice.stet).
 - **No press on the page takes a pinned outing out of the season.** Only a pin button can unpin it,
   and only the outing form can change it. This covers any control that's added later. It leaves out
   Undo, Redo, Start again and another tab's saves, which bring a whole plan with its own pins. Start
   again always asks first (app.stet).
-- **A bar's figure is just what adding that outing would add to the total,** and a ticket's is just
-  what taking it out would cost (bars.stet).
-- **No other way of filling the season around its pins reaches more people than the best mix**
-  (mixes.stet, search.stet). The search has a limit on its work, which a large club with dozens of
-  outings can reach, and so can a long season of outings with few seats. The page then says "Best
-  mix found", and there may be a better one.
+- **A bar's "+" figure is exactly what adding that outing would add to the total.** A ticket gives
+  exactly how far the total would fall without it (bars.stet).
+- **If the search finishes, no other way of filling the season around its pins reaches more people
+  than the best mix** (mixes.stet, search.stet). It can stop early with dozens of outings on offer,
+  or with a long season of outings that have limits on seats. The page then says "Best mix found",
+  and there may be a better one.
 - **The most popular mix** only passes over an outing if the season is full of pins, or of outings
   with at least as many fans (mixes.stet).
 - **Everyone who's left out has a reason, and no reason is made up.** That holds for the people who
@@ -98,28 +102,30 @@ worked out or saved. None says what's drawn, or that nothing panics.
   price or a walk only counts if it's in the way of an outing that they want, and "No seat left"
   only if one suits them. The top interest and the best day are those that the most of them share
   (barriers.stet). That reasons are only asked for those who are left out is only tested.
-- **For an outing in the season, a day's figure is just what saving on that day does to the total,**
-  in the plan that it was worked out from (tailoring.stet, club.stet). That the form passes it what's
-  been typed is only tested.
+- **For an outing in the season, each day in its form gives exactly what saving on that day would
+  do to the total,** unless another tab changes the plan first (tailoring.stet, club.stet).
 - **The form's hint is the smallest cut in the price or the walk that brings more people in,**
   counting seats. It changes nothing else, and there is one whenever such a cut would help
   (tailoring.stet).
 - **A season never has more outings than it has room for, or the same one twice** (season.stet).
+- **Adding, changing or deleting an outing leaves the other outings, and the replies, alone**
+  (club.stet).
+- **A file that's accepted leaves the club with 1 to 1,000 replies, and no name twice,** whether it's
+  opened or added late (replies.stet). It's only tested which spellings count as the same name, and
+  that a file with no fault is accepted.
 - **Replies that are opened take the place of all the old ones, and leave the outings and the season
-  alone.** Adding, changing or deleting an outing leaves the others, and the replies, alone
-  (club.stet). A file that's accepted gives from 1 to 1,000 members, with no name twice
-  (replies.stet). What counts as the same name is only tested.
-- **Late replies go after the others, and leave the outings, the season and the pins alone. Each
-  earlier member has an outing afterwards just if they had one before** (club.stet, app.stet). A late
-  file that's accepted repeats nobody's name, and leaves the club with at most 1,000 replies
-  (replies.stet). That a sound file is accepted is only tested.
-- **The replies only change by a file that was accepted,** apart from Undo, Redo, Start again and
-  another tab's saves (app.stet). That a refused file leaves all else alone too, including what can be
-  undone, is only tested.
-- **A walk that's read is never longer than what was written, nor a whole metre shorter,** and 1 to
-  19 is never taken for metres with no unit or just "m". **Any walk, written as Download writes it,
-  reads back the same** (walks.stet). These are about the text of one cell. Getting that into and out
-  of the file is only tested, and so is which other spellings are accepted or refused.
+  alone.** This is proved of the step that replaces them (club.stet). That opening a file does
+  nothing more is only tested.
+- **Late replies that are added go after the others, and leave the outings, the season and the pins
+  alone. No earlier member is left out because of them,** and none who was left out gets in
+  (club.stet, app.stet). An earlier member can still be moved, or lose one of several seats.
+- **The replies only change once a file has been accepted,** apart from Undo, Redo, Start again and
+  another tab's saves (app.stet). That a refused file also leaves the rest of the plan alone, and
+  Undo and Redo, is only tested.
+- **A walk from a file is never longer than what was written, nor a whole metre shorter.** A number
+  from 1 to 19, with no unit or just "m", is refused. **A walk that Download writes reads back the
+  same** (walks.stet). These are proved for the text of one cell. Getting that into and out of the
+  file is only tested, and so is which other spellings are accepted or refused.
 
 ## What's checked as it runs
 
