@@ -174,6 +174,31 @@ test "opening a file or dropping it still replaces the replies, as the help says
   )
 }
 
+test "a file that's dropped on the button is added, and several at once are refused" {
+  tab = open_tab("/")
+  tab.click("Replies")
+  tab.add_file("late.csv", "text/csv", late_file.bytes)
+  tab.add_file("later.csv", "text/csv", "{headings}Bob,Gardens,Tue,60,5000".bytes)
+  tab.drop_files("Add late replies", ["late.csv"])
+  wait(1s)
+  expect outcome(tab) == ["99 replies"] and tab.is_visible("Added 3 replies, making 99.")
+  expect headline(tab) == "31 of 99 members have an outing"
+  tab.click("Undo")
+  expect headline(tab) == "30 of 96 members have an outing" and tab.is_disabled("Undo")
+  tab.click("Redo")
+  tab.reload()
+  tab.click("Replies")
+  tab.drop_files("Add late replies", ["later.csv", "late.csv"])
+  wait(1s)
+  expect outcome(tab) == [
+    "99 replies",
+    "Those 2 files weren’t added. Put all the replies in one file, and try again.",
+  ]
+  tab.drop_files(css("table"), ["late.csv"])
+  wait(1s)
+  expect outcome(tab) == ["3 replies"]
+}
+
 test "two tabs can each add a batch" {
   (first, second) = (open_tab("/"), open_tab("/"))
   add(first, late_file.bytes)
