@@ -199,6 +199,36 @@ test "a file that's dropped on the button is added, and several at once are refu
   expect outcome(tab) == ["3 replies"]
 }
 
+test "a drop on any part of the button keeps every reply, and a drop anywhere else replaces them" {
+  set_time_limit(120s)
+  (target, is_late) = each(
+    (Text("Add late replies"), true),
+    (css(".replies header .row > :last-child svg"), true),
+    (Text("Open your own"), false),
+    (Text("Download"), false),
+    (css(".replies h2"), false),
+    (css(".replies summary"), false),
+  )
+  (names, is_accepted) = each(
+    (["late.csv"].list(), true),
+    (["faulty.csv"].list(), false),
+    (["late.csv", "later.csv"].list(), false),
+  )
+  tab = open_tab("/")
+  save_elsewhere(tab, sample_club)
+  tab.click("Replies")
+  tab.add_file("late.csv", "text/csv", late_file.bytes)
+  tab.add_file("faulty.csv", "text/csv", late_file.replace("Wed", "Sun").bytes)
+  tab.add_file("later.csv", "text/csv", "{headings}Bob,Gardens,Tue,60,5000".bytes)
+  tab.drop_files(target, names)
+  wait(1s)
+  kept = if is_late or not is_accepted { sample_club.members } else { [] }
+  arrivals: List<Text> = if is_accepted { ["Zena Hill", "Abe Young", "Bea North"] } else { [] }
+  expect saved_club(tab).members.map(it => it.name) == kept.map(it => it.name) + arrivals
+  expect tab.count(css(".replies .alert")) == if is_accepted { 0 } else { 1 }
+  expect tab.count(css(".dropping")) == 0
+}
+
 test "two tabs can each add a batch" {
   (first, second) = (open_tab("/"), open_tab("/"))
   add(first, late_file.bytes)
