@@ -25,7 +25,7 @@ change in another tab.
 It's written in Stet, whose pages are experimental. It has only been tried in Chromium.
 
     stet run --watch    # serves it at http://127.0.0.1:8080
-    stet test           # runs the tests
+    stet test           # runs the tests, and with --scripts those in test/ too
     stet prove          # proves the claims
     stet release        # writes the site to site/dist
 
@@ -45,19 +45,19 @@ It's written in Stet, whose pages are experimental. It has only been tried in Ch
 
 ## Late replies
 
-- "Add late replies" takes one CSV file, laid out like any other. "Open your own" and dropping a file
-  replace all the replies.
+- "Add late replies" takes one CSV file, laid out like any other. It can be chosen there, dropped on
+  the button, or pasted while the button has the focus. Several at once are refused. "Open your own"
+  replaces all the replies, and so does dropping or pasting a file anywhere else on the tab.
 - Its replies go after those already there, in the file's order, so they're the later ones when seats
   are shared. The outings, the season and the pins stay as they are. One Undo takes back the batch.
 - **A latecomer never leaves an earlier member without an outing,** though they may move someone
   between outings.
 - **A file that's refused changes nothing.** It's refused whole if it has a fault, or would take the
   club past 1,000 replies.
-- The ticket doesn't say what to do with a late reply from someone who has already replied. Since
-  each member counts once, it's a fault, and the page gives the name and its line. It never takes the
-  place of their first reply.
-- A batch is also refused if the download of all the replies would then be over 1 MB, and so wouldn't
-  open again.
+- **A late reply from someone who has already replied refuses the whole file,** and their first reply
+  stays. The page gives the name and its line.
+- **The download of all the replies has to stay within 1 MB,** so that it opens again. A batch that
+  would take it past that is refused.
 
 ## The rules, and what's proved
 
@@ -170,6 +170,8 @@ includes saving just what's typed in a form, and taking in every reply from a fi
 - That a late file is read just as if it were opened, the line and the counts that the page gives,
   and that one Undo takes back the batch. So is that it's checked against the latest replies, if
   another tab has changed them.
+- Whether a drop or a paste adds to the replies or replaces them. test/late_files.py does the pasting,
+  and needs Python and Chromium.
 - That the top of the page takes two rows on a phone, from 360 pixels wide. Undo and Redo have no
   icons there.
 - That no two outings are given the same name, which the form checks.

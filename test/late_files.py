@@ -53,6 +53,7 @@ class Tab:
         self.calls, self.session = 0, {}
         target = self.call("Target.createTarget", url="about:blank")
         self.session = self.call("Target.attachToTarget", flatten=True, **target)
+        self.call("Emulation.setFocusEmulationEnabled", enabled=True)
 
     def call(self, method, **params):
         self.calls += 1
@@ -69,7 +70,9 @@ class Tab:
                 return reply.get("result", {})
 
     def run(self, script):
-        reply = self.call("Runtime.evaluate", expression=HELPERS + script, returnByValue=True)
+        reply = self.call(
+            "Runtime.evaluate", expression=HELPERS + script, returnByValue=True, userGesture=True
+        )
         return reply.get("result", {}).get("value")
 
     def expect(self, script, wanted):
@@ -102,8 +105,33 @@ def check(tab, address):
     tab.give("paste", "Add late replies", OTHER, LATE)
     refusal = "Those 2 files weren’t added. Put all the replies in one file, and try again."
     tab.expect("outcome()", ["99 replies", refusal])
+
+    # Chromium chooses where a real paste goes, and here some text was selected first. The only
+    # file that a script can put on its clipboard is a picture.
+    tab.run("""
+      document.activeElement.blur();
+      getSelection().selectAllChildren(document.querySelector("details p"));
+      button("Add late replies").focus();
+      new Promise(done => document.createElement("canvas").toBlob(done))
+        .then(picture => navigator.clipboard.write([new ClipboardItem({ "image/png": picture })]))
+        .then(() => window.has_copied = true);
+    """)
+    tab.expect("window.has_copied", True)
+    tab.call("Input.dispatchKeyEvent", type="keyDown", commands=["paste"])
+    tab.expect('outcome()[1].includes(".png wasn’t added.")', True)
+
     tab.give("paste", "Download", LATE)
     tab.expect("outcome()", ["3 replies"])
+
+    # Only the button lights up for a file that's held over it.
+    tab.run("""
+      const details = { dataTransfer: holding([""]), bubbles: true, cancelable: true };
+      for (const kind of ["dragenter", "dragover"]) {
+        button("Add late replies").dispatchEvent(new DragEvent(kind, details));
+      }
+    """)
+    lit = '[...document.querySelectorAll(".dropping")].map(it => it.textContent.trim())'
+    tab.expect(lit, ["Add late replies"])
 
     # The file that's being opened is held up, and the batch still has to end up after it.
     tab.run("""

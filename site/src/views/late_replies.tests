@@ -167,11 +167,13 @@ test "opening a file or dropping it still replaces the replies, as the help says
   wait(1s)
   expect outcome(tab) == ["3 replies"]
   tab.click("How to lay out your own replies")
-  expect tab.has_text(
-    css("details[open]"),
-    "“Open your own” replaces all the replies, and so does dropping a file here. "
-      + "“Add late replies” keeps them, and puts the file’s after them.",
-  )
+  expect tab.texts(css("details[open] p")).last_items(2) == [
+    "“Add late replies” keeps your replies, and puts the file’s after them. So does dropping the "
+      + "file on that button, or pasting it while the button has the focus. That file has the same "
+      + "headings, and only those who haven’t replied yet.",
+    "“Open your own” replaces all the replies, and so does dropping or pasting a file anywhere "
+      + "else on this tab. Either way, several files at once are refused.",
+  ]
 }
 
 test "a file that's dropped on the button is added, and several at once are refused" {

@@ -12,6 +12,8 @@ import ../walks
 import ../words
 import ./replies_table { RepliesTable }
 
+const one_file_please = "Put all the replies in one file, and try again."
+
 pub view RepliesPage() {
   var problem: Text? = none
   live is_sample = state.members == sample_club.members
@@ -22,8 +24,7 @@ pub view RepliesPage() {
     claim never uses Storage.set except [state.set_members]
 
     if files.size > 1 {
-      @problem = "Those {files.size} files weren’t opened. "
-        + "Put all the replies in one file, and try again."
+      @problem = "Those {files.size} files weren’t opened. {one_file_please}"
       return
     }
 
@@ -39,11 +40,19 @@ pub view RepliesPage() {
   }
 
   // Each batch has to go in, and in the order that they were chosen.
-  action add_late(file: File) {
+  action add_late(files: List<File>) {
     queue if running
 
     claim never uses Storage.set except [state.add_late_replies]
 
+    // The button is disabled while a file is being opened, but it can still be dropped on.
+    await until not open.running
+    if files.size > 1 {
+      @problem = "Those {files.size} files weren’t added. {one_file_please}"
+      return
+    }
+
+    file = files.first() else return
     added = state.add_late_replies(await read_text(file)) catch e {
       @problem = "{Files.name(file)} wasn’t added. {e.message}"
       return
@@ -92,14 +101,7 @@ pub view RepliesPage() {
             <Icon name={icons.folder_open}/>"Open your own"
           </uploads.FileButton>
           // A file that's still being opened would replace the batch.
-          <uploads.FileButton
-            accept=".csv,text/csv"
-            multiple={false}
-            disabled={open.running}
-            on.files={for file in value { add_late(file) }}
-          >
-            <Icon name={icons.user_plus}/>"Add late replies"
-          </uploads.FileButton>
+          <LateRepliesButton is_disabled={open.running} on.files={add_late(value)}/>
         </div>
       </header>
       if @problem is some(problem) { <p class="alert danger" role="alert">{problem}</p> }
@@ -118,15 +120,40 @@ pub view RepliesPage() {
           "“2m” could mean metres or miles."
         </p>
         <p>
-          "“Open your own” replaces all the replies, and so does dropping a file here. "
-          "“Add late replies” keeps them, and puts the file’s after them. That file has the same "
-          "headings, and only those who haven’t replied yet."
+          "“Add late replies” keeps your replies, and puts the file’s after them. So does dropping "
+          "the file on that button, or pasting it while the button has the focus. That file has the "
+          "same headings, and only those who haven’t replied yet."
+        </p>
+        <p>
+          "“Open your own” replaces all the replies, and so does dropping or pasting a file anywhere "
+          "else on this tab. Either way, several files at once are refused."
         </p>
       </details>
       <RepliesTable/>
     </section>
   </uploads.DropZone>
   <dialog.ConfirmDialog/>
+}
+
+// This takes the files that are chosen with it, dropped on it, or pasted while it has the focus.
+view LateRepliesButton(is_disabled: Bool, on.files: List<File>) {
+  <uploads.DropZone
+    on.files={on.files(value)}
+    // The tab's own zone would light up too, and stay lit, since it never hears this drop.
+    on.dragenter={event.stop_propagation()}
+    on.dragover={event.stop_propagation()}
+    // A paste goes to any selected text before the focus, and there it would replace the replies.
+    on.focusin={if document.get_selection() is some(selection) { selection.remove_all_ranges() }}
+  >
+    <uploads.FileButton
+      accept=".csv,text/csv"
+      multiple={false}
+      disabled={is_disabled}
+      on.files={on.files(value)}
+    >
+      <Icon name={icons.user_plus}/>"Add late replies"
+    </uploads.FileButton>
+  </uploads.DropZone>
 }
 
 fn read_file(file: File) -> List<Member> {

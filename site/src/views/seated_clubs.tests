@@ -43,7 +43,7 @@ pub fn open_with_replies(rows: [Text]) -> BrowserTab {
   tab.click("Replies")
   file = "Name,Interests,Free days,Budget,Longest walk\n{rows.join("\n")}"
   tab.add_file("club.csv", "text/csv", file.bytes)
-  tab.drop_files(css(".replies"), ["club.csv"])
+  tab.type("Open your own", "club.csv")
   wait(1s)
   tab.click("Plan the season")
   tab
