@@ -123,6 +123,46 @@ test "a late file with a fault changes nothing, and says what's wrong" {
   expect outcome(tab) == ["99 replies"]
 }
 
+const with_notes = "Name,Interests,Free days,Budget,Longest walk,Notes\n"
+
+fn quote_complaint(line: Int) -> Text {
+  "On line {line}, a cell runs over several lines, and may have taken in other replies. "
+    + "Check its quote marks."
+}
+
+test "a file with two ditto marks is refused, at the line of the first" {
+  rows = """
+    Al,theatre,Wed,50,900,Aisle seat
+    Bob,theatre,Wed,50,900,"
+    Di,theatre,Wed,50,900,
+    Cy,theatre,Wed,50,900,"
+    """
+  file = with_notes + rows
+  tab = open_tab("/")
+  for text in [file, file.replace("Di,theatre,Wed,50,900,\n", ""), file.replace(",", ";")] {
+    for (button, verb) in [("Add late replies", "added"), ("Open your own", "opened")] {
+      choose(tab, button, text.bytes)
+      expect outcome(tab) == ["96 replies", "late.csv wasn’t {verb}. {quote_complaint(3)}"]
+      expect tab.is_disabled("Undo")
+    }
+  }
+}
+
+test "a note of several lines is only refused if it has as many commas as the headings" {
+  (note, is_added) = each(
+    ("Aisle, front,\nleft, low, please", true),
+    ("Aisle, front,\nleft, low, warm, please", false),
+    ("Aisle, front, left, low, warm, please", true),
+  )
+  tab = open_tab("/")
+  add(tab, "{with_notes}Al,theatre,Wed,50,900,\"{note}\"\nCy,theatre,Wed,50,900,".bytes)
+  if is_added {
+    expect outcome(tab) == ["98 replies"]
+  } else {
+    expect outcome(tab) == ["96 replies", "late.csv wasn’t added. {quote_complaint(2)}"]
+  }
+}
+
 test "a batch can't be added twice, and its refusal leaves Undo and Redo as they were" {
   tab = open_tab("/")
   add(tab, late_file.bytes)
