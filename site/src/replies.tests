@@ -159,6 +159,68 @@ test "any replies that open can be downloaded and opened again, with the same wa
   expect read(write(read(text))).map(it => it.longest_walk) == rows.map(row => row.1)
 }
 
+type Note = blank | plain | quoted | ditto
+type NoteColumn = Int where 0 <= it <= 5
+
+// Each note goes in a row of its own, and the first is a heading.
+fn file_with_notes(notes: [Text], column: NoteColumn, separator: Str, line_end: Str) -> Text {
+  var text = ""
+  for row, note in notes {
+    var cells: List<Text> = if row == 0 {
+      Column.all.map(it => Text(it.heading))
+    } else {
+      ["Member {row}", "Art", "Mon", "5", "50"]
+    }
+
+    cells.insert(column, note)
+    text.add(cells.join(separator) + line_end)
+  }
+
+  text
+}
+
+test "wherever its ditto marks are, a file gives all of its replies or is refused" (
+  heading: Note,
+  first: Note,
+  others: List<Note>,
+  column: NoteColumn,
+) {
+  notes = [heading, first] + others
+  written = notes.map(note => Text(["", "Aisle", `"By the ""door"""`, `"`][Int(note)]))
+  text = file_with_notes(written, column, each(",", ";", "\t"), each("\n", "\r\n", "\r"))
+  replies = read(text) catch _ {
+    expect notes.has(:ditto)
+    return
+  }
+
+  expect replies.map(it => it.name) == List.filled_by(notes.size - 1, i => "Member {i + 1}")
+}
+
+test "a note is refused just when it has a line break, and a row's worth of the file's separators" {
+  (separator, other) = each((",", ";"), (";", ","), ("\t", ","))
+  (count, line_break, row) = (each(0..=6), each("", "\n", "\r\n", "\r"), each(0, 2))
+  var notes: List<Text> = ["Notes", "", "", ""]
+  notes[row] = "\"{separator.repeat(count)}{line_break}{other.repeat(6)}\""
+  text = file_with_notes(notes, 5, separator, "\n")
+  if count < 5 or line_break.is_empty() {
+    expect read(text).size == 3
+  } else {
+    expect complaint(text).starts_with("On line {row + 1}, ")
+    expect complaint(text).ends_with("Check its quote marks.")
+  }
+}
+
+test "quote marks in different columns are still named as the fault" {
+  expect complaint("{headings}Al,Art,Mon,5,50\nBob,\",Mon,5,50\nCy,Art,Mon,\",50")
+    == "On line 3, a cell runs over several lines, and may have taken in other replies. "
+      + "Check its quote marks."
+}
+
+test "a fault in a row is named before a later line that isn't CSV" {
+  expect complaint("{headings}Al,Golf,Mon,5,50\nBob,\"")
+    == "On line 2, “Golf” isn’t one of the interests."
+}
+
 fn late_complaint(rows: Str, earlier: [Member]) -> Text {
   _ = read_late("{headings}{rows}", earlier) catch e { return e.message }
   "It was read."
