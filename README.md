@@ -165,6 +165,7 @@ includes saving just what's typed in a form, and taking in every reply from a fi
   page, and that a download reads back. So is what counts as the same name, for a member or an
   outing: case, spacing, the style of an apostrophe or a hyphen, and marks that can't be seen make no
   difference.
+- That ditto marks in a column of notes never lose a reply, and which notes are refused.
 - Saving, undo, and two tabs at once, including that the plan whose pins are kept is the latest one,
   and that an open form keeps its typing and the other tab's changes.
 - That a late file is read just as if it were opened, the line and the counts that the page gives,
@@ -209,6 +210,11 @@ includes saving just what's typed in a form, and taking in every reply from a fi
 - A file may have up to 1,000 replies. One with any fault is refused whole, with the line, since a
   skipped row would leave someone out unseen. So are several files that are dropped together. Two
   members who share a name need to be told apart in the file.
+- A file is refused if a cell, even a heading, runs over several lines and holds at least as many of
+  the file's separators as there are between its headings. Two ditto marks make such a cell, out of
+  the replies between them. The page gives the line where that row starts, and says to check its quote
+  marks. It can't tell this from a long note, so with six headings, a note of several lines may have
+  four commas and not five. A note on one line may have any number.
 - A walk in a file is a number with no sign, and may have a unit, in any case and after any space.
   With no unit, "m", "metre" or "metres", it's whole metres, and may have commas between groups of
   three digits. With "km", "mile" or "miles", it has no commas and up to three digits after a point,

@@ -94,6 +94,7 @@ pub fn write(members: [Member]) -> Text {
 fn read_rows(text: Str, earlier: [Member]) -> List<Member> {
   separator = csv.guess_separator(text)
   repaired = csv.repair(text, separator)
+  check_quote_marks(repaired, separator)
   var reader = csv.named_reader(repaired, separator)
   reader.rename_columns(name => key_for(name))
   if Column.all.first_where(it => not reader.names.has(it.heading.lower_ascii())) is some(missing) {
@@ -125,6 +126,28 @@ fn read_rows(text: Str, earlier: [Member]) -> List<Member> {
   }
 
   members
+}
+
+// Two stray quote marks, such as ditto marks, make one cell of all that's between them. A cell that
+// has taken in a row has that row's separators too, which a long note seldom does.
+fn check_quote_marks(text: Str, separator: csv.Separator) {
+  var reader = csv.reader(text, separator), heading_count: Size? = none
+
+  // Any other fault is named when the rows are read, in its turn.
+  while (reader.next() catch _ { false }) {
+    columns = heading_count else reader.row.size
+    heading_count = columns
+    for cell_text in reader.row {
+      runs_on = cell_text.has('\n') or cell_text.has('\r')
+      if runs_on and cell_text.bytes.count(byte => byte == separator) >= columns - 1 {
+        refuse(
+          reader,
+          "a cell runs over several lines, and may have taken in other replies. "
+            + "Check its quote marks",
+        )
+      }
+    }
+  }
 }
 
 fn read_member(row: csv.Reader) -> Member {
