@@ -72,6 +72,62 @@ test "the lists are the same after a reload, with a pin, and with the outings in
   expect all_text(tab) == before
 }
 
+fn type_in(tab: BrowserTab, name: Str, interest: Str, day: Str, price: Int, walk: Int, seats: Int) {
+  tab.press_in("Add an outing of your own", "enter")
+  tab.type("Name", name)
+  tab.type("Interest", interest)
+  tab.press_in(css(".days button", showing: day), "enter")
+  tab.type("Price in pounds", "{price}")
+  tab.type("Walk in metres", "{walk}")
+  tab.type("Seats", "{seats}")
+  tab.press_in("Put it on offer", "enter")
+}
+
+// Who's going and who's waiting, on each of these outings.
+fn lists_of(tab: BrowserTab, titles: [Str]) -> List<(List<Text>, List<Text>)> {
+  tab.click("Lists")
+  lists = titles.map(title => (going(tab, title), waiting(tab, title)))
+  tab.click("Plan the season")
+  lists
+}
+
+test "nobody moves when an outing is deleted and typed in again, or renamed" {
+  set_time_limit(120s)
+  tab = open_tab("/")
+  for outing in [harcombe, matinee, castle] { give_seats(tab, outing, 10) }
+  before = lists_of(tab, [harcombe, matinee, castle])
+  expect total(tab) == "30" and before.all(list => list.0.size == 10)
+  tab.click("Change {harcombe}")
+  tab.click("Delete")
+  type_in(tab, harcombe, "gardens", "Tue", 34, 2500, 10)
+  tab.press_in(harcombe, "enter")
+  expect lists_of(tab, [harcombe, matinee, castle]) == before
+  for (old_name, name) in [(castle, "Walls tour"), ("Walls tour", "Abbey tour")] {
+    tab.click("Change {old_name}")
+    tab.type("Name", name)
+    tab.click("Save")
+    expect lists_of(tab, [harcombe, matinee, name]) == before
+  }
+}
+
+test "Ann is on the same outing whichever was typed first, even if only their names differ" {
+  set_time_limit(120s)
+  museum = ("Museum", "art")
+  ferry = ("Ferry", each("boats", "art"))
+  tab = open_with_replies(["Ann,art boats,Mon,50,900", "Bob,art boats,Mon,50,900"])
+  tab.click("Clear the season")
+  var outcomes = List<List<(List<Text>, List<Text>)>>()
+  for typed in [[museum, ferry], [ferry, museum]] {
+    for (name, interest) in typed { type_in(tab, name, interest, "Mon", 10, 100, 1) }
+    for name in ["Museum", "Ferry"] { tab.press_in(name, "enter") }
+    expect total(tab) == "2"
+    outcomes.push(lists_of(tab, ["Museum", "Ferry"]))
+    for _ in 0..4 { tab.press_in("Undo", "enter") }
+  }
+
+  expect outcomes[0] == outcomes[1] and outcomes[0].count(list => list.0 == ["Ann"]) == 1
+}
+
 test "second seats are shared out evenly, and the earliest reply gets the spare one" {
   tab = open_with_replies(
     ["Zoe", "Bob", "Cy"].map(name => "{name},Gardens Theatre History,Tue Wed,60,5000")
