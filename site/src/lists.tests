@@ -62,3 +62,59 @@ test "so do the lists of the largest club" {
     Set.of(names_at(people, positions(people).filter(at => has_one[at]))),
   )
 }
+
+// Each detail has two values, so that outings often differ in just one, or only in their names.
+fn lookalike_club(seed: Int) -> (List<Member>, List<Outing>) {
+  var dice = random.new(seed), people = List<Member>(), outings = List<Outing>()
+  for i in 0..dice.below(12) {
+    people.push(Member { ..[ann, ann, cyd][dice.below(3)], name: "Member {i}" })
+  }
+
+  for id in 0..2 + dice.below(4) {
+    outings.push(Outing {
+      id,
+      name: "Outing {id}",
+      interest: if dice.below(2) == 0 { :gardens } else { :history },
+      day: if dice.below(2) == 0 { :monday } else { :tuesday },
+      price: if dice.below(2) == 0 { 20 } else { 35 },
+      walk: if dice.below(2) == 0 { 1000 } else { 2500 },
+      seats: if dice.below(6) == 0 { none } else { some(1 + dice.below(2)) },
+    })
+  }
+
+  (people, outings)
+}
+
+// Who's going and who's waiting, on each of the outings in turn.
+fn people_on(people: [Member], outings: [Outing]) -> List<(List<Int>, List<Int>)> {
+  lists = draw_up(people, outings)
+  outings.map(outing => (list_of(outing, lists).going, list_of(outing, lists).waiting))
+}
+
+test "the same outings give the same lists, whatever ids they were given and in whatever order" {
+  set_time_limit(120s)
+  for seed in 0..1000 {
+    (people, outings) = lookalike_club(seed)
+    var ids = outings.map(outing => outing.id), dice = random.new(seed)
+    dice.shuffle(edit ids)
+    retyped = outings.map(outing => Outing { ..outing, id: ids[outing.id] })
+    expect people_on(people, retyped) == people_on(people, outings)
+    expect draw_up(people, retyped.sorted_by(outing => outing.id)) == draw_up(people, retyped)
+  }
+}
+
+test "renaming an outing moves nobody, unless another is the same in everything else" {
+  set_time_limit(120s)
+  for seed in 0..1000 {
+    (people, outings) = lookalike_club(seed)
+    for at, outing in outings {
+      if outings.count(it => Outing { ..it, id: outing.id, name: outing.name } == outing) > 1 {
+        continue
+      }
+
+      var renamed = copy outings
+      renamed[at].name = ["Abbey", "Walls"][seed % 2]
+      expect people_on(people, renamed) == people_on(people, outings)
+    }
+  }
+}
