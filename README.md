@@ -37,7 +37,9 @@ It's written in Stet, whose pages are experimental. It has only been tried in Ch
   if that can be done without an earlier member losing theirs.
 - **Each outing ranks everyone it suits:** fewest seats on other outings first, and then the earlier
   reply. The top of that fills the seats, and the rest are its waiting list. The same replies and
-  outings always give the same lists, whatever's pinned and in whatever order they were clicked in.
+  outings always give the same lists, whatever's pinned and in whatever order they were typed or
+  clicked in. Correcting an outing's name moves nobody, unless another in the season is the same in
+  everything else.
 - Every figure counts seats, except popularity, which goes by how many an outing suits. So adding an
   outing may bring in someone it doesn't suit, by freeing a seat elsewhere.
 - Someone who's left out, though an outing in the season suits them, has "No seat left".
@@ -154,7 +156,8 @@ includes saving just what's typed in a form, and taking in every reply from a fi
   clubs, with and without limits, they press bars, pins, people, reasons, suggestions and mixes, and
   compare the figures, reasons and suggestions with a plain model after each press
   (views/plain_plan.tests, plain_seats.tests).
-- That the lists are always finished, and don't depend on pins or on the order of clicks.
+- That the lists are always finished, and don't depend on pins, on the order of typing or of clicks,
+  or on an outing's name.
 - What the Lists tab and its download hold, and their order, and that a printout has nothing else.
   That each list starts a sheet was only tried by hand.
 - Which seats the form accepts, and that a plan from before there were seats opens with no limits.
@@ -184,8 +187,9 @@ includes saving just what's typed in a form, and taking in every reply from a fi
 - A budget is for each outing, and not for the season. A price or a walk that's exactly at someone's
   limit is fine. Outings fall on different dates.
 - Seats are typed as plain digits, or as "1,000".
-- The lists are worked out afresh from the plan, so any change to it may move people between
-  outings, or take a seat from someone. Equally popular outings are listed in the order of their bars.
+- The lists are worked out afresh from the plan, so a change to the replies, the season or an
+  outing's details may move people between outings, or take a seat from someone. Equally popular
+  outings are listed in the order of their bars.
 - A story only says "Could go on" of an outing that would get its member a seat if it were added. It
   names any others that suit them as having too few seats.
 - In the lists' download, a name that a spreadsheet would take for a formula starts with an

@@ -56,8 +56,9 @@ pub fn draw_up(members: [Member], season: [Outing]) -> List<OutingList> {
     }
   }
 
-  // The order in which the outings were chosen mustn't matter.
-  outings = season.sorted_by(outing => outing.id)
+  // The order in which the outings were typed or chosen mustn't matter, and a name only does
+  // between outings with the same details. The id is for an old plan's, which may share a name too.
+  outings = season.sorted_by(outing => (details(outing), outing.name, outing.id))
   prove has_no_repeats(outings)
   seats = share_seats(members, outings).seats
   prove every member in 0..members.size {
@@ -95,6 +96,16 @@ pub fn draw_up(members: [Member], season: [Outing]) -> List<OutingList> {
   }
 
   lists
+}
+
+fn details(outing: Outing) -> (Int, Int, Int, Int, Int) {
+  (Int(outing.interest), Int(outing.day), outing.price.units, outing.walk, outing.seats else 0)
+}
+
+// This would catch a detail that's left out of the order, including one that's added later.
+pub proof fn every_detail_counts(one: Outing, other: Outing) {
+  claim (details(one) == details(other))
+    == (Outing { ..one, id: other.id, name: other.name } == other)
 }
 
 // The outings on which each member has a seat, in the season's order. The key is the member's name.
