@@ -163,6 +163,45 @@ test "a note of several lines is only refused if it has as many commas as the he
   }
 }
 
+fn file_of(names: [Str]) -> List<u8> {
+  concat([headings, names.map(name => "{name},theatre,Wed,50,900\n").join("")])
+}
+
+test "a name with other spaces, or in capitals without its accents, is refused as a repeat" {
+  (first, second) = each(
+    ("J. R. Lee", "J.R. Lee"),
+    ("Jo Smith-Ray", "Jo Smith - Ray"),
+    ("Jo Ann Lee", "Joann Lee"),
+    ("Ayşe Yılmaz", "AYŞE YILMAZ"),
+    ("Yusuf Demir", "YUSUF DEMİR"),
+    ("Νίκος Λέων", "ΝΙΚΟΣ ΛΕΩΝ"),
+    ("Renée Hart", "RENEE HART"),
+  )
+  tab = open_tab("/")
+  choose(tab, "Open your own", file_of([first]))
+  add(tab, file_of([second]))
+  expect outcome(tab) == [
+    "1 reply",
+    "late.csv wasn’t added. "
+      + "On line 2, {second} is already among your replies, and can only count once.",
+  ]
+  choose(tab, "Open your own", file_of([first, second]))
+  expect outcome(tab) == [
+    "1 reply",
+    "late.csv wasn’t opened. "
+      + "On line 3, {second} has already replied on line 2, and can only count once.",
+  ]
+  expect last_names(tab, 1) == [first]
+}
+
+test "a near match is another member, and so is a name with other marks in another script" {
+  (first, second) = each(("Pat Lee", "Patricia Lee"), ("राम", "रोम"))
+  tab = open_tab("/")
+  choose(tab, "Open your own", file_of([first]))
+  add(tab, file_of([second]))
+  expect outcome(tab) == ["2 replies"]
+}
+
 test "a batch can't be added twice, and its refusal leaves Undo and Redo as they were" {
   tab = open_tab("/")
   add(tab, late_file.bytes)

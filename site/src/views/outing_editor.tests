@@ -78,7 +78,7 @@ test "a form that's half filled, or repeats a name, can't be saved" {
 test "a name that looks like another outing's, or like no name, can't be saved" {
   tab = open_tab("/")
   tab.click("Add an outing of your own")
-  tab.type("Name", each("Village players' comedy", "Steam  railway", "\u{200b}"))
+  tab.type("Name", each("Village players' comedy", "Steam  railway", "WestEnd matinee", "\u{200b}"))
   expect tab.is_disabled("Put it on offer")
 }
 
