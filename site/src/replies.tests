@@ -28,6 +28,10 @@ test "a file gives the same reply, however its headings and answers are spelled"
   expect read("{respelled(text, seed)}m,Dot") == [dot]
 }
 
+test "other columns may have headings that would be the same name" {
+  expect read("Resume,Résumé,Re sume,{headings},,,Dot,Music Food,Fri,10,200") == [dot]
+}
+
 test "a walk's unit may be in any case, after any kind of space" (seed: Int) {
   (unit, metres) = each((" metres", 2), (" km", 2000), (" miles", 3218))
   expect read("{headings}Dot,,,10,2{respelled(unit, seed)}")[0].longest_walk == metres

@@ -1,8 +1,9 @@
 import test_tabs { BrowserTab, css, open_tab }
+import ../club { Club }
 import ../plain_seats { going }
-import ../reach { Outing }
+import ../reach { Member, Outing }
 import ../sample { sample_club }
-import ../tiny_club { band, castle, lunch, roses }
+import ../tiny_club { ann, band, castle, lunch, roses, season_of }
 import ../typists { respelled }
 import ./other_tab {
   Elsewhere, club_after, lunch_after, open_tiny_club, save_elsewhere, saved_club,
@@ -90,6 +91,22 @@ test "no outing's name can be used again, however it's spelled" {
     tab.type("Name", respelled(outing.name, seed))
     expect tab.is_disabled("Put it on offer") and tab.is_visible("Another outing has that name.")
   }
+}
+
+test "a saved plan with names that are now the same opens, and an outing can keep its name" {
+  people = ["Renée Hart", "RENEE HART"].map(name => Member { ..ann, name })
+  (cafe, other) = (Outing { ..roses, name: "Café" }, Outing { ..castle, name: "Cafe" })
+  tab = open_tab("/")
+  save_elsewhere(tab, Club(people, [cafe, other], season_of(2, [cafe])))
+  tab.reload()
+  expect tab.texts(css(".headline h2")) == ["2 of 2 members have an outing"]
+  tab.click("Change Café")
+  tab.type("Name", "Cafe")
+  expect tab.is_disabled("Save") and tab.is_visible("Another outing has that name.")
+  tab.type("Name", "Café")
+  tab.type("Seats", "1")
+  tab.click("Save")
+  expect saved_club(tab).outings == [Outing { ..cafe, seats: 1 }, other]
 }
 
 test "a form that's cancelled changes nothing, and starts afresh" {
