@@ -61,6 +61,18 @@ It's written in Stet, whose pages are experimental. It has only been tried in Ch
 - **The download of all the replies has to stay within 1 MB,** so that it opens again. A batch that
   would take it past that is refused.
 
+## Names
+
+- **No two members may have the same name, and nor may two outings.** In comparing them, these make
+  no difference: case, spaces, accents on Latin and Greek letters, the dot on an i, the style of an
+  apostrophe or a hyphen, and marks that can't be seen. A name is still shown with its own spelling.
+- So two people called "Jo Ann Lee" and "Joann Lee", or "René" and "Rene", have to be told apart in
+  the file, as by an initial.
+- Marks in other scripts still count, and ø, ł and æ are letters of their own. Near matches aren't
+  queried, so "Pat Lee" and "Patricia Lee" are two members.
+- A saved plan with two names that now count as the same still opens, with both. Such an outing may
+  keep its name when it's changed.
+
 ## The rules, and what's proved
 
 These are proved for any members and outings, in the named files in site/src. A proof is about what's
@@ -165,9 +177,7 @@ includes saving just what's typed in a form, and taking in every reply from a fi
   or with limits and five outings.
 - The first draft of a new outing, the form's other figures, and the wording and amounts in a reason.
 - That each row of a CSV file becomes a member with just what it says, up to a file of 1,000 on the
-  page, and that a download reads back. So is what counts as the same name, for a member or an
-  outing: case, spacing, the style of an apostrophe or a hyphen, and marks that can't be seen make no
-  difference.
+  page, and that a download reads back. So is what counts as the same name.
 - That ditto marks in a column of notes never lose a reply, and which notes are refused.
 - Saving, undo, and two tabs at once, including that the plan whose pins are kept is the latest one,
   and that an open form keeps its typing and the other tab's changes.
@@ -212,8 +222,7 @@ includes saving just what's typed in a form, and taking in every reply from a fi
   the form offers to put it back as a new one.
 - The bars stay in order of popularity, so that none moves from under the pointer.
 - A file may have up to 1,000 replies. One with any fault is refused whole, with the line, since a
-  skipped row would leave someone out unseen. So are several files that are dropped together. Two
-  members who share a name need to be told apart in the file.
+  skipped row would leave someone out unseen. So are several files that are dropped together.
 - A file is refused if a cell, even a heading, runs over several lines and holds at least as many of
   the file's separators as there are between its headings. Two ditto marks make such a cell, out of
   the replies between them. The page gives the line where that row starts, and says to check its quote
@@ -226,8 +235,7 @@ includes saving just what's typed in a form, and taking in every reply from a fi
 - A number from 1 to 19, with no unit or just "m", could be metres or miles, so its file is refused.
   Download writes such a walk as "2 metres", and a saved plan that has one opens as it is.
 - A download opens again with the same walks. The exception is an old saved plan with names that no
-  file may have, such as both "Pat O'Neil" and "Pat O’Neil", which have to be told apart first.
-- Near matches of names aren't queried, so "Pat Lee" and "Patricia Lee" are two members.
+  file may have, such as both "J. R. Lee" and "J.R. Lee", which have to be told apart first.
 
 ## The code
 

@@ -1,7 +1,7 @@
 // The members' replies as a CSV file, such as a spreadsheet saves.
 import csv
 import ./reach { Interest, Member, Metres, Pounds, Price, Weekday }
-import ./spelling { as_seen, evenly_spaced, key_for }
+import ./spelling { as_seen, evenly_spaced, heading_key, key_for }
 import ./walks
 
 // Every member is drawn, and the suggestions are worked out again at each click.
@@ -96,7 +96,7 @@ fn read_rows(text: Str, earlier: [Member]) -> List<Member> {
   repaired = csv.repair(text, separator)
   check_quote_marks(repaired, separator)
   var reader = csv.named_reader(repaired, separator)
-  reader.rename_columns(name => key_for(name))
+  reader.rename_columns(name => heading_key(name))
   if Column.all.first_where(it => not reader.names.has(it.heading.lower_ascii())) is some(missing) {
     fail Unreadable { message: "The first line has no “{missing.heading}” column." }
   }

@@ -18,7 +18,9 @@ test "an accent counts on any letter but a Latin or a Greek one" {
   set_time_limit(120s)
   for letter in every_letter().filter(it => unicode.is_lower(it) or Int(it) < 0x1100) {
     script = unicode.script(letter)
-    if script == :common { continue }
+
+    // After a letter that has no script, or can't be seen, the accent goes with the "A".
+    if script == :common or unicode.is_default_ignorable(letter) { continue }
     accented = unicode.nfc("{letter}\u{301}\u{308}")
     expect (key_for("A{accented}") == key_for("A{letter}")) == (script is :latin | :greek)
   }

@@ -62,8 +62,10 @@ view OutingForm(start: Outing, on.close) {
   }
 
   live name_key = key_for(@name)
-  live is_name_taken =
-    state.on_offer.any(other => other.id != @seen.id and key_for(other.name) == @name_key)
+
+  // An outing may always keep its name, since an old plan can have two that count as the same.
+  live is_name_taken = (@is_new or unicode.trim(@name) != @seen.name)
+    and state.on_offer.any(other => other.id != @seen.id and key_for(other.name) == @name_key)
 
   live can_save = @draft is not none and not @name_key.is_empty() and not @is_name_taken
 
