@@ -225,6 +225,51 @@ test "a form only deletes the outing that it shows, and stays open if it can't" 
   }
 }
 
+const deleted_notice = "Another tab has deleted this outing. You can put it on offer again."
+
+fn put_on_offer(tab: BrowserTab, name: Str) {
+  tab.press_in("Add an outing of your own", "enter")
+  tab.type("Name", name)
+  tab.press_in("Put it on offer", "enter")
+}
+
+fn delete_outing(tab: BrowserTab, name: Str) {
+  tab.press_in("Change {name}", "enter")
+  tab.press_in("Delete", "enter")
+}
+
+test "a form whose outing was deleted isn't saved onto one that was added since" {
+  (first, second) = (open_tab("/"), open_tab("/"))
+  first.click("Change Wetland bird hides")
+  first.type("Seats", "8")
+  delete_outing(second, "Wetland bird hides")
+  put_on_offer(second, "Zoo")
+  theirs = saved_club(second)
+  first.press_in("Save", "enter")
+  expect first.texts(css("dialog .alert")) == [deleted_notice] and saved_club(first) == theirs
+  first.press_in("Put it on offer", "enter")
+  expect first.count(css(".bar")) == 17
+  expect saved_club(first).outings[15..].map(it => "{it.name}: {seat_limit.write(it.seats)}")
+    == ["Zoo: ", "Wetland bird hides: 8"]
+}
+
+test "a form whose outing was undone doesn't delete one that was added since" {
+  (first, second) = (open_tab("/"), open_tab("/"))
+  put_on_offer(second, "Zoo")
+  first.click("Change Zoo")
+  details = ["Name", "Interest", "Price in pounds", "Walk in metres"]
+  shown = details.map(label => first.value(label))
+  second.click("Undo")
+  second.click("Add an outing of your own")
+  second.type("Name", "Farm")
+  second.type("Price in pounds", "99")
+  second.click("Put it on offer")
+  first.press_in("Delete", "enter")
+  expect first.texts(css("dialog .alert")) == [deleted_notice]
+  expect details.map(label => first.value(label)) == shown and shown[0] == "Zoo"
+  expect saved_club(first).outings[16..].map(outing => outing.name) == ["Farm"]
+}
+
 test "a form can't use a name that another tab has just given to an outing" {
   tab = open_tiny_club()
   tab.click(each("Change Band", "Add an outing of your own"))
