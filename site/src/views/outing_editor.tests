@@ -270,6 +270,65 @@ test "a form whose outing was undone doesn't delete one that was added since" {
   expect saved_club(first).outings[16..].map(outing => outing.name) == ["Farm"]
 }
 
+fn start_again(tab: BrowserTab) {
+  for label in ["Replies", "Start again", "Go back to the made-up club", "Plan the season"] {
+    tab.press_in(label, "enter")
+  }
+}
+
+type Going = deleted | undone | started_again
+type Sequel = nothing | another_added | another_added_after_a_reload | retyped
+
+// The lunch is in a plan from when ids were counted up from the made-up club's.
+test "however its outing went, and whatever came after, a form leaves the other outings alone" {
+  set_time_limit(180s)
+  (name, way) = each(
+    ("Wetland bird hides", Going.deleted),
+    ("Zoo", Going.deleted),
+    ("Zoo", Going.undone),
+    ("Zoo", Going.started_again),
+    ("Lunch", Going.deleted),
+    ("Lunch", Going.started_again),
+  )
+  sequel = each(Sequel.all)
+  other = if name == "Lunch" { open_tiny_club() } else { open_tab("/") }
+  if name == "Zoo" { put_on_offer(other, name) }
+  tab = open_tab("/")
+  tab.press_in("Change {name}", "enter")
+  tab.type("Seats", "8")
+  match way {
+    :deleted => delete_outing(other, name)
+    :undone => other.press_in("Undo", "enter")
+    :started_again => start_again(other)
+  }
+
+  if sequel == :another_added_after_a_reload { other.reload() }
+  if sequel != :nothing {
+    put_on_offer(other, if sequel == :retyped { name } else { "Farm" })
+  }
+
+  theirs = saved_club(other)
+  tab.press_in(each("Save", "Delete"), "enter")
+  expect tab.texts(css("dialog .alert")) == [deleted_notice] and saved_club(tab) == theirs
+  expect tab.value("Name") == name and tab.is_disabled("Put it on offer") == (sequel == :retyped)
+
+  tab.type("Name", "Quiz")
+  tab.press_in("Put it on offer", "enter")
+  now = saved_club(tab).outings
+  expect now[..now.size - 1] == theirs.outings and now[now.size - 1].seats == 8
+}
+
+test "a form still saves onto its outing, once Undo or Start again has brought it back" {
+  (tab, other) = (open_tab("/"), open_tab("/"))
+  tab.click("Change Wetland bird hides")
+  tab.type("Seats", "8")
+  delete_outing(other, "Wetland bird hides")
+  if each(true, false) { other.click("Undo") } else { start_again(other) }
+  tab.press_in("Save", "enter")
+  expect saved_club(tab).outings
+    == sample_club.outings[..15] + [Outing { ..sample_club.outings[15], seats: 8 }]
+}
+
 test "a form can't use a name that another tab has just given to an outing" {
   tab = open_tiny_club()
   tab.click(each("Change Band", "Add an outing of your own"))
