@@ -155,6 +155,9 @@ includes saving just what's typed in a form, and taking in every reply from a fi
 - Save checks that the change in the total on the chosen day is still right for the latest plan.
 - An outing is only changed or deleted if it's still just as its form had it. It's proved that no
   other outing is touched. That the form passes the outing that it showed is only tested.
+- A new outing's id is drawn at random from 2^53, and checked against those on offer. That it isn't a
+  deleted outing's rests on those odds. So that a form never takes another outing for its own is only
+  tested.
 - A file is only opened if it and its download are both within 1 MB, so that the download opens too.
   For a late file, that's the download of all the replies.
 - Names are checked for repeats whenever replies are opened or added. A saved plan is checked against
@@ -219,7 +222,8 @@ includes saving just what's typed in a form, and taking in every reply from a fi
   right, Save first says so, and shows the new figures.
 - If another tab changes an outing while its form is open, Save or Delete first says so and does
   nothing. The form takes in the new details, and keeps what was typed. If the outing was deleted,
-  the form offers to put it back as a new one.
+  or went with Undo or Start again, the form says so and offers to put it back as a new one, whatever
+  has been added since.
 - The bars stay in order of popularity, so that none moves from under the pointer.
 - A file may have up to 1,000 replies. One with any fault is refused whole, with the line, since a
   skipped row would leave someone out unseen. So are several files that are dropped together.

@@ -66,7 +66,7 @@ fn open_tab_that_missed_a_pin() -> BrowserTab {
   tab = open_tab("/")
   tab.click("Steam railway")
   saved = tab.stored(:local, "club") else panic("the club was saved")
-  tab.store(:local, "club", saved.replace(`"pins":[]`, `"pins":[0]`), is_heard: false)
+  tab.store(:local, "club", saved.replace(`"pins":[]`, `"pins":[1000000]`), is_heard: false)
   tab
 }
 
@@ -104,8 +104,8 @@ test "a saved plan that breaks a rule is refused" {
     (`"pins":[]`, `"pins":[9]`),
     (`"Barbara Nowak"`, `"Ada Whitlock"`),
     (`"walk":1600`, `"walk":1600,"seats":0`),
-    (`"id":15,`, `"id":14,`),
-    (`"places":5,"outings":[{"id":0,`, `"places":5,"outings":[{"id":99,`),
+    (`"id":1000015,`, `"id":1000014,`),
+    (`"places":5,"outings":[{"id":1000000,`, `"places":5,"outings":[{"id":99,`),
   )
   tab = open_tab("/")
   tab.click("Brass band in the park")

@@ -72,14 +72,8 @@ pub fn Club.toggle_pin(edit self, id: Int) {
   @season.toggle_pin(id)
 }
 
-pub fn Club.unused_id(self) -> Int {
-  claim every outing in @outings { outing.id != result }
-
-  (@outings.map(outing => outing.id).max() else 0) + 1
-}
-
-// Changes an outing, in the season too. It has to be just as the secretary has `seen` it, since the
-// same id may by now have other details, or be another outing's.
+// Changes an outing, in the season too. It has to be just as the secretary has `seen` it, since
+// another tab may by now have given it other details.
 pub fn Club.save_outing(edit self, seen: Outing, outing: Outing) {
   require @outings.has(seen), outing.id == seen.id
   claim @outings.has(outing) and @season.pins == old @season.pins
@@ -93,11 +87,12 @@ pub fn Club.save_outing(edit self, seen: Outing, outing: Outing) {
 }
 
 // Puts an outing on offer under a new id, so that it takes no other's place.
-pub fn Club.offer(edit self, outing: Outing) {
-  claim @outings == old @outings + [Outing { ..outing, id: old @unused_id() }]
+pub fn Club.offer(edit self, outing: Outing, new_id: Int) {
+  require every other in @outings { other.id != new_id }
+  claim @outings == old @outings + [Outing { ..outing, id: new_id }]
   claim @season == old @season
 
-  @outings.push(Outing { ..outing, id: @unused_id() })
+  @outings.push(Outing { ..outing, id: new_id })
 }
 
 // The outing has to be just as the secretary has `seen` it. A pinned one stays.

@@ -14,8 +14,8 @@ test "a change to an outing reaches the season, and keeps its pin" {
 
 test "a new outing goes on offer, and not into the season" {
   var club = pinned_club()
-  picnic = Outing { ..lunch, id: club.unused_id(), name: "Picnic" }
-  club.offer(picnic)
+  picnic = Outing { ..lunch, id: 5, name: "Picnic" }
+  club.offer(picnic, 5)
   expect club.outings == outings + [picnic] and club.season.outings == [roses, band]
 }
 
@@ -52,6 +52,6 @@ test "a season is refused if it drops, unpins or changes a pinned outing, or isn
 
 test "a new outing doesn't take the place of one that has its id" {
   var club = pinned_club()
-  club.offer(Outing { ..band, name: "Choir" })
+  club.offer(Outing { ..band, name: "Choir" }, 5)
   expect club.outings == outings + [Outing { ..band, id: 5, name: "Choir" }]
 }

@@ -25,8 +25,13 @@ table Idea      | title: Str                  | interest: Interest | day: Weekda
   wetland       | "Wetland bird hides"        | :wildlife          | :wednesday   | 9            | 1600
 }
 
+// An old plan's ids count up from 0, and may be its secretary's own outings'. These keep clear of
+// them, so that after Start again a form can't take a made-up outing for its own.
+const first_id = 1_000_000
+
 fn Idea.outing(self) -> Outing {
-  Outing { id: Int(self), name: @title, interest: @interest, day: @day, price: @price, walk: @walk }
+  id = first_id + Int(self)
+  Outing { id, name: @title, interest: @interest, day: @day, price: @price, walk: @walk }
 }
 
 // The season starts as it does every year, with the three favourites.

@@ -1,4 +1,5 @@
 // The club as it stands, and the changes that the secretary can make to it.
+import clock { random_id }
 import storage
 import extra/undo
 import widgets/toasts
@@ -60,8 +61,10 @@ pub fn clear() { change_season(it => it.clear()) }
 // This panics, and changes nothing, if the season would lose or change a pinned outing.
 pub fn adopt(season: Season) { change_season(it => it = season) }
 
-// The id is chosen now, since another tab may have added an outing while the form was open.
-pub fn offer(outing: Outing) { change_club(club => club.offer(outing)) }
+// A form knows its outing by its id, so no id may be used again, even once its outing has gone.
+// It's drawn at random, since a count that was kept in the plan would go back with Undo and Start
+// again.
+pub fn offer(outing: Outing) { change_club(club => club.offer(outing, random_id(1 << 53))) }
 
 // These two panic, and change nothing, unless the outing is on offer just as it was `seen`.
 pub fn revise(seen: Outing, outing: Outing) { change_club(club => club.save_outing(seen, outing)) }

@@ -208,7 +208,11 @@ test "a form saves just what was typed, and first tells of any change to its out
   }
 
   expect tab.count(css("dialog")) == 0
-  expect saved_club(tab).outings == [roses, castle, band, with_both]
+
+  // An outing that's put back is a new one.
+  id = saved_club(tab).outings[3].id
+  expect (id == lunch.id) == (change != :deleted)
+  expect saved_club(tab).outings == [roses, castle, band, Outing { ..with_both, id }]
   expect saved_club(tab).season.pins == theirs.season.pins
 }
 
