@@ -155,9 +155,9 @@ includes saving just what's typed in a form, and taking in every reply from a fi
 - Save checks that the change in the total on the chosen day is still right for the latest plan.
 - An outing is only changed or deleted if it's still just as its form had it. It's proved that no
   other outing is touched. That the form passes the outing that it showed is only tested.
-- A new outing's id is drawn at random from 2^53, and checked against those on offer. That it isn't a
-  deleted outing's rests on those odds. So that a form never takes another outing for its own is only
-  tested.
+- A form knows its outing by an id. A new outing's is one of 2^53, drawn at random, and is checked
+  against those on offer. Only those odds keep it from being a deleted outing's. It's only tested that
+  a form never takes another outing for its own.
 - A file is only opened if it and its download are both within 1 MB, so that the download opens too.
   For a late file, that's the download of all the replies.
 - Names are checked for repeats whenever replies are opened or added. A saved plan is checked against
@@ -171,8 +171,8 @@ includes saving just what's typed in a form, and taking in every reply from a fi
   clubs, with and without limits, they press bars, pins, people, reasons, suggestions and mixes, and
   compare the figures, reasons and suggestions with a plain model after each press
   (views/plain_plan.tests, plain_seats.tests).
-- That the lists are always finished, and don't depend on pins, on the order of typing or of clicks,
-  or on an outing's name.
+- That the lists are always finished, and don't depend on pins, or on the order of typing or of
+  clicks. So is that correcting an outing's name moves nobody.
 - What the Lists tab and its download hold, and their order, and that a printout has nothing else.
   That each list starts a sheet was only tried by hand.
 - Which seats the form accepts, and that a plan from before there were seats opens with no limits.
@@ -231,7 +231,8 @@ includes saving just what's typed in a form, and taking in every reply from a fi
   the file's separators as there are between its headings. Two ditto marks make such a cell, out of
   the replies between them. The page gives the line where that row starts, and says to check its quote
   marks. It can't tell this from a long note, so with six headings, a note of several lines may have
-  four commas and not five. A note on one line may have any number.
+  four commas and not five. A note on one line may have any number. Stray quote marks with fewer
+  separators between them still pass for a note.
 - A walk in a file is a number with no sign, and may have a unit, in any case and after any space.
   With no unit, "m", "metre" or "metres", it's whole metres, and may have commas between groups of
   three digits. With "km", "mile" or "miles", it has no commas and up to three digits after a point,
