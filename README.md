@@ -68,8 +68,8 @@ It's written in Stet, whose pages are experimental. It has only been tried in Ch
   apostrophe or a hyphen, and marks that can't be seen. A name is still shown with its own spelling.
 - So two people called "Jo Ann Lee" and "Joann Lee", or "René" and "Rene", have to be told apart in
   the file, as by an initial.
-- Marks in other scripts still count, and ø, ł and æ are letters of their own. Near matches aren't
-  queried, so "Pat Lee" and "Patricia Lee" are two members.
+- Marks in other scripts still count. Near matches aren't queried, so "Pat Lee" and "Patricia Lee"
+  are two members.
 - A saved plan with two names that now count as the same still opens, with both. Such an outing may
   keep its name when it's changed.
 
@@ -241,6 +241,13 @@ includes saving just what's typed in a form, and taking in every reply from a fi
   Download writes such a walk as "2 metres", and a saved plan that has one opens as it is.
 - A download opens again with the same walks. The exception is an old saved plan with names that no
   file may have, such as both "J. R. Lee" and "J.R. Lee", which have to be told apart first.
+
+## Limits
+
+- The letters ø, ł and æ are letters of their own, so "Søren" and "Soren" are two members.
+- Between equally good mixes or suggestions, the choice may follow the order in which the outings
+  were typed.
+- In a file whose lines end in CR alone, a fault's line doesn't count the breaks inside earlier notes.
 
 ## The code
 
