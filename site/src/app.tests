@@ -1,8 +1,7 @@
 import test_tabs { BrowserTab, css, open_tab }
+import ./views/readers { saved_text, total }
 
 with test_tabs
-
-fn total(tab: BrowserTab) -> Text { tab.texts(css(".headline strong")).join("") }
 
 test "the page opens on the three favourites" {
   tab = open_tab("/")
@@ -65,7 +64,7 @@ test "two tabs work on one season, and neither can undo the other's work" {
 fn open_tab_that_missed_a_pin() -> BrowserTab {
   tab = open_tab("/")
   tab.click("Steam railway")
-  saved = tab.stored(:local, "club") else panic("the club was saved")
+  saved = saved_text(tab)
   tab.store(:local, "club", saved.replace(`"pins":[]`, `"pins":[1000000]`), is_heard: false)
   tab
 }
@@ -109,7 +108,7 @@ test "a saved plan that breaks a rule is refused" {
   )
   tab = open_tab("/")
   tab.click("Brass band in the park")
-  saved = tab.stored(:local, "club") else panic("the club was saved")
+  saved = saved_text(tab)
   tab.store(:local, "club", saved.replace(sound, broken))
   tab.reload()
   expect total(tab) == "30" and tab.has_text(css("main .alert"), "couldn’t be read")

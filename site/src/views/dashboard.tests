@@ -7,6 +7,7 @@ import ../plain_seats { can_go, going, is_fair_list }
 import ../reach { Interest, Member, Outing, Pounds, Weekday }
 import ../season { Places, Season }
 import ./plain_plan { Move, Plan }
+import ./readers { names_going, names_left_out, names_waiting }
 
 with test_tabs
 
@@ -351,15 +352,15 @@ test "in any club, the lists are fair, and agree with the dots" {
   dots =
     List.filled_by(with_an_outing.size, i => tab.count(css(".reached > :nth-child({i + 1}) i")))
   tab.press_in("Lists", "enter")
-  seated = chosen.map(outing => tab.texts(css("[aria-label=\"{outing.name}\"] ul li")))
+  seated = chosen.map(outing => names_going(tab, outing.name))
   for at, outing in chosen {
-    waiting = tab.texts(css("[aria-label=\"{outing.name}\"] ol li"))
+    waiting = names_waiting(tab, outing.name)
     expect is_fair_list(club.members, outing, seated[at], waiting, seated[..at] + seated[at + 1..])
   }
 
   expect Set.of(seated.flatten()) == Set.of(with_an_outing)
   expect dots == with_an_outing.map(name => seated.count(names => names.has(name)))
-  expect tab.texts(css(`[aria-label="Left out"] li`))
+  expect names_left_out(tab)
     == club.members.map(member => member.name).filter(name => not with_an_outing.has(name))
 }
 

@@ -1,5 +1,6 @@
 import test_tabs { BrowserTab, css, open_tab }
 import ./other_tab { Elsewhere, club_after, open_tiny_club, save_elsewhere }
+import ./readers { total }
 
 with test_tabs
 
@@ -23,7 +24,7 @@ test "a full season offers each way to make room, with its total" {
   tab.click(css(".way:first-child"))
   expect tab.texts(css(".ticket h3"))
     == ["Brass band in the park", "Steam railway", "Castle ramparts tour"]
-  expect tab.texts(css(".headline strong")) == ["57"] and tab.count(css("dialog")) == 0
+  expect total(tab) == "57" and tab.count(css("dialog")) == 0
 }
 
 test "the outing can be left out, or given a new place" {
@@ -33,7 +34,7 @@ test "the outing can be left out, or given a new place" {
   expect tab.count(css("dialog")) == 0 and tab.count(css(".ticket")) == 3
   tab.click("Steam railway")
   tab.click(css(".way:last-child"))
-  expect tab.is_visible("4 outings") and tab.texts(css(".headline strong")) == ["61"]
+  expect tab.is_visible("4 outings") and total(tab) == "61"
 }
 
 test "the question goes once another tab has put the outing in" {

@@ -3,7 +3,8 @@ import test_tabs { BrowserTab, css, open_tab, wait }
 import ../reach { Member }
 import ../sample { sample_club }
 import ../tiny_club { ann }
-import ./other_tab { save_elsewhere, saved_club }
+import ./other_tab { save_elsewhere }
+import ./readers { file_outcome, names_going, names_left_out, names_waiting, saved_club }
 import ./seated_clubs { give_seats, harcombe, matinee, open_small_matinee, open_with_replies }
 
 with test_tabs
@@ -26,20 +27,9 @@ fn choose(tab: BrowserTab, button: Str, bytes: [u8]) {
 
 fn add(tab: BrowserTab, bytes: [u8]) { choose(tab, "Add late replies", bytes) }
 
-// The number of replies, and then any refusal.
-fn outcome(tab: BrowserTab) -> List<Text> { tab.texts(css(".replies h2, .replies .alert")) }
-
 fn headline(tab: BrowserTab) -> Text {
   tab.click("Plan the season")
   tab.texts(css(".headline h2")).join("")
-}
-
-fn going(tab: BrowserTab, title: Str) -> List<Text> {
-  tab.texts(css(".sheet[aria-label=\"{title}\"] ul li"))
-}
-
-fn waiting(tab: BrowserTab, title: Str) -> List<Text> {
-  tab.texts(css(".sheet[aria-label=\"{title}\"] ol li"))
 }
 
 fn last_names(tab: BrowserTab, count: Size) -> List<Text> {
@@ -49,7 +39,7 @@ fn last_names(tab: BrowserTab, count: Size) -> List<Text> {
 test "late replies go after the others, are counted, and last through a reload" {
   tab = open_tab("/")
   add(tab, late_file.bytes)
-  expect tab.is_visible("Added 3 replies, making 99.") and outcome(tab) == ["99 replies"]
+  expect tab.is_visible("Added 3 replies, making 99.") and file_outcome(tab) == ["99 replies"]
   tab.click("Download")
   expect tab.downloads()[0].text().lines().last_items(4).map(line => Text(line.cut(',').0))
     == ["Yusuf Demir", "Zena Hill", "Abe Young", "Bea North"]
@@ -63,13 +53,13 @@ test "late replies leave the seats and the pins alone, and one Undo takes them a
   tab = open_small_matinee()
   tab.click("Pin {matinee}")
   tab.click("Lists")
-  before = going(tab, matinee)
+  before = names_going(tab, matinee)
   add(tab, late_file.bytes)
   tab.click("Lists")
-  expect going(tab, matinee) == before and before.size == 12
-  expect waiting(tab, matinee).size == 16
-  expect waiting(tab, matinee)[8..11] == ["Vera Sokol", "Abe Young", "Barry Stokes"]
-  band = going(tab, "Brass band in the park")
+  expect names_going(tab, matinee) == before and before.size == 12
+  expect names_waiting(tab, matinee).size == 16
+  expect names_waiting(tab, matinee)[8..11] == ["Vera Sokol", "Abe Young", "Barry Stokes"]
+  band = names_going(tab, "Brass band in the park")
   expect band.size == 22 and band[21] == "Zena Hill"
   expect headline(tab) == "66 of 99 members have an outing"
   expect tab.texts(css(".pinned h3")) == [matinee]
@@ -84,19 +74,19 @@ test "a latecomer may move an earlier member, but never leaves them out" {
   tab = open_with_replies(["Ann,Gardens Theatre,Tue Wed,60,5000"])
   for outing in [harcombe, matinee] { give_seats(tab, outing, 1) }
   tab.click("Lists")
-  expect going(tab, harcombe) == ["Ann"] and going(tab, matinee) == ["Ann"]
+  expect names_going(tab, harcombe) == ["Ann"] and names_going(tab, matinee) == ["Ann"]
 
   add(tab, "{headings}Bob,Gardens,Tue,60,5000".bytes)
   expect tab.is_visible("Added 1 reply, making 2.")
   expect headline(tab) == "2 of 2 members have an outing"
   tab.click("Lists")
-  expect going(tab, harcombe) == ["Bob"] and waiting(tab, harcombe) == ["Ann"]
-  expect going(tab, matinee) == ["Ann"]
+  expect names_going(tab, harcombe) == ["Bob"] and names_waiting(tab, harcombe) == ["Ann"]
+  expect names_going(tab, matinee) == ["Ann"]
 
   add(tab, "{headings}Cy,Gardens,Tue,60,5000".bytes)
   expect headline(tab) == "2 of 3 members have an outing"
   tab.click("Lists")
-  expect going(tab, "Left out") == ["Cy"] and waiting(tab, harcombe) == ["Cy", "Ann"]
+  expect names_left_out(tab) == ["Cy"] and names_waiting(tab, harcombe) == ["Cy", "Ann"]
 }
 
 test "a late file with a fault changes nothing, and says what's wrong" {
@@ -115,12 +105,12 @@ test "a late file with a fault changes nothing, and says what's wrong" {
     (List.filled(1_000_001, u8('a')), "It’s too large to be a list of replies."),
   ] {
     add(tab, bytes)
-    expect outcome(tab) == ["96 replies", "late.csv wasn’t added. {reason}"]
+    expect file_outcome(tab) == ["96 replies", "late.csv wasn’t added. {reason}"]
     expect tab.is_disabled("Undo") and tab.stored(:local, "club") is none
   }
 
   add(tab, late_file.bytes)
-  expect outcome(tab) == ["99 replies"]
+  expect file_outcome(tab) == ["99 replies"]
 }
 
 const with_notes = "Name,Interests,Free days,Budget,Longest walk,Notes\n"
@@ -142,7 +132,7 @@ test "a file with two ditto marks is refused, at the line of the first" {
   for text in [file, file.replace("Di,theatre,Wed,50,900,\n", ""), file.replace(",", ";")] {
     for (button, verb) in [("Add late replies", "added"), ("Open your own", "opened")] {
       choose(tab, button, text.bytes)
-      expect outcome(tab) == ["96 replies", "late.csv wasn’t {verb}. {quote_complaint(3)}"]
+      expect file_outcome(tab) == ["96 replies", "late.csv wasn’t {verb}. {quote_complaint(3)}"]
       expect tab.is_disabled("Undo")
     }
   }
@@ -157,9 +147,9 @@ test "a note of several lines is only refused if it has as many commas as the he
   tab = open_tab("/")
   add(tab, "{with_notes}Al,theatre,Wed,50,900,\"{note}\"\nCy,theatre,Wed,50,900,".bytes)
   if is_added {
-    expect outcome(tab) == ["98 replies"]
+    expect file_outcome(tab) == ["98 replies"]
   } else {
-    expect outcome(tab) == ["96 replies", "late.csv wasn’t added. {quote_complaint(2)}"]
+    expect file_outcome(tab) == ["96 replies", "late.csv wasn’t added. {quote_complaint(2)}"]
   }
 }
 
@@ -180,13 +170,13 @@ test "a name with other spaces, or in capitals without its accents, is refused a
   tab = open_tab("/")
   choose(tab, "Open your own", file_of([first]))
   add(tab, file_of([second]))
-  expect outcome(tab) == [
+  expect file_outcome(tab) == [
     "1 reply",
     "late.csv wasn’t added. "
       + "On line 2, {second} is already among your replies, and can only count once.",
   ]
   choose(tab, "Open your own", file_of([first, second]))
-  expect outcome(tab) == [
+  expect file_outcome(tab) == [
     "1 reply",
     "late.csv wasn’t opened. "
       + "On line 3, {second} has already replied on line 2, and can only count once.",
@@ -199,7 +189,7 @@ test "a near match is another member, and so is a name with other marks in anoth
   tab = open_tab("/")
   choose(tab, "Open your own", file_of([first]))
   add(tab, file_of([second]))
-  expect outcome(tab) == ["2 replies"]
+  expect file_outcome(tab) == ["2 replies"]
 }
 
 test "a batch can't be added twice, and its refusal leaves Undo and Redo as they were" {
@@ -208,15 +198,15 @@ test "a batch can't be added twice, and its refusal leaves Undo and Redo as they
   add(tab, "{headings}Bob,Gardens,Tue,60,5000".bytes)
   tab.click("Undo")
   add(tab, late_file.bytes)
-  expect outcome(tab) == [
+  expect file_outcome(tab) == [
     "99 replies",
     "late.csv wasn’t added. "
       + "On line 2, Zena Hill is already among your replies, and can only count once.",
   ]
   tab.click("Redo")
-  expect outcome(tab)[0] == "100 replies"
+  expect file_outcome(tab)[0] == "100 replies"
   for _ in 0..2 { tab.press("control+z") }
-  expect outcome(tab)[0] == "96 replies" and tab.is_disabled("Undo")
+  expect file_outcome(tab)[0] == "96 replies" and tab.is_disabled("Undo")
 }
 
 test "late replies may take the club to 1,000, and no further" {
@@ -227,9 +217,10 @@ test "late replies may take the club to 1,000, and no further" {
   choose(tab, "Open your own", "{headings}{rows}".bytes)
   add(tab, late_file.bytes)
   if count == 997 {
-    expect tab.is_visible("Added 3 replies, making 1,000.") and outcome(tab) == ["1,000 replies"]
+    expect tab.is_visible("Added 3 replies, making 1,000.")
+      and file_outcome(tab) == ["1,000 replies"]
   } else {
-    expect outcome(tab) == [
+    expect file_outcome(tab) == [
       "998 replies",
       "late.csv wasn’t added. That would make 1,001 replies, and the limit is 1,000.",
     ]
@@ -239,12 +230,12 @@ test "late replies may take the club to 1,000, and no further" {
 test "opening a file or dropping it still replaces the replies, as the help says" {
   tab = open_tab("/")
   choose(tab, "Open your own", late_file.bytes)
-  expect outcome(tab) == ["3 replies"]
+  expect file_outcome(tab) == ["3 replies"]
   tab.click("Undo")
-  expect outcome(tab) == ["96 replies"]
+  expect file_outcome(tab) == ["96 replies"]
   tab.drop_files(css(".replies"), ["late.csv"])
   wait(1s)
-  expect outcome(tab) == ["3 replies"]
+  expect file_outcome(tab) == ["3 replies"]
   tab.click("How to lay out your own replies")
   expect tab.texts(css("details[open] p")).last_items(2) == [
     "“Add late replies” keeps your replies, and puts the file’s after them. So does dropping the "
@@ -262,7 +253,7 @@ test "a file that's dropped on the button is added, and several at once are refu
   tab.add_file("later.csv", "text/csv", "{headings}Bob,Gardens,Tue,60,5000".bytes)
   tab.drop_files("Add late replies", ["late.csv"])
   wait(1s)
-  expect outcome(tab) == ["99 replies"] and tab.is_visible("Added 3 replies, making 99.")
+  expect file_outcome(tab) == ["99 replies"] and tab.is_visible("Added 3 replies, making 99.")
   expect headline(tab) == "31 of 99 members have an outing"
   tab.click("Undo")
   expect headline(tab) == "30 of 96 members have an outing" and tab.is_disabled("Undo")
@@ -271,13 +262,13 @@ test "a file that's dropped on the button is added, and several at once are refu
   tab.click("Replies")
   tab.drop_files("Add late replies", ["later.csv", "late.csv"])
   wait(1s)
-  expect outcome(tab) == [
+  expect file_outcome(tab) == [
     "99 replies",
     "Those 2 files weren’t added. Put all the replies in one file, and try again.",
   ]
   tab.drop_files(css("table"), ["late.csv"])
   wait(1s)
-  expect outcome(tab) == ["3 replies"]
+  expect file_outcome(tab) == ["3 replies"]
 }
 
 test "a drop on any part of the button keeps every reply, and a drop anywhere else replaces them" {
@@ -314,7 +305,7 @@ test "two tabs can each add a batch" {
   (first, second) = (open_tab("/"), open_tab("/"))
   add(first, late_file.bytes)
   add(second, "{headings}Bob,Gardens,Tue,60,5000".bytes)
-  expect outcome(first) == ["100 replies"] and second.is_visible("Added 1 reply, making 100.")
+  expect file_outcome(first) == ["100 replies"] and second.is_visible("Added 1 reply, making 100.")
   expect last_names(first, 4) == ["Zena Hill", "Abe Young", "Bea North", "Bob"]
 }
 
@@ -333,7 +324,7 @@ test "a tab that's behind adds its batch after the other tab's" {
   expect tab.is_visible("Added 3 replies, making 100.")
   expect last_names(tab, 4) == ["Bob", "Zena Hill", "Abe Young", "Bea North"]
   tab.click("Undo")
-  expect outcome(tab) == ["97 replies"] and tab.is_disabled("Undo")
+  expect file_outcome(tab) == ["97 replies"] and tab.is_disabled("Undo")
 }
 
 test "a tab that's behind refuses a name that the other tab added, or a total that's now too high" {
@@ -346,6 +337,6 @@ test "a tab that's behind refuses a name that the other tab added, or a total th
   tab = open_tab_that_missed(names)
   before = saved_club(tab)
   add(tab, late_file.bytes)
-  expect outcome(tab) == ["{96 + names.size} replies", "late.csv wasn’t added. {reason}"]
+  expect file_outcome(tab) == ["{96 + names.size} replies", "late.csv wasn’t added. {reason}"]
   expect saved_club(tab) == before
 }

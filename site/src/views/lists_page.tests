@@ -3,20 +3,13 @@ import ../club { Club }
 import ../reach { Member, Outing }
 import ../tiny_club { ann, roses, season_of }
 import ./other_tab { save_elsewhere }
+import ./readers { names_going, names_left_out, names_waiting, on_sheet, total }
 import ./seated_clubs {
   castle, give_seats, harcombe, matinee, open_ann_bob_and_cy, open_small_matinee, open_with_replies,
-  total, with_no_seat,
+  with_no_seat,
 }
 
 with test_tabs
-
-fn on_sheet(tab: BrowserTab, title: Str, selector: Str) -> List<Text> {
-  tab.texts(css(".sheet[aria-label=\"{title}\"] {selector}"))
-}
-
-fn going(tab: BrowserTab, title: Str) -> List<Text> { on_sheet(tab, title, "ul li") }
-
-fn waiting(tab: BrowserTab, title: Str) -> List<Text> { on_sheet(tab, title, "ol li") }
 
 fn all_text(tab: BrowserTab) -> List<Text> { tab.texts(css(".sheet :is(h2, h3, p, li)")) }
 
@@ -32,16 +25,16 @@ test "the lists come most popular first, and end with those who are left out" {
     "Steam railway",
   ]
   expect tab.texts(css(".sheet h2")) == titles + ["Left out (22)"]
-  expect titles.map(title => going(tab, title).size) == [27, 21, 20, 16, 11]
-  expect tab.count(css(".sheet ol")) == 0 and going(tab, "Left out").size == 22
+  expect titles.map(title => names_going(tab, title).size) == [27, 21, 20, 16, 11]
+  expect tab.count(css(".sheet ol")) == 0 and names_left_out(tab).size == 22
 }
 
 test "those with no seat left head the waiting list" {
   tab = open_small_matinee()
   tab.click("Lists")
   expect on_sheet(tab, matinee, "h3") == ["Going (12)", "Waiting list (15)"]
-  expect going(tab, matinee).size == 12 and waiting(tab, matinee).size == 15
-  expect waiting(tab, matinee)[..9] == with_no_seat
+  expect names_going(tab, matinee).size == 12 and names_waiting(tab, matinee).size == 15
+  expect names_waiting(tab, matinee)[..9] == with_no_seat
 }
 
 test "the lists give each outing's details, and nothing of a member but the name" {
@@ -60,7 +53,7 @@ test "the lists are the same after a reload, with a pin, and with the outings in
   for outing in [harcombe, matinee, castle] { give_seats(tab, outing, 10) }
   tab.click("Lists")
   before = all_text(tab)
-  expect Set.of([harcombe, matinee, castle].flat_map(title => going(tab, title))).size == 30
+  expect Set.of([harcombe, matinee, castle].flat_map(title => names_going(tab, title))).size == 30
   tab.reload()
   tab.click("Lists")
   expect all_text(tab) == before
@@ -86,7 +79,7 @@ fn type_in(tab: BrowserTab, name: Str, interest: Str, day: Str, price: Int, walk
 // Who's going and who's waiting, on each of these outings.
 fn lists_of(tab: BrowserTab, titles: [Str]) -> List<(List<Text>, List<Text>)> {
   tab.click("Lists")
-  lists = titles.map(title => (going(tab, title), waiting(tab, title)))
+  lists = titles.map(title => (names_going(tab, title), names_waiting(tab, title)))
   tab.click("Plan the season")
   lists
 }
@@ -135,9 +128,10 @@ test "second seats are shared out evenly, and the earliest reply gets the spare 
   for outing in [harcombe, matinee] { give_seats(tab, outing, 2) }
   expect total(tab) == "3"
   tab.click("Lists")
-  expect going(tab, castle) == ["Zoe", "Bob", "Cy"]
-  lists =
-    [harcombe, matinee].map(title => (going(tab, title).join(" "), waiting(tab, title).join(" ")))
+  expect names_going(tab, castle) == ["Zoe", "Bob", "Cy"]
+  lists = [harcombe, matinee].map(
+    title => (names_going(tab, title).join(" "), names_waiting(tab, title).join(" "))
+  )
   expect lists.sorted() == [("Zoe Bob", "Cy"), ("Zoe Cy", "Bob")]
 }
 
@@ -199,6 +193,6 @@ test "the largest club is shared among ten outings with limits" {
   tab.press_in("Take out Outing 3", "enter")
   expect total(tab) == "810"
   tab.press_in("Lists", "enter")
-  expect going(tab, "Left out") == members[810..].map(member => member.name)
-  expect waiting(tab, "Outing 9")[..190] == going(tab, "Left out")
+  expect names_left_out(tab) == members[810..].map(member => member.name)
+  expect names_waiting(tab, "Outing 9")[..190] == names_left_out(tab)
 }

@@ -55,7 +55,3 @@ pub fn lunch_after(change: Elsewhere) -> Outing? {
 pub fn save_elsewhere(tab: BrowserTab, club: Club, is_heard: Bool = true) {
   tab.store(:local, "club", json.encode(club), is_heard: is_heard)
 }
-
-pub fn saved_club(tab: BrowserTab) -> Club {
-  json.try_decode<Club>(tab.stored(:local, "club") else "") else panic("a club was saved")
-}

@@ -1,7 +1,8 @@
 // The sample club's figures in the page tests were worked out apart from this program.
 import test_tabs { BrowserTab, css, open_tab }
+import ./readers { total }
 import ./seated_clubs {
-  castle, give_seats, harcombe, matinee, open_ann_bob_and_cy, open_small_matinee, total,
+  castle, give_seats, harcombe, matinee, open_ann_bob_and_cy, open_small_matinee,
 }
 
 with test_tabs

@@ -5,10 +5,9 @@ import ../reach { Member, Outing }
 import ../sample { sample_club }
 import ../tiny_club { ann, band, castle, lunch, roses, season_of }
 import ../typists { respelled }
-import ./other_tab {
-  Elsewhere, club_after, lunch_after, open_tiny_club, save_elsewhere, saved_club,
-}
-import ./seated_clubs { matinee, open_ann_bob_and_cy, open_small_matinee, total }
+import ./other_tab { Elsewhere, club_after, lunch_after, open_tiny_club, save_elsewhere }
+import ./readers { saved_club, total }
+import ./seated_clubs { matinee, open_ann_bob_and_cy, open_small_matinee }
 
 with test_tabs
 
@@ -34,9 +33,9 @@ test "a change to an outing in the season changes the total, and can be undone" 
   tab.type("Price in pounds", "10")
   tab.type("Walk in metres", "100")
   tab.click("Save")
-  expect tab.texts(css(".headline strong")) == ["37"]
+  expect total(tab) == "37"
   tab.click("Undo")
-  expect tab.texts(css(".headline strong")) == ["30"]
+  expect total(tab) == "30"
 }
 
 test "a pinned outing can be changed, and stays pinned" {
@@ -128,7 +127,7 @@ test "an outing can be deleted, but not while it's pinned" {
   tab.click("Change West End matinée")
   tab.click("Delete")
   expect tab.count(css(".bar")) == 15 and tab.count(css("dialog")) == 0
-  expect tab.texts(css(".headline strong")) == ["29"]
+  expect total(tab) == "29"
 }
 
 test "two tabs that add an outing at the same time keep both" {
@@ -353,7 +352,7 @@ test "the days of an outing in the season show a loss where there is one" {
   tab.click("Wed −2")
   expect days(tab) == "Mon 0, Tue +1, Wed −2, Thu −1, Fri +1"
   tab.click("Save")
-  expect tab.texts(css(".headline strong")) == ["72"]
+  expect total(tab) == "72"
 }
 
 test "the days of an outing in the season follow what's typed" {
@@ -366,7 +365,7 @@ test "the days of an outing in the season follow what's typed" {
   expect days(tab) == "Mon +4, Tue +2, Wed +1, Thu +3, Fri +2"
   tab.click("Mon +4")
   tab.click("Save")
-  expect tab.texts(css(".headline strong")) == ["34"]
+  expect total(tab) == "34"
 }
 
 test "the days of any other outing show the new people it would reach" {
@@ -401,7 +400,7 @@ test "whatever another tab does, Save changes the total by the figure shown, or 
 
   expect chosen_figure(tab) == change
   tab.press_in(css("dialog .primary"), "enter")
-  expect tab.count(css("dialog")) == 0 and tab.texts(css(".headline strong")) == ["{saved_total}"]
+  expect tab.count(css("dialog")) == 0 and total(tab) == "{saved_total}"
   expect saved_club(tab).season.outings == moved
 }
 

@@ -2,7 +2,8 @@ import test_tabs { BrowserTab, css, open_blank_tab, open_tab, wait }
 import ../club { Club }
 import ../reach { Member }
 import ../tiny_club { ann, outings, season_of }
-import ./other_tab { save_elsewhere, saved_club }
+import ./other_tab { save_elsewhere }
+import ./readers { file_outcome, reply_row, saved_club }
 import ./seated_clubs { open_ann_bob_and_cy }
 
 with test_tabs
@@ -27,15 +28,11 @@ fn drop(tab: BrowserTab, bytes: [u8]) {
   wait(1s)
 }
 
-fn row(tab: BrowserTab, number: Int) -> Text {
-  tab.texts(css("tbody tr:nth-child({number}) > *")).join(" | ")
-}
-
 test "the table gives each reply, and what the member can go on" {
   tab = open_replies()
   expect tab.is_visible("96 replies") and tab.has_text(css(".replies header"), "made up")
-  expect row(tab, 1) == "Ada Whitlock | Gardens, Games | Fri | £25 | 1 km | Left out | "
-  expect row(tab, 4)
+  expect reply_row(tab, 1) == "Ada Whitlock | Gardens, Games | Fri | £25 | 1 km | Left out | "
+  expect reply_row(tab, 4)
     == "Amara Okafor | Gardens, History, Theatre, Art | Tue, Wed, Fri | £50 | 4 km | "
       + "Has an outing | Harcombe House gardens, West End matinée, Castle ramparts tour"
 }
@@ -44,7 +41,7 @@ test "a club's own replies take the place of the made-up ones, until they're und
   tab = open_replies()
   drop(tab, three_replies.bytes)
   expect tab.is_visible("3 replies") and not tab.has_text(css(".replies header"), "made up")
-  expect row(tab, 2) == "Bob | Music, Art | Mon, Tue | £7.50 | 1,250 m | Left out | "
+  expect reply_row(tab, 2) == "Bob | Music, Art | Mon, Tue | £7.50 | 1,250 m | Left out | "
   tab.click("Plan the season")
   expect tab.texts(css(".headline h2")) == ["1 of 3 members has an outing"]
   expect tab.texts(css(".addition p")) == ["Brings in Bob. That makes 2."]
@@ -127,7 +124,7 @@ test "two files that are dropped together are refused" {
   tab.add_file("late.csv", "text/csv", three_replies.replace("Ann", "Dot").bytes)
   tab.drop_files(css(".replies"), ["spring.csv", "late.csv"])
   wait(1s)
-  expect tab.texts(css(".replies h2, .replies .alert")) == [
+  expect file_outcome(tab) == [
     "96 replies",
     "Those 2 files weren’t opened. Put all the replies in one file, and try again.",
   ]
@@ -159,7 +156,7 @@ fn drop_ann(tab: BrowserTab, walk: Str) {
 
 fn expect_refusal(tab: BrowserTab, walk: Str, reason: Str) {
   drop_ann(tab, walk)
-  expect tab.texts(css(".replies h2, .replies .alert"))
+  expect file_outcome(tab)
     == ["96 replies", "club.csv wasn’t opened. On line 2, “{walk}” {reason}."]
 }
 
@@ -193,7 +190,7 @@ test "a walk of 800 m or more, in any unit, is enough for the matinée" {
     ("0.8 km", "800 m"),
   ] {
     drop_ann(tab, walk)
-    expect row(tab, 1)
+    expect reply_row(tab, 1)
       == "Ann Lee | Theatre | Wed | £48 | {shown} | Has an outing | West End matinée"
   }
 }
@@ -209,7 +206,7 @@ test "a shorter walk, in any unit, leaves its member out as too far to walk" {
   )
   tab = open_replies()
   drop_ann(tab, walk)
-  expect row(tab, 1) == "Ann Lee | Theatre | Wed | £48 | {shown} | Left out | "
+  expect reply_row(tab, 1) == "Ann Lee | Theatre | Wed | £48 | {shown} | Left out | "
   tab.click("Plan the season")
   expect tab.texts(css(".barrier b")) == ["0", "0", "0", "1", "0"]
 }
@@ -220,7 +217,7 @@ test "a walk of two metres is still two metres when its download is opened" {
   tab.click("Download")
   drop(tab, three_replies.bytes)
   drop(tab, tab.downloads()[0].body)
-  expect row(tab, 1) == "Ann Lee | Theatre | Wed | £48 | 2 m | Left out | "
+  expect reply_row(tab, 1) == "Ann Lee | Theatre | Wed | £48 | 2 m | Left out | "
 }
 
 test "a saved plan with short walks opens as it is, and so does its download" {
@@ -253,7 +250,7 @@ test "a file that only just fits isn't opened unless its download would fit too"
 test "the table only gives the outings on which a member has a seat" {
   tab = open_ann_bob_and_cy()
   tab.click("Replies")
-  expect [1, 2, 3].map(number => row(tab, number)) == [
+  expect [1, 2, 3].map(number => reply_row(tab, number)) == [
     "Ann | Gardens, Theatre | Tue, Wed | £60 | 5 km | Has an outing | West End matinée",
     "Bob | Gardens | Tue | £60 | 5 km | Has an outing | Harcombe House gardens",
     "Cy | Gardens | Tue | £60 | 5 km | Left out | ",

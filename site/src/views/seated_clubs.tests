@@ -1,5 +1,5 @@
 // The plans that the tests of seats start from.
-import test_tabs { BrowserTab, css, open_tab, wait }
+import test_tabs { BrowserTab, open_tab, wait }
 
 pub const harcombe = "Harcombe House gardens"
 pub const matinee = "West End matinée"
@@ -10,8 +10,6 @@ pub fn give_seats(tab: BrowserTab, outing_name: Str, seats: Int) {
   tab.type("Seats", "{seats}")
   tab.click("Save")
 }
-
-pub fn total(tab: BrowserTab) -> Text { tab.texts(css(".headline strong")).join("") }
 
 // This is the best mix, with 12 seats for the matinée.
 pub fn open_small_matinee() -> BrowserTab {

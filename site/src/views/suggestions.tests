@@ -1,4 +1,5 @@
 import test_tabs { BrowserTab, css, open_tab }
+import ./readers { total }
 import ./seated_clubs { matinee, open_ann_bob_and_cy, open_small_matinee }
 
 with test_tabs
@@ -6,8 +7,6 @@ with test_tabs
 fn offer(tab: BrowserTab, kind: Str) -> List<Text> {
   tab.texts(css(".{kind} .gain, .{kind} h3, .{kind} p"))
 }
-
-fn total(tab: BrowserTab) -> Text { tab.texts(css(".headline strong")).join("") }
 
 test "a suggestion previews and then gives just what it promised" {
   tab = open_tab("/")

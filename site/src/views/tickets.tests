@@ -1,5 +1,6 @@
 import test_tabs { BrowserTab, css, open_tab }
-import ./seated_clubs { give_seats, matinee, open_small_matinee, total }
+import ./readers { total }
+import ./seated_clubs { give_seats, matinee, open_small_matinee }
 
 with test_tabs
 
