@@ -1,7 +1,6 @@
+import ./example_files { headings }
 import ./tiny_club { ann, bob, dot, members }
 import ./typists { respelled }
-
-const headings = "Name,Interests,Free days,Budget,Longest walk\n"
 
 fn complaint(text: Str) -> Text {
   _ = read(text) catch e { return e.message }

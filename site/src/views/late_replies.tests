@@ -1,31 +1,15 @@
 // Adding late replies, and what the other screens then show.
-import test_tabs { BrowserTab, css, open_tab, wait }
+import test_tabs { BrowserTab, css, open_tab }
+import ../example_files { headings, late_file, later_file }
 import ../reach { Member }
 import ../sample { sample_club }
 import ../tiny_club { ann }
 import ./other_tab { save_elsewhere }
 import ./readers { file_outcome, names_going, names_left_out, names_waiting, saved_club }
 import ./seated_clubs { give_seats, harcombe, matinee, open_small_matinee, open_with_replies }
+import ./steps { Route, give_file, give_files }
 
 with test_tabs
-
-const headings = "Name,Interests,Free days,Budget,Longest walk\n"
-
-const late_file = """
-  Name,Interests,Free days,Budget,Longest walk
-  Zena Hill,music,Mon,5,300
-  Abe Young,theatre,Wed,50,1 km
-  Bea North,boats,Thu,10,200
-  """
-
-fn choose(tab: BrowserTab, button: Str, bytes: [u8]) {
-  tab.click("Replies")
-  tab.add_file("late.csv", "text/csv", bytes)
-  tab.type(button, "late.csv")
-  wait(1s)
-}
-
-fn add(tab: BrowserTab, bytes: [u8]) { choose(tab, "Add late replies", bytes) }
 
 fn headline(tab: BrowserTab) -> Text {
   tab.click("Plan the season")
@@ -38,7 +22,7 @@ fn last_names(tab: BrowserTab, count: Size) -> List<Text> {
 
 test "late replies go after the others, are counted, and last through a reload" {
   tab = open_tab("/")
-  add(tab, late_file.bytes)
+  give_file(tab, :late_button, late_file.bytes)
   expect tab.is_visible("Added 3 replies, making 99.") and file_outcome(tab) == ["99 replies"]
   tab.click("Download")
   expect tab.downloads()[0].text().lines().last_items(4).map(line => Text(line.cut(',').0))
@@ -54,7 +38,7 @@ test "late replies leave the seats and the pins alone, and one Undo takes them a
   tab.click("Pin {matinee}")
   tab.click("Lists")
   before = names_going(tab, matinee)
-  add(tab, late_file.bytes)
+  give_file(tab, :late_button, late_file.bytes)
   tab.click("Lists")
   expect names_going(tab, matinee) == before and before.size == 12
   expect names_waiting(tab, matinee).size == 16
@@ -76,14 +60,14 @@ test "a latecomer may move an earlier member, but never leaves them out" {
   tab.click("Lists")
   expect names_going(tab, harcombe) == ["Ann"] and names_going(tab, matinee) == ["Ann"]
 
-  add(tab, "{headings}Bob,Gardens,Tue,60,5000".bytes)
+  give_file(tab, :late_button, later_file.bytes)
   expect tab.is_visible("Added 1 reply, making 2.")
   expect headline(tab) == "2 of 2 members have an outing"
   tab.click("Lists")
   expect names_going(tab, harcombe) == ["Bob"] and names_waiting(tab, harcombe) == ["Ann"]
   expect names_going(tab, matinee) == ["Ann"]
 
-  add(tab, "{headings}Cy,Gardens,Tue,60,5000".bytes)
+  give_file(tab, :late_button, "{headings}Cy,Gardens,Tue,60,5000".bytes)
   expect headline(tab) == "2 of 3 members have an outing"
   tab.click("Lists")
   expect names_left_out(tab) == ["Cy"] and names_waiting(tab, harcombe) == ["Cy", "Ann"]
@@ -104,16 +88,16 @@ test "a late file with a fault changes nothing, and says what's wrong" {
     (concat([late_file, [u8(0xa3)]]), "Save it as “CSV UTF-8”, and try again."),
     (List.filled(1_000_001, u8('a')), "It’s too large to be a list of replies."),
   ] {
-    add(tab, bytes)
-    expect file_outcome(tab) == ["96 replies", "late.csv wasn’t added. {reason}"]
+    give_file(tab, :late_button, bytes)
+    expect file_outcome(tab) == ["96 replies", "c.csv wasn’t added. {reason}"]
     expect tab.is_disabled("Undo") and tab.stored(:local, "club") is none
   }
 
-  add(tab, late_file.bytes)
+  give_file(tab, :late_button, late_file.bytes)
   expect file_outcome(tab) == ["99 replies"]
 }
 
-const with_notes = "Name,Interests,Free days,Budget,Longest walk,Notes\n"
+const with_notes = headings.replace("\n", ",Notes\n")
 
 fn quote_complaint(line: Int) -> Text {
   "On line {line}, a cell runs over several lines, and may have taken in other replies. "
@@ -130,9 +114,9 @@ test "a file with two ditto marks is refused, at the line of the first" {
   file = with_notes + rows
   tab = open_tab("/")
   for text in [file, file.replace("Di,theatre,Wed,50,900,\n", ""), file.replace(",", ";")] {
-    for (button, verb) in [("Add late replies", "added"), ("Open your own", "opened")] {
-      choose(tab, button, text.bytes)
-      expect file_outcome(tab) == ["96 replies", "late.csv wasn’t {verb}. {quote_complaint(3)}"]
+    for (button, verb) in [(Route.late_button, "added"), (Route.open_button, "opened")] {
+      give_file(tab, button, text.bytes)
+      expect file_outcome(tab) == ["96 replies", "c.csv wasn’t {verb}. {quote_complaint(3)}"]
       expect tab.is_disabled("Undo")
     }
   }
@@ -145,11 +129,15 @@ test "a note of several lines is only refused if it has as many commas as the he
     ("Aisle, front, left, low, warm, please", true),
   )
   tab = open_tab("/")
-  add(tab, "{with_notes}Al,theatre,Wed,50,900,\"{note}\"\nCy,theatre,Wed,50,900,".bytes)
+  give_file(
+    tab,
+    :late_button,
+    "{with_notes}Al,theatre,Wed,50,900,\"{note}\"\nCy,theatre,Wed,50,900,".bytes,
+  )
   if is_added {
     expect file_outcome(tab) == ["98 replies"]
   } else {
-    expect file_outcome(tab) == ["96 replies", "late.csv wasn’t added. {quote_complaint(2)}"]
+    expect file_outcome(tab) == ["96 replies", "c.csv wasn’t added. {quote_complaint(2)}"]
   }
 }
 
@@ -168,17 +156,17 @@ test "a name with other spaces, or in capitals without its accents, is refused a
     ("Renée Hart", "RENEE HART"),
   )
   tab = open_tab("/")
-  choose(tab, "Open your own", file_of([first]))
-  add(tab, file_of([second]))
+  give_file(tab, :open_button, file_of([first]))
+  give_file(tab, :late_button, file_of([second]))
   expect file_outcome(tab) == [
     "1 reply",
-    "late.csv wasn’t added. "
+    "c.csv wasn’t added. "
       + "On line 2, {second} is already among your replies, and can only count once.",
   ]
-  choose(tab, "Open your own", file_of([first, second]))
+  give_file(tab, :open_button, file_of([first, second]))
   expect file_outcome(tab) == [
     "1 reply",
-    "late.csv wasn’t opened. "
+    "c.csv wasn’t opened. "
       + "On line 3, {second} has already replied on line 2, and can only count once.",
   ]
   expect last_names(tab, 1) == [first]
@@ -187,20 +175,20 @@ test "a name with other spaces, or in capitals without its accents, is refused a
 test "a near match is another member, and so is a name with other marks in another script" {
   (first, second) = each(("Pat Lee", "Patricia Lee"), ("राम", "रोम"))
   tab = open_tab("/")
-  choose(tab, "Open your own", file_of([first]))
-  add(tab, file_of([second]))
+  give_file(tab, :open_button, file_of([first]))
+  give_file(tab, :late_button, file_of([second]))
   expect file_outcome(tab) == ["2 replies"]
 }
 
 test "a batch can't be added twice, and its refusal leaves Undo and Redo as they were" {
   tab = open_tab("/")
-  add(tab, late_file.bytes)
-  add(tab, "{headings}Bob,Gardens,Tue,60,5000".bytes)
+  give_file(tab, :late_button, late_file.bytes)
+  give_file(tab, :late_button, later_file.bytes)
   tab.click("Undo")
-  add(tab, late_file.bytes)
+  give_file(tab, :late_button, late_file.bytes)
   expect file_outcome(tab) == [
     "99 replies",
-    "late.csv wasn’t added. "
+    "c.csv wasn’t added. "
       + "On line 2, Zena Hill is already among your replies, and can only count once.",
   ]
   tab.click("Redo")
@@ -214,27 +202,26 @@ test "late replies may take the club to 1,000, and no further" {
   count = each(997, 998)
   rows = List.filled_by(count, i => "Member {i + 1},Art,Mon,5,50\n").join("")
   tab = open_tab("/")
-  choose(tab, "Open your own", "{headings}{rows}".bytes)
-  add(tab, late_file.bytes)
+  give_file(tab, :open_button, "{headings}{rows}".bytes)
+  give_file(tab, :late_button, late_file.bytes)
   if count == 997 {
     expect tab.is_visible("Added 3 replies, making 1,000.")
       and file_outcome(tab) == ["1,000 replies"]
   } else {
     expect file_outcome(tab) == [
       "998 replies",
-      "late.csv wasn’t added. That would make 1,001 replies, and the limit is 1,000.",
+      "c.csv wasn’t added. That would make 1,001 replies, and the limit is 1,000.",
     ]
   }
 }
 
 test "opening a file or dropping it still replaces the replies, as the help says" {
   tab = open_tab("/")
-  choose(tab, "Open your own", late_file.bytes)
+  give_file(tab, :open_button, late_file.bytes)
   expect file_outcome(tab) == ["3 replies"]
   tab.click("Undo")
   expect file_outcome(tab) == ["96 replies"]
-  tab.drop_files(css(".replies"), ["late.csv"])
-  wait(1s)
+  give_file(tab, :drop, late_file.bytes)
   expect file_outcome(tab) == ["3 replies"]
   tab.click("How to lay out your own replies")
   expect tab.texts(css("details[open] p")).last_items(2) == [
@@ -248,26 +235,19 @@ test "opening a file or dropping it still replaces the replies, as the help says
 
 test "a file that's dropped on the button is added, and several at once are refused" {
   tab = open_tab("/")
-  tab.click("Replies")
-  tab.add_file("late.csv", "text/csv", late_file.bytes)
-  tab.add_file("later.csv", "text/csv", "{headings}Bob,Gardens,Tue,60,5000".bytes)
-  tab.drop_files("Add late replies", ["late.csv"])
-  wait(1s)
+  give_file(tab, :drop_on("Add late replies"), late_file.bytes)
   expect file_outcome(tab) == ["99 replies"] and tab.is_visible("Added 3 replies, making 99.")
   expect headline(tab) == "31 of 99 members have an outing"
   tab.click("Undo")
   expect headline(tab) == "30 of 96 members have an outing" and tab.is_disabled("Undo")
   tab.click("Redo")
   tab.reload()
-  tab.click("Replies")
-  tab.drop_files("Add late replies", ["later.csv", "late.csv"])
-  wait(1s)
+  give_files(tab, :drop_on("Add late replies"), [later_file.bytes, late_file.bytes])
   expect file_outcome(tab) == [
     "99 replies",
     "Those 2 files weren’t added. Put all the replies in one file, and try again.",
   ]
-  tab.drop_files(css("table"), ["late.csv"])
-  wait(1s)
+  give_file(tab, :drop_on(css("table")), late_file.bytes)
   expect file_outcome(tab) == ["3 replies"]
 }
 
@@ -281,19 +261,14 @@ test "a drop on any part of the button keeps every reply, and a drop anywhere el
     (css(".replies h2"), false),
     (css(".replies summary"), false),
   )
-  (names, is_accepted) = each(
-    (["late.csv"].list(), true),
-    (["faulty.csv"].list(), false),
-    (["late.csv", "later.csv"].list(), false),
+  (files, is_accepted) = each(
+    ([late_file].list(), true),
+    ([late_file.replace("Wed", "Sun")].list(), false),
+    ([late_file, later_file].list(), false),
   )
   tab = open_tab("/")
   save_elsewhere(tab, sample_club)
-  tab.click("Replies")
-  tab.add_file("late.csv", "text/csv", late_file.bytes)
-  tab.add_file("faulty.csv", "text/csv", late_file.replace("Wed", "Sun").bytes)
-  tab.add_file("later.csv", "text/csv", "{headings}Bob,Gardens,Tue,60,5000".bytes)
-  tab.drop_files(target, names)
-  wait(1s)
+  give_files(tab, :drop_on(target), files.map(text => text.bytes.list()))
   kept = if is_late or not is_accepted { sample_club.members } else { [] }
   arrivals: List<Text> = if is_accepted { ["Zena Hill", "Abe Young", "Bea North"] } else { [] }
   expect saved_club(tab).members.map(it => it.name) == kept.map(it => it.name) + arrivals
@@ -303,8 +278,8 @@ test "a drop on any part of the button keeps every reply, and a drop anywhere el
 
 test "two tabs can each add a batch" {
   (first, second) = (open_tab("/"), open_tab("/"))
-  add(first, late_file.bytes)
-  add(second, "{headings}Bob,Gardens,Tue,60,5000".bytes)
+  give_file(first, :late_button, late_file.bytes)
+  give_file(second, :late_button, later_file.bytes)
   expect file_outcome(first) == ["100 replies"] and second.is_visible("Added 1 reply, making 100.")
   expect last_names(first, 4) == ["Zena Hill", "Abe Young", "Bea North", "Bob"]
 }
@@ -320,7 +295,7 @@ fn open_tab_that_missed(names: [Text]) -> BrowserTab {
 
 test "a tab that's behind adds its batch after the other tab's" {
   tab = open_tab_that_missed(["Bob"])
-  add(tab, late_file.bytes)
+  give_file(tab, :late_button, late_file.bytes)
   expect tab.is_visible("Added 3 replies, making 100.")
   expect last_names(tab, 4) == ["Bob", "Zena Hill", "Abe Young", "Bea North"]
   tab.click("Undo")
@@ -336,7 +311,7 @@ test "a tab that's behind refuses a name that the other tab added, or a total th
   names: List<Text> = if count == 0 { ["ABE YOUNG"] } else { List.filled_by(count, i => "M{i}") }
   tab = open_tab_that_missed(names)
   before = saved_club(tab)
-  add(tab, late_file.bytes)
-  expect file_outcome(tab) == ["{96 + names.size} replies", "late.csv wasn’t added. {reason}"]
+  give_file(tab, :late_button, late_file.bytes)
+  expect file_outcome(tab) == ["{96 + names.size} replies", "c.csv wasn’t added. {reason}"]
   expect saved_club(tab) == before
 }

@@ -1,35 +1,17 @@
-import test_tabs { BrowserTab, css, open_blank_tab, open_tab, wait }
+import test_tabs { BrowserTab, css, open_blank_tab }
 import ../club { Club }
+import ../example_files { headings, three_replies }
 import ../reach { Member }
 import ../tiny_club { ann, outings, season_of }
 import ./other_tab { save_elsewhere }
 import ./readers { file_outcome, reply_row, saved_club }
 import ./seated_clubs { open_ann_bob_and_cy }
+import ./steps { give_file, give_files, open_replies_tab }
 
 with test_tabs
 
-// The matinée suits Ann, the brass band suits Bob, and nothing on offer suits Cyd.
-const three_replies = """
-  Name,Interests,Free days,Budget,Longest walk
-  Ann,Theatre,Wed,48,800
-  Bob,Music Art,Mon Tue,7.50,1250
-  Cyd,,Fri,100,5000
-  """
-
-fn open_replies() -> BrowserTab {
-  tab = open_tab("/")
-  tab.click("Replies")
-  tab
-}
-
-fn drop(tab: BrowserTab, bytes: [u8]) {
-  tab.add_file("club.csv", "text/csv", bytes)
-  tab.drop_files(css(".replies"), ["club.csv"])
-  wait(1s)
-}
-
 test "the table gives each reply, and what the member can go on" {
-  tab = open_replies()
+  tab = open_replies_tab()
   expect tab.is_visible("96 replies") and tab.has_text(css(".replies header"), "made up")
   expect reply_row(tab, 1) == "Ada Whitlock | Gardens, Games | Fri | £25 | 1 km | Left out | "
   expect reply_row(tab, 4)
@@ -38,8 +20,8 @@ test "the table gives each reply, and what the member can go on" {
 }
 
 test "a club's own replies take the place of the made-up ones, until they're undone" {
-  tab = open_replies()
-  drop(tab, three_replies.bytes)
+  tab = open_replies_tab()
+  give_file(tab, :drop, three_replies.bytes)
   expect tab.is_visible("3 replies") and not tab.has_text(css(".replies header"), "made up")
   expect reply_row(tab, 2) == "Bob | Music, Art | Mon, Tue | £7.50 | 1,250 m | Left out | "
   tab.click("Plan the season")
@@ -50,7 +32,7 @@ test "a club's own replies take the place of the made-up ones, until they're und
 }
 
 test "a file with a fault changes nothing, and says what's wrong" {
-  tab = open_replies()
+  tab = open_replies_tab()
   for (bytes, reason) in [
     (
       "{three_replies}\nann,Art,Mon,5,50".into_bytes(),
@@ -59,26 +41,26 @@ test "a file with a fault changes nothing, and says what's wrong" {
     (concat([three_replies, [u8(0xa3)]]), "Save it as “CSV UTF-8”, and try again."),
     (List.filled(1_000_001, u8('a')), "It’s too large to be a list of replies."),
   ] {
-    drop(tab, bytes)
-    expect tab.texts(css(".replies .alert")) == ["club.csv wasn’t opened. {reason}"]
+    give_file(tab, :drop, bytes)
+    expect tab.texts(css(".replies .alert")) == ["c.csv wasn’t opened. {reason}"]
     expect tab.is_visible("96 replies") and tab.is_disabled("Undo")
   }
 
-  drop(tab, three_replies.bytes)
+  give_file(tab, :drop, three_replies.bytes)
   expect tab.count(css(".replies .alert")) == 0
 }
 
 test "the download opens as the same replies" {
-  tab = open_replies()
+  tab = open_replies_tab()
   tab.click("Download")
-  drop(tab, three_replies.bytes)
-  drop(tab, tab.downloads()[0].body)
+  give_file(tab, :drop, three_replies.bytes)
+  give_file(tab, :drop, tab.downloads()[0].body)
   expect tab.is_visible("96 replies") and tab.has_text(css(".replies header"), "made up")
 }
 
 test "starting again asks first, and can be undone" {
-  tab = open_replies()
-  drop(tab, three_replies.bytes)
+  tab = open_replies_tab()
+  give_file(tab, :drop, three_replies.bytes)
   tab.click("Start again")
   tab.press("escape")
   expect tab.is_visible("3 replies")
@@ -90,8 +72,8 @@ test "starting again asks first, and can be undone" {
 }
 
 test "the page says so when everyone has an outing" {
-  tab = open_replies()
-  drop(tab, three_replies.replace("Cyd,,Fri", "Cyd,Music,Mon").bytes)
+  tab = open_replies_tab()
+  give_file(tab, :drop, three_replies.replace("Cyd,,Fri", "Cyd,Music,Mon").bytes)
   tab.click("Plan the season")
   tab.click("Add it")
   expect tab.is_visible("Nobody. There’s an outing for everyone!")
@@ -106,8 +88,8 @@ test "the largest file is opened whole, counted and saved" {
     "Member {i},{reply}\n"
   })
 
-  tab = open_replies()
-  drop(tab, "Name,Interests,Free days,Budget,Longest walk\n{rows.join("")}".bytes)
+  tab = open_replies_tab()
+  give_file(tab, :drop, "{headings}{rows.join("")}".bytes)
   expect tab.texts(css(".replies h2")) == ["1,000 replies"]
   tab.click("Plan the season")
   expect tab.texts(css(".headline h2")) == ["600 of 1,000 members have an outing"]
@@ -119,11 +101,8 @@ test "the largest file is opened whole, counted and saved" {
 }
 
 test "two files that are dropped together are refused" {
-  tab = open_replies()
-  tab.add_file("spring.csv", "text/csv", three_replies.bytes)
-  tab.add_file("late.csv", "text/csv", three_replies.replace("Ann", "Dot").bytes)
-  tab.drop_files(css(".replies"), ["spring.csv", "late.csv"])
-  wait(1s)
+  tab = open_replies_tab()
+  give_files(tab, :drop, [three_replies.bytes, three_replies.replace("Ann", "Dot").bytes])
   expect file_outcome(tab) == [
     "96 replies",
     "Those 2 files weren’t opened. Put all the replies in one file, and try again.",
@@ -132,15 +111,13 @@ test "two files that are dropped together are refused" {
 
 test "every member who's dropped on the page is counted, or else nothing changes and it says why" {
   (file_count, rows_each) = (each(1, 2, 3), each(1, 2))
-  tab = open_replies()
-  names = List.filled_by(file_count, file => "batch{file}.csv")
-  for name in names {
-    rows = List.filled_by(rows_each, i => "Member {i} of {name},Art,Mon,5,50\n").join("")
-    tab.add_file(name, "text/csv", "Name,Interests,Free days,Budget,Longest walk\n{rows}".bytes)
-  }
+  tab = open_replies_tab()
+  files = List.filled_by(file_count, file => {
+    rows = List.filled_by(rows_each, i => "Member {i} of batch {file},Art,Mon,5,50\n")
+    concat([headings, rows.join("")])
+  })
 
-  tab.drop_files(css(".replies"), names.map(name => name[..]))
-  wait(1s)
+  give_files(tab, :drop, files)
   if file_count > 1 and tab.count(css(".replies .alert")) == 1 {
     expect tab.is_visible("96 replies") and tab.is_disabled("Undo")
   } else {
@@ -151,17 +128,16 @@ test "every member who's dropped on the page is counted, or else nothing changes
 // The matinée, at 800 m, is the only outing in the season that Ann wants.
 fn drop_ann(tab: BrowserTab, walk: Str) {
   cell = if walk.has(',') { "\"{walk}\"" } else { Text(walk) }
-  drop(tab, "Name,Interests,Free days,Budget,Longest walk\nAnn Lee,Theatre,Wed,48,{cell}".bytes)
+  give_file(tab, :drop, "{headings}Ann Lee,Theatre,Wed,48,{cell}".bytes)
 }
 
 fn expect_refusal(tab: BrowserTab, walk: Str, reason: Str) {
   drop_ann(tab, walk)
-  expect file_outcome(tab)
-    == ["96 replies", "club.csv wasn’t opened. On line 2, “{walk}” {reason}."]
+  expect file_outcome(tab) == ["96 replies", "c.csv wasn’t opened. On line 2, “{walk}” {reason}."]
 }
 
 test "a walk that could be metres or miles has the file refused, and the help shown" {
-  tab = open_replies()
+  tab = open_replies_tab()
   for walk in ["2m", "2", "1", "19 M"] {
     expect_refusal(tab, walk, "could be metres or miles, so write metres, km or miles")
   }
@@ -170,7 +146,7 @@ test "a walk that could be metres or miles has the file refused, and the help sh
 }
 
 test "a walk that's written in any other way has the file refused" {
-  tab = open_replies()
+  tab = open_replies_tab()
   for walk in [
     "1.5", "1.5 m", "1,25", "1,5 km", "1,250 km", "0.8001 km", "-1 km", "2 yards", "km",
   ] {
@@ -179,7 +155,7 @@ test "a walk that's written in any other way has the file refused" {
 }
 
 test "a walk of 800 m or more, in any unit, is enough for the matinée" {
-  tab = open_replies()
+  tab = open_replies_tab()
   for (walk, shown) in [
     ("2 miles", "3,218 m"),
     ("1 Mile", "1,609 m"),
@@ -204,7 +180,7 @@ test "a shorter walk, in any unit, leaves its member out as too far to walk" {
     ("0.497 miles", "799 m"),
     ("0.799 km", "799 m"),
   )
-  tab = open_replies()
+  tab = open_replies_tab()
   drop_ann(tab, walk)
   expect reply_row(tab, 1) == "Ann Lee | Theatre | Wed | £48 | {shown} | Left out | "
   tab.click("Plan the season")
@@ -212,11 +188,11 @@ test "a shorter walk, in any unit, leaves its member out as too far to walk" {
 }
 
 test "a walk of two metres is still two metres when its download is opened" {
-  tab = open_replies()
+  tab = open_replies_tab()
   drop_ann(tab, "2 metres")
   tab.click("Download")
-  drop(tab, three_replies.bytes)
-  drop(tab, tab.downloads()[0].body)
+  give_file(tab, :drop, three_replies.bytes)
+  give_file(tab, :drop, tab.downloads()[0].body)
   expect reply_row(tab, 1) == "Ann Lee | Theatre | Wed | £48 | 2 m | Left out | "
 }
 
@@ -229,8 +205,8 @@ test "a saved plan with short walks opens as it is, and so does its download" {
   tab.click("Replies")
   expect tab.texts(css("tbody tr > :nth-child(5)")) == members.map(it => "{it.longest_walk} m")
   tab.click("Download")
-  drop(tab, three_replies.bytes)
-  drop(tab, tab.downloads()[0].body)
+  give_file(tab, :drop, three_replies.bytes)
+  give_file(tab, :drop, tab.downloads()[0].body)
   expect saved_club(tab).members == members
 }
 
@@ -238,12 +214,12 @@ test "a saved plan with short walks opens as it is, and so does its download" {
 test "a file that only just fits isn't opened unless its download would fit too" {
   set_time_limit(120s)
   (size, is_opened) = each((1_000_000, false), (999_000, true))
-  (start, end) = ("Name,Interests,Free days,Budget,Longest walk\n", ",Theatre,Wed,48,800")
-  tab = open_replies()
-  drop(tab, "{start}{"a".repeat(size - start.size - end.size)}{end}".bytes)
+  end = ",Theatre,Wed,48,800"
+  tab = open_replies_tab()
+  give_file(tab, :drop, "{headings}{"a".repeat(size - headings.size - end.size)}{end}".bytes)
   tab.click("Download")
   expect tab.texts(css(".replies h2")) == [if is_opened { "1 reply" } else { "96 replies" }]
-  drop(tab, tab.downloads()[0].body)
+  give_file(tab, :drop, tab.downloads()[0].body)
   expect tab.count(css(".replies .alert")) == 0
 }
 

@@ -1,5 +1,7 @@
 // The plans that the tests of seats start from.
-import test_tabs { BrowserTab, open_tab, wait }
+import test_tabs { BrowserTab, open_tab }
+import ../example_files { headings }
+import ./steps { give_file }
 
 pub const harcombe = "Harcombe House gardens"
 pub const matinee = "West End matinée"
@@ -38,11 +40,7 @@ pub fn open_ann_bob_and_cy() -> BrowserTab {
 
 pub fn open_with_replies(rows: [Text]) -> BrowserTab {
   tab = open_tab("/")
-  tab.click("Replies")
-  file = "Name,Interests,Free days,Budget,Longest walk\n{rows.join("\n")}"
-  tab.add_file("club.csv", "text/csv", file.bytes)
-  tab.type("Open your own", "club.csv")
-  wait(1s)
+  give_file(tab, :open_button, "{headings}{rows.join("\n")}".bytes)
   tab.click("Plan the season")
   tab
 }
