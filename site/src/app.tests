@@ -1,5 +1,6 @@
 import test_tabs { BrowserTab, css, open_tab }
 import ./views/readers { saved_text, total }
+import ./views/steps { open_saved, put_on_offer, save_text_elsewhere }
 
 with test_tabs
 
@@ -65,7 +66,7 @@ fn open_tab_that_missed_a_pin() -> BrowserTab {
   tab = open_tab("/")
   tab.click("Steam railway")
   saved = saved_text(tab)
-  tab.store(:local, "club", saved.replace(`"pins":[]`, `"pins":[1000000]`), is_heard: false)
+  save_text_elsewhere(tab, saved.replace(`"pins":[]`, `"pins":[1000000]`), is_heard: false)
   tab
 }
 
@@ -88,9 +89,7 @@ test "a press in a tab that's behind doesn't undo another tab's pin" {
 
 test "a form that's saved in a tab that's behind adds to the other tab's work" {
   tab = open_tab_that_missed_a_pin()
-  tab.click("Add an outing of your own")
-  tab.type("Name", "Picnic")
-  tab.click("Put it on offer")
+  put_on_offer(tab, "Picnic")
   expect tab.count(css(".bar")) == 17 and tab.count(css(".pinned")) == 1
   tab.click("Undo")
   expect tab.count(css(".bar")) == 16 and tab.count(css(".pinned")) == 1
@@ -109,7 +108,7 @@ test "a saved plan that breaks a rule is refused" {
   tab = open_tab("/")
   tab.click("Brass band in the park")
   saved = saved_text(tab)
-  tab.store(:local, "club", saved.replace(sound, broken))
+  save_text_elsewhere(tab, saved.replace(sound, broken))
   tab.reload()
   expect total(tab) == "30" and tab.has_text(css("main .alert"), "couldn’t be read")
 }
@@ -199,10 +198,7 @@ test "a press leaves the keyboard in the part of the page where it was" {
 test "a plan that was saved before outings had seats opens with no limits" {
   outing = `{"id":1,"name":"Play","interest":"theatre","day":"friday","price":9.00,"walk":80}`
   reply = `"interests":["theatre"],"free_days":["friday"],"budget":9.00,"longest_walk":80`
-  tab = open_tab("/")
-  tab.store(
-    :local,
-    "club",
+  tab = open_saved(
     `{"members":[{"name":"Ann",`
       + reply
       + `},{"name":"Bob",`
@@ -211,9 +207,8 @@ test "a plan that was saved before outings had seats opens with no limits" {
       + outing
       + `],"season":{"places":2,"outings":[`
       + outing
-      + `],"pins":[1]}}`,
+      + `],"pins":[1]}}`
   )
-  tab.reload()
   expect total(tab) == "2" and tab.count(css("main .alert")) == 0
   expect tab.texts(css(".pinned small"))
     == ["Fri · £9 · 80 m", "2 going. Taking it out would cost 2 people."]

@@ -1,5 +1,7 @@
 import test_tabs { BrowserTab, css, open_tab }
-import ./seated_clubs { castle, give_seats, harcombe, matinee, open_small_matinee }
+import ./sample_names { harcombe, matinee, ramparts }
+import ./seated_clubs { open_small_matinee }
+import ./steps { give_seats }
 
 with test_tabs
 
@@ -106,9 +108,9 @@ test "the best mix leaves out an outing that has too few seats, unless it's pinn
 
 test "both mixes count seats" {
   tab = open_tab("/")
-  for outing in [harcombe, matinee, castle] { give_seats(tab, outing, 10) }
+  for outing in [harcombe, matinee, ramparts] { give_seats(tab, outing, 10) }
   expect totals(tab) == "30 30 73"
   for _ in 0..2 { tab.click("One outing fewer") }
-  give_seats(tab, castle, 4)
+  give_seats(tab, ramparts, 4)
   expect tab.texts(css(".popular b")) == ["24"]
 }

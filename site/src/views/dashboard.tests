@@ -1,5 +1,4 @@
 // These tests read the whole dashboard back, and compare it with a plain model.
-import json
 import random
 import test_tabs { BrowserTab, css, open_tab }
 import ../club { Club }
@@ -8,6 +7,7 @@ import ../reach { Interest, Member, Outing, Pounds, Weekday }
 import ../season { Places, Season }
 import ./plain_plan { Move, Plan }
 import ./readers { names_going, names_left_out, names_waiting }
+import ./steps { open_club }
 
 with test_tabs
 
@@ -38,12 +38,6 @@ fn random_club(seed: u8, members: Size, outings: Size, places: Places) -> Club {
   })
 
   Club(people, on_offer, Season(places))
-}
-
-fn open_club(club: Club) -> BrowserTab {
-  tab = open_tab("/")
-  tab.store(:local, "club", json.encode(club))
-  tab
 }
 
 fn number(tab: BrowserTab, selector: Str) -> Int {

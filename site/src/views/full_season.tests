@@ -1,6 +1,7 @@
 import test_tabs { BrowserTab, css, open_tab }
-import ./other_tab { Elsewhere, club_after, open_tiny_club, save_elsewhere }
+import ./other_tab { Elsewhere, club_after, open_tiny_club }
 import ./readers { total }
+import ./steps { save_elsewhere }
 
 with test_tabs
 

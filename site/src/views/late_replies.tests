@@ -4,10 +4,10 @@ import ../example_files { headings, late_file, later_file }
 import ../reach { Member }
 import ../sample { sample_club }
 import ../tiny_club { ann }
-import ./other_tab { save_elsewhere }
 import ./readers { file_outcome, names_going, names_left_out, names_waiting, saved_club }
-import ./seated_clubs { give_seats, harcombe, matinee, open_small_matinee, open_with_replies }
-import ./steps { Route, give_file, give_files }
+import ./sample_names { harcombe, matinee }
+import ./seated_clubs { open_small_matinee }
+import ./steps { Route, give_file, give_files, give_seats, open_with_replies, save_elsewhere }
 
 with test_tabs
 

@@ -1,13 +1,12 @@
-import test_tabs { BrowserTab, css, open_blank_tab, open_tab }
+import test_tabs { BrowserTab, css, open_tab }
 import ../club { Club }
-import ../reach { Member, Outing }
+import ../reach { Interest, Member, Outing }
+import ../sample { sample_club }
 import ../tiny_club { ann, roses, season_of }
-import ./other_tab { save_elsewhere }
 import ./readers { names_going, names_left_out, names_waiting, on_sheet, total }
-import ./seated_clubs {
-  castle, give_seats, harcombe, matinee, open_ann_bob_and_cy, open_small_matinee, open_with_replies,
-  with_no_seat,
-}
+import ./sample_names { harcombe, matinee, ramparts }
+import ./seated_clubs { open_ann_bob_and_cy, open_small_matinee, with_no_seat }
+import ./steps { give_seats, open_club, open_with_replies, put_on_offer }
 
 with test_tabs
 
@@ -50,30 +49,19 @@ test "the lists give each outing's details, and nothing of a member but the name
 
 test "the lists are the same after a reload, with a pin, and with the outings in another order" {
   tab = open_tab("/")
-  for outing in [harcombe, matinee, castle] { give_seats(tab, outing, 10) }
+  for outing in [harcombe, matinee, ramparts] { give_seats(tab, outing, 10) }
   tab.click("Lists")
   before = all_text(tab)
-  expect Set.of([harcombe, matinee, castle].flat_map(title => names_going(tab, title))).size == 30
+  expect Set.of([harcombe, matinee, ramparts].flat_map(title => names_going(tab, title))).size == 30
   tab.reload()
   tab.click("Lists")
   expect all_text(tab) == before
   tab.click("Plan the season")
   tab.click("Clear the season")
-  for outing in [castle, matinee, harcombe] { tab.click(outing) }
-  tab.click("Pin {castle}")
+  for outing in [ramparts, matinee, harcombe] { tab.click(outing) }
+  tab.click("Pin {ramparts}")
   tab.click("Lists")
   expect all_text(tab) == before
-}
-
-fn type_in(tab: BrowserTab, name: Str, interest: Str, day: Str, price: Int, walk: Int, seats: Int) {
-  tab.press_in("Add an outing of your own", "enter")
-  tab.type("Name", name)
-  tab.type("Interest", interest)
-  tab.press_in(css(".days button", showing: day), "enter")
-  tab.type("Price in pounds", "{price}")
-  tab.type("Walk in metres", "{walk}")
-  tab.type("Seats", "{seats}")
-  tab.press_in("Put it on offer", "enter")
 }
 
 // Who's going and who's waiting, on each of these outings.
@@ -87,15 +75,15 @@ fn lists_of(tab: BrowserTab, titles: [Str]) -> List<(List<Text>, List<Text>)> {
 test "nobody moves when an outing is deleted and typed in again, or renamed" {
   set_time_limit(120s)
   tab = open_tab("/")
-  for outing in [harcombe, matinee, castle] { give_seats(tab, outing, 10) }
-  before = lists_of(tab, [harcombe, matinee, castle])
+  for outing in [harcombe, matinee, ramparts] { give_seats(tab, outing, 10) }
+  before = lists_of(tab, [harcombe, matinee, ramparts])
   expect total(tab) == "30" and before.all(list => list.0.size == 10)
   tab.click("Change {harcombe}")
   tab.click("Delete")
-  type_in(tab, harcombe, "gardens", "Tue", 34, 2500, 10)
+  put_on_offer(tab, harcombe, like: Outing { ..sample_club.outings[0], seats: 10 })
   tab.press_in(harcombe, "enter")
-  expect lists_of(tab, [harcombe, matinee, castle]) == before
-  for (old_name, name) in [(castle, "Walls tour"), ("Walls tour", "Abbey tour")] {
+  expect lists_of(tab, [harcombe, matinee, ramparts]) == before
+  for (old_name, name) in [(ramparts, "Walls tour"), ("Walls tour", "Abbey tour")] {
     tab.click("Change {old_name}")
     tab.type("Name", name)
     tab.click("Save")
@@ -105,13 +93,16 @@ test "nobody moves when an outing is deleted and typed in again, or renamed" {
 
 test "Ann is on the same outing whichever was typed first, even if only their names differ" {
   set_time_limit(120s)
-  museum = ("Museum", "art")
-  ferry = ("Ferry", each("boats", "art"))
+  museum = ("Museum", Interest.art)
+  ferry = ("Ferry", each(Interest.boats, Interest.art))
   tab = open_with_replies(["Ann,art boats,Mon,50,900", "Bob,art boats,Mon,50,900"])
   tab.click("Clear the season")
   var outcomes = List<List<(List<Text>, List<Text>)>>()
   for typed in [[museum, ferry], [ferry, museum]] {
-    for (name, interest) in typed { type_in(tab, name, interest, "Mon", 10, 100, 1) }
+    for (name, interest) in typed {
+      put_on_offer(tab, name, like: Outing { ..roses, interest, price: 10, walk: 100, seats: 1 })
+    }
+
     for name in ["Museum", "Ferry"] { tab.press_in(name, "enter") }
     expect total(tab) == "2"
     outcomes.push(lists_of(tab, ["Museum", "Ferry"]))
@@ -128,7 +119,7 @@ test "second seats are shared out evenly, and the earliest reply gets the spare 
   for outing in [harcombe, matinee] { give_seats(tab, outing, 2) }
   expect total(tab) == "3"
   tab.click("Lists")
-  expect names_going(tab, castle) == ["Zoe", "Bob", "Cy"]
+  expect names_going(tab, ramparts) == ["Zoe", "Bob", "Cy"]
   lists = [harcombe, matinee].map(
     title => (names_going(tab, title).join(" "), names_waiting(tab, title).join(" "))
   )
@@ -186,9 +177,7 @@ test "the largest club is shared among ten outings with limits" {
   set_time_limit(120s)
   members = List.filled_by(1000, i => Member { ..ann, name: "Member {i}" })
   outings = List.filled_by(10, id => Outing { ..roses, id, name: "Outing {id}", seats: 90 })
-  tab = open_blank_tab()
-  save_elsewhere(tab, Club(members, outings, season_of(10, outings)))
-  tab.visit("/")
+  tab = open_club(Club(members, outings, season_of(10, outings)))
   expect total(tab) == "900" and tab.count(css(".dots i")) == 900
   tab.press_in("Take out Outing 3", "enter")
   expect total(tab) == "810"

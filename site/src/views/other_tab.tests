@@ -1,9 +1,9 @@
 // What another tab may do to the plan, for tests of what this tab has open at the time.
-import json
-import test_tabs { BrowserTab, open_blank_tab }
+import test_tabs { BrowserTab }
 import ../club { Club }
 import ../reach { Outing }
 import ../tiny_club { ann, castle, lunch, members, outings, roses, season_of }
+import ./steps { open_club }
 
 // Each of these but the last two is done to the tiny club's lunch.
 pub type Elsewhere =
@@ -19,11 +19,9 @@ pub type Elsewhere =
   | made_room
   | left_nobody_out
 
+// This is the plan before any of those changes.
 pub fn open_tiny_club() -> BrowserTab {
-  tab = open_blank_tab()
-  save_elsewhere(tab, Club(members, outings, season_of(2, [roses, castle])))
-  tab.visit("/")
-  tab
+  open_club(Club(members, outings, season_of(2, [roses, castle])))
 }
 
 pub fn club_after(change: Elsewhere) -> Club {
@@ -49,9 +47,4 @@ pub fn lunch_after(change: Elsewhere) -> Outing? {
     :deleted => none
     :chosen | :pinned | :made_room | :left_nobody_out => lunch
   }
-}
-
-// A tab that's frozen doesn't hear of the save.
-pub fn save_elsewhere(tab: BrowserTab, club: Club, is_heard: Bool = true) {
-  tab.store(:local, "club", json.encode(club), is_heard: is_heard)
 }

@@ -1,9 +1,9 @@
 // The sample club's figures in the page tests were worked out apart from this program.
 import test_tabs { BrowserTab, css, open_tab }
 import ./readers { total }
-import ./seated_clubs {
-  castle, give_seats, harcombe, matinee, open_ann_bob_and_cy, open_small_matinee,
-}
+import ./sample_names { harcombe, matinee, ramparts }
+import ./seated_clubs { open_ann_bob_and_cy, open_small_matinee }
+import ./steps { give_seats }
 
 with test_tabs
 
@@ -42,13 +42,13 @@ fn figure(tab: BrowserTab, outing_name: Str) -> Text {
 test "a bar counts seats, and keeps its place by how many it suits" {
   tab = open_small_matinee()
   expect figure(tab, harcombe) == "+11 of 27" and figure(tab, matinee) == "12 going 15 waiting"
-  expect tab.texts(css(".outing-name"))[..3] == [harcombe, matinee, castle]
+  expect tab.texts(css(".outing-name"))[..3] == [harcombe, matinee, ramparts]
   expect tab.attribute(css("[aria-label=\"{matinee}\"] .fill"), "style") == "width: 44%;"
 }
 
 test "thirty seats go to thirty people, and a bar adds no more than its seats" {
   tab = open_tab("/")
-  for outing in [harcombe, matinee, castle] { give_seats(tab, outing, 10) }
+  for outing in [harcombe, matinee, ramparts] { give_seats(tab, outing, 10) }
   expect total(tab) == "30" and tab.count(css(".dots i")) == 30
   expect tab.count(css(".dots i:only-child")) == 30
   give_seats(tab, "Brass band in the park", 8)

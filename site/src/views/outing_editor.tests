@@ -5,9 +5,11 @@ import ../reach { Member, Outing }
 import ../sample { sample_club }
 import ../tiny_club { ann, band, castle, lunch, roses, season_of }
 import ../typists { respelled }
-import ./other_tab { Elsewhere, club_after, lunch_after, open_tiny_club, save_elsewhere }
+import ./other_tab { Elsewhere, club_after, lunch_after, open_tiny_club }
 import ./readers { saved_club, total }
-import ./seated_clubs { matinee, open_ann_bob_and_cy, open_small_matinee }
+import ./sample_names { matinee }
+import ./seated_clubs { open_ann_bob_and_cy, open_small_matinee }
+import ./steps { delete_outing, open_club, put_on_offer, save_elsewhere, start_again }
 
 with test_tabs
 
@@ -95,9 +97,7 @@ test "no outing's name can be used again, however it's spelled" {
 test "a saved plan with names that are now the same opens, and an outing can keep its name" {
   people = ["Renée Hart", "RENEE HART"].map(name => Member { ..ann, name })
   (cafe, other) = (Outing { ..roses, name: "Café" }, Outing { ..castle, name: "Cafe" })
-  tab = open_tab("/")
-  save_elsewhere(tab, Club(people, [cafe, other], season_of(2, [cafe])))
-  tab.reload()
+  tab = open_club(Club(people, [cafe, other], season_of(2, [cafe])))
   expect tab.texts(css(".headline h2")) == ["2 of 2 members have an outing"]
   tab.click("Change Café")
   tab.type("Name", "Cafe")
@@ -230,17 +230,6 @@ test "a form only deletes the outing that it shows, and stays open if it can't" 
 
 const deleted_notice = "Another tab has deleted this outing. You can put it on offer again."
 
-fn put_on_offer(tab: BrowserTab, name: Str) {
-  tab.press_in("Add an outing of your own", "enter")
-  tab.type("Name", name)
-  tab.press_in("Put it on offer", "enter")
-}
-
-fn delete_outing(tab: BrowserTab, name: Str) {
-  tab.press_in("Change {name}", "enter")
-  tab.press_in("Delete", "enter")
-}
-
 test "a form whose outing was deleted isn't saved onto one that was added since" {
   (first, second) = (open_tab("/"), open_tab("/"))
   first.click("Change Wetland bird hides")
@@ -273,25 +262,19 @@ test "a form whose outing was undone doesn't delete one that was added since" {
   expect saved_club(first).outings[16..].map(outing => outing.name) == ["Farm"]
 }
 
-fn start_again(tab: BrowserTab) {
-  for label in ["Replies", "Start again", "Go back to the made-up club", "Plan the season"] {
-    tab.press_in(label, "enter")
-  }
-}
-
-type Going = deleted | undone | started_again
+type Removal = deleted | undone | started_again
 type Sequel = nothing | another_added | another_added_after_a_reload | retyped
 
 // The lunch is in a plan from when ids were counted up from the made-up club's.
 test "however its outing went, and whatever came after, a form leaves the other outings alone" {
   set_time_limit(180s)
   (name, way) = each(
-    ("Wetland bird hides", Going.deleted),
-    ("Zoo", Going.deleted),
-    ("Zoo", Going.undone),
-    ("Zoo", Going.started_again),
-    ("Lunch", Going.deleted),
-    ("Lunch", Going.started_again),
+    ("Wetland bird hides", Removal.deleted),
+    ("Zoo", Removal.deleted),
+    ("Zoo", Removal.undone),
+    ("Zoo", Removal.started_again),
+    ("Lunch", Removal.deleted),
+    ("Lunch", Removal.started_again),
   )
   sequel = each(Sequel.all)
   other = if name == "Lunch" { open_tiny_club() } else { open_tab("/") }

@@ -1,5 +1,6 @@
 import test_tabs { BrowserTab, css, open_tab }
-import ./seated_clubs { give_seats, open_ann_bob_and_cy, open_small_matinee, with_no_seat }
+import ./seated_clubs { open_ann_bob_and_cy, open_small_matinee, with_no_seat }
+import ./steps { give_seats }
 
 with test_tabs
 

@@ -1,12 +1,11 @@
-import test_tabs { BrowserTab, css, open_blank_tab }
+import test_tabs { BrowserTab, css }
 import ../club { Club }
 import ../example_files { headings, three_replies }
 import ../reach { Member }
 import ../tiny_club { ann, outings, season_of }
-import ./other_tab { save_elsewhere }
 import ./readers { file_outcome, reply_row, saved_club }
 import ./seated_clubs { open_ann_bob_and_cy }
-import ./steps { give_file, give_files, open_replies_tab }
+import ./steps { give_file, give_files, open_club, open_replies_tab }
 
 with test_tabs
 
@@ -199,9 +198,7 @@ test "a walk of two metres is still two metres when its download is opened" {
 test "a saved plan with short walks opens as it is, and so does its download" {
   members =
     List.filled_by(22, i => Member { ..ann, name: "Member {i.zero_pad(2)}", longest_walk: i })
-  tab = open_blank_tab()
-  save_elsewhere(tab, Club(members, outings, season_of(2, [])))
-  tab.visit("/")
+  tab = open_club(Club(members, outings, season_of(2, [])))
   tab.click("Replies")
   expect tab.texts(css("tbody tr > :nth-child(5)")) == members.map(it => "{it.longest_walk} m")
   tab.click("Download")

@@ -1,17 +1,7 @@
 // The plans that the tests of seats start from.
 import test_tabs { BrowserTab, open_tab }
-import ../example_files { headings }
-import ./steps { give_file }
-
-pub const harcombe = "Harcombe House gardens"
-pub const matinee = "West End matinée"
-pub const castle = "Castle ramparts tour"
-
-pub fn give_seats(tab: BrowserTab, outing_name: Str, seats: Int) {
-  tab.click("Change {outing_name}")
-  tab.type("Seats", "{seats}")
-  tab.click("Save")
-}
+import ./sample_names { harcombe, matinee }
+import ./steps { give_seats, open_with_replies }
 
 // This is the best mix, with 12 seats for the matinée.
 pub fn open_small_matinee() -> BrowserTab {
@@ -35,12 +25,5 @@ pub fn open_ann_bob_and_cy() -> BrowserTab {
     "Cy,Gardens,Tue,60,5000",
   ])
   for outing in [harcombe, matinee] { give_seats(tab, outing, 1) }
-  tab
-}
-
-pub fn open_with_replies(rows: [Text]) -> BrowserTab {
-  tab = open_tab("/")
-  give_file(tab, :open_button, "{headings}{rows.join("\n")}".bytes)
-  tab.click("Plan the season")
   tab
 }

@@ -1,6 +1,7 @@
 import test_tabs { BrowserTab, css, open_tab }
 import ./readers { total }
-import ./seated_clubs { matinee, open_ann_bob_and_cy, open_small_matinee }
+import ./sample_names { matinee }
+import ./seated_clubs { open_ann_bob_and_cy, open_small_matinee }
 
 with test_tabs
 

@@ -1,6 +1,8 @@
 import test_tabs { BrowserTab, css, open_tab }
 import ./readers { total }
-import ./seated_clubs { give_seats, matinee, open_small_matinee }
+import ./sample_names { matinee }
+import ./seated_clubs { open_small_matinee }
+import ./steps { give_seats }
 
 with test_tabs
 
