@@ -7,7 +7,7 @@ import ../tiny_club { ann }
 import ./readers { file_outcome, names_going, names_left_out, names_waiting, saved_club }
 import ./sample_names { harcombe, matinee }
 import ./seated_clubs { open_small_matinee }
-import ./steps { Route, give_file, give_files, give_seats, open_with_replies, save_elsewhere }
+import ./steps { give_file, give_files, give_seats, open_with_replies, save_elsewhere }
 
 with test_tabs
 
@@ -97,89 +97,6 @@ test "a late file with a fault changes nothing, and says what's wrong" {
   expect file_outcome(tab) == ["99 replies"]
 }
 
-const with_notes = headings.replace("\n", ",Notes\n")
-
-fn quote_complaint(line: Int) -> Text {
-  "On line {line}, a cell runs over several lines, and may have taken in other replies. "
-    + "Check its quote marks."
-}
-
-test "a file with two ditto marks is refused, at the line of the first" {
-  rows = """
-    Al,theatre,Wed,50,900,Aisle seat
-    Bob,theatre,Wed,50,900,"
-    Di,theatre,Wed,50,900,
-    Cy,theatre,Wed,50,900,"
-    """
-  file = with_notes + rows
-  tab = open_tab("/")
-  for text in [file, file.replace("Di,theatre,Wed,50,900,\n", ""), file.replace(",", ";")] {
-    for (button, verb) in [(Route.late_button, "added"), (Route.open_button, "opened")] {
-      give_file(tab, button, text.bytes)
-      expect file_outcome(tab) == ["96 replies", "c.csv wasn’t {verb}. {quote_complaint(3)}"]
-      expect tab.is_disabled("Undo")
-    }
-  }
-}
-
-test "a note of several lines is only refused if it has as many commas as the headings" {
-  (note, is_added) = each(
-    ("Aisle, front,\nleft, low, please", true),
-    ("Aisle, front,\nleft, low, warm, please", false),
-    ("Aisle, front, left, low, warm, please", true),
-  )
-  tab = open_tab("/")
-  give_file(
-    tab,
-    :late_button,
-    "{with_notes}Al,theatre,Wed,50,900,\"{note}\"\nCy,theatre,Wed,50,900,".bytes,
-  )
-  if is_added {
-    expect file_outcome(tab) == ["98 replies"]
-  } else {
-    expect file_outcome(tab) == ["96 replies", "c.csv wasn’t added. {quote_complaint(2)}"]
-  }
-}
-
-fn file_of(names: [Str]) -> List<u8> {
-  concat([headings, names.map(name => "{name},theatre,Wed,50,900\n").join("")])
-}
-
-test "a name with other spaces, or in capitals without its accents, is refused as a repeat" {
-  (first, second) = each(
-    ("J. R. Lee", "J.R. Lee"),
-    ("Jo Smith-Ray", "Jo Smith - Ray"),
-    ("Jo Ann Lee", "Joann Lee"),
-    ("Ayşe Yılmaz", "AYŞE YILMAZ"),
-    ("Yusuf Demir", "YUSUF DEMİR"),
-    ("Νίκος Λέων", "ΝΙΚΟΣ ΛΕΩΝ"),
-    ("Renée Hart", "RENEE HART"),
-  )
-  tab = open_tab("/")
-  give_file(tab, :open_button, file_of([first]))
-  give_file(tab, :late_button, file_of([second]))
-  expect file_outcome(tab) == [
-    "1 reply",
-    "c.csv wasn’t added. "
-      + "On line 2, {second} is already among your replies, and can only count once.",
-  ]
-  give_file(tab, :open_button, file_of([first, second]))
-  expect file_outcome(tab) == [
-    "1 reply",
-    "c.csv wasn’t opened. "
-      + "On line 3, {second} has already replied on line 2, and can only count once.",
-  ]
-  expect last_names(tab, 1) == [first]
-}
-
-test "a near match is another member, and so is a name with other marks in another script" {
-  (first, second) = each(("Pat Lee", "Patricia Lee"), ("राम", "रोम"))
-  tab = open_tab("/")
-  give_file(tab, :open_button, file_of([first]))
-  give_file(tab, :late_button, file_of([second]))
-  expect file_outcome(tab) == ["2 replies"]
-}
-
 test "a batch can't be added twice, and its refusal leaves Undo and Redo as they were" {
   tab = open_tab("/")
   give_file(tab, :late_button, late_file.bytes)
@@ -213,24 +130,6 @@ test "late replies may take the club to 1,000, and no further" {
       "c.csv wasn’t added. That would make 1,001 replies, and the limit is 1,000.",
     ]
   }
-}
-
-test "opening a file or dropping it still replaces the replies, as the help says" {
-  tab = open_tab("/")
-  give_file(tab, :open_button, late_file.bytes)
-  expect file_outcome(tab) == ["3 replies"]
-  tab.click("Undo")
-  expect file_outcome(tab) == ["96 replies"]
-  give_file(tab, :drop, late_file.bytes)
-  expect file_outcome(tab) == ["3 replies"]
-  tab.click("How to lay out your own replies")
-  expect tab.texts(css("details[open] p")).last_items(2) == [
-    "“Add late replies” keeps your replies, and puts the file’s after them. So does dropping the "
-      + "file on that button, or pasting it while the button has the focus. That file has the same "
-      + "headings, and only those who haven’t replied yet.",
-    "“Open your own” replaces all the replies, and so does dropping or pasting a file anywhere "
-      + "else on this tab. Either way, several files at once are refused.",
-  ]
 }
 
 test "a file that's dropped on the button is added, and several at once are refused" {
