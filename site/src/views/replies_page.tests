@@ -1,6 +1,5 @@
 import test_tabs { css, open_tab }
 import ../example_files { headings, late_file, three_replies }
-import ../reach { Member }
 import ./readers { file_outcome, reply_row }
 import ./steps { give_file, open_replies_tab }
 
