@@ -2,18 +2,14 @@
 import random
 import test_tabs { BrowserTab, css, open_tab }
 import ../club { Club }
-import ../plain_seats { can_go, going, is_fair_list }
+import ../plain_seats { going, is_fair_list }
 import ../reach { Interest, Member, Outing, Pounds, Weekday }
 import ../season { Places, Season }
-import ./plain_plan { Move, Plan }
+import ./plain_plan { Move, Plan, goers, signed }
 import ./readers { names_going, names_left_out, names_waiting }
 import ./steps { open_club }
 
 with test_tabs
-
-fn goers(club: Club, outing_names: [Text]) -> List<Member> {
-  going(club.members, club.outings.filter(outing => outing_names.has(outing.name)))
-}
 
 // The limits come in a few steps, so that a price often equals a budget. From seed 8 on, most
 // outings have only a few seats.
@@ -98,50 +94,8 @@ fn expect_reasons_to_match(tab: BrowserTab, plan: Plan) {
   expect tab.texts(css(".barrier b")) == counts
 
   if tab.count(css(".reasons details:not([open])")) == 1 { press(tab, ".reasons summary") }
-  expect tab.texts(css(".obstacles li")) == plan.selected.flat_map(it => obstacles(plan, it))
-  expect tab.texts(css(".options")) == plan.selected.map(member => {
-    if not plan.on_offer.any(outing => can_go(member, outing)) {
-      return "None of the outings on offer would suit."
-    }
-
-    var (with_room, without) = (List<Text>(), List<Text>())
-    for outing in plan.unchosen().filter(it => can_go(member, it)) {
-      has_seat = going(plan.members, plan.chosen + [outing]).has(member)
-      if has_seat { with_room.push(outing.name) } else { without.push(outing.name) }
-    }
-
-    var parts = List<Text>()
-    if not with_room.is_empty() { parts.push("Could go on: {with_room.join(", ")}.") }
-    if not without.is_empty() { parts.push("Too few seats on: {without.join(", ")}.") }
-    if parts.is_empty() {
-      "None of the other outings on offer would suit."
-    } else {
-      parts.join(" ")
-    }
-  })
-}
-
-// In a random club, every price is in whole pounds and every walk is under a kilometre.
-fn obstacles(plan: Plan, member: Member) -> List<Text> {
-  if plan.wanted_by(member).is_empty() { return ["Nothing in the season appeals."] }
-  plan.wanted_by(member).map(outing => {
-    (pounds, metres) =
-      ((outing.price - member.budget).units / 100, outing.walk - member.longest_walk)
-    var parts = List<Text>()
-    if not member.free_days.has(outing.day) { parts.push("not free on {outing.day.label}s") }
-    if pounds > 0 { parts.push("£{pounds} over budget") }
-    if metres > 0 { parts.push("{metres} m too far") }
-    if parts.is_empty() { parts.push("full, with no seat left") }
-    "{outing.name}: {in_a_list(parts)}."
-  })
-}
-
-fn in_a_list(parts: [Text]) -> Text {
-  if parts is [a, b, c] { "{a}, {b} and {c}" } else { parts.join(" and ") }
-}
-
-fn who(people: [Member]) -> Text {
-  if people.size > 3 { "{people.size} people" } else { in_a_list(people.map(it => it.name)) }
+  expect tab.texts(css(".obstacles li")) == plan.selected.flat_map(it => plan.obstacles(it))
+  expect tab.texts(css(".options")) == plan.selected.map(it => plan.options_for(it))
 }
 
 // Returns the addition or the swap that the page suggests, having checked all that it says of it.
@@ -152,21 +106,8 @@ fn checked_suggestion(tab: BrowserTab, plan: Plan, kind: Str) -> Move? {
   title = try titles.first()
   expect best.map(it => it.title).has(title)
   move = try best.first_where(it => it.title == title)
-
-  var story = "Brings in {who(plan.winners(move))}"
-  if plan.selected.size > 1 {
-    story.add(" ({plan.with_a_seat(plan.selected, move.after).size} of the selected)")
-  }
-
-  if not plan.losers(move).is_empty() {
-    story.add(", but leaves out {who(plan.losers(move))}")
-  } else if kind == "swap" {
-    story.add(", and loses nobody")
-  }
-
-  total = plan.total(move.after)
-  expect tab.texts(css(".{kind} p")) == ["{story}. That makes {total}."]
-  expect number(tab, ".{kind} .gain") == total - plan.total(plan.chosen)
+  expect tab.texts(css(".{kind} p")) == [plan.story_of(move, kind == "swap")]
+  expect number(tab, ".{kind} .gain") == plan.total(move.after) - plan.total(plan.chosen)
   move
 }
 
@@ -174,29 +115,9 @@ fn expect_advice_to_match(tab: BrowserTab, plan: Plan) {
   expect_reasons_to_match(tab, plan)
   offers = [checked_suggestion(tab, plan, "addition"), checked_suggestion(tab, plan, "swap")]
   if offers.all(offer => offer is none) {
-    expect tab.texts(css(".no-offer")) == [why_nothing_is_suggested(plan)]
+    expect tab.texts(css(".no-offer")) == [plan.why_nothing_is_suggested()]
   } else {
     expect tab.count(css(".no-offer")) == 0
-  }
-}
-
-fn why_nothing_is_suggested(plan: Plan) -> Text {
-  if plan.left_out().is_empty() { return "There’s nobody left to include." }
-  people = if plan.selected.is_empty() { plan.left_out() } else { plan.selected }
-  if not people.any(member => plan.on_offer.any(outing => can_go(member, outing))) {
-    return "None of the outings on offer suits them. Changing a day, a price or a walk might."
-  }
-
-  if plan.chosen.size < plan.places {
-    expect plan.on_offer.any(outing => outing.seats is not none)
-    return "No other outing on offer would get them a seat. More seats on one that suits them might."
-  }
-
-  pins = if plan.pinned.is_empty() { "" } else { "with these pins " }
-  if plan.selected.is_empty() {
-    "The season is full, and {pins}no single swap reaches more people."
-  } else {
-    "The season is full, and {pins}no swap that includes them raises the total."
   }
 }
 
@@ -224,14 +145,7 @@ fn expect_season_to_match(tab: BrowserTab, plan: Plan) {
   expect tab.texts(css(".ticket h3")) == plan.chosen.map(outing => outing.name)
   expect tab.texts(css(".pinned h3")) == plan.kept().map(outing => outing.name)
   expect tab.count(css(".blank")) == plan.places - plan.chosen.size
-  expect tab.texts(css(".tally")) == plan.chosen.map(outing => {
-    (taken, fans) = (plan.seats_taken(outing), plan.fans(outing))
-    waiting = if taken < fans { ", {fans - taken} waiting" } else { "" }
-    cost = plan.total(plan.chosen) - plan.total(plan.chosen.filter(other => other != outing))
-    noun = if cost == 1 { "person" } else { "people" }
-    "{taken} going{waiting}. Taking it out would cost {cost} {noun}."
-  })
-
+  expect tab.texts(css(".tally")) == plan.chosen.map(outing => plan.tally(outing))
   totals = [plan.total(plan.popular_mix()), plan.total(plan.chosen), plan.best_total()]
   expect tab.texts(css(".mix b")) == totals.map(total => "{total}")
 }
@@ -392,10 +306,6 @@ test "in any club, each day in the form gives just what saving on it does to the
     expect number(tab, ".headline strong") == before + changes[Int(day)]
     plan.choose(plan.swapped(outing, Outing { ..typed, day }))
   }
-}
-
-fn signed(change: Int) -> Text {
-  "{if change > 0 { "+" } else if change < 0 { "−" } else { "" }}{change.abs()}"
 }
 
 test "a search that's cut short doesn't call its answer the best" {

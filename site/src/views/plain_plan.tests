@@ -1,5 +1,6 @@
 // What the dashboard should show, worked out slowly from the brief. This shares only types with the
 // page's own code, so that a slip there isn't repeated here.
+import ../club { Club }
 import ../plain_seats { can_go, going, not_going }
 import ../reach { Member, Outing }
 
@@ -14,6 +15,11 @@ pub data Plan {
 
 // An addition or a swap, with the title that the page gives it and the outings that it leads to.
 pub data Move { title: Text, after: List<Outing> }
+
+// Those who would have an outing, in a season of the outings with these names.
+pub fn goers(club: Club, outing_names: [Text]) -> List<Member> {
+  going(club.members, club.outings.filter(outing => outing_names.has(outing.name)))
+}
 
 pub fn Plan.total(self, outings: [Outing]) -> Int { going(@members, outings).size }
 
@@ -122,4 +128,97 @@ pub fn Plan.toggle_selected(edit self, member: Member) {
 
 fn highest(moves: [Move], score: fn(Move) -> Int) -> List<Move> {
   moves.filter(move => moves.all(other => score(other) <= score(move)))
+}
+
+// The rest of this file is what the page should say, word for word.
+
+pub fn Plan.tally(self, outing: Outing) -> Text {
+  (taken, fans) = (@seats_taken(outing), @fans(outing))
+  waiting = if taken < fans { ", {fans - taken} waiting" } else { "" }
+  cost = @total(@chosen) - @total(@chosen.filter(other => other != outing))
+  noun = if cost == 1 { "person" } else { "people" }
+  "{taken} going{waiting}. Taking it out would cost {cost} {noun}."
+}
+
+// In a random club, every price is in whole pounds and every walk is under a kilometre.
+pub fn Plan.obstacles(self, member: Member) -> List<Text> {
+  if @wanted_by(member).is_empty() { return ["Nothing in the season appeals."] }
+  @wanted_by(member).map(outing => {
+    (pounds, metres) =
+      ((outing.price - member.budget).units / 100, outing.walk - member.longest_walk)
+    var parts = List<Text>()
+    if not member.free_days.has(outing.day) { parts.push("not free on {outing.day.label}s") }
+    if pounds > 0 { parts.push("£{pounds} over budget") }
+    if metres > 0 { parts.push("{metres} m too far") }
+    if parts.is_empty() { parts.push("full, with no seat left") }
+    "{outing.name}: {in_a_list(parts)}."
+  })
+}
+
+pub fn Plan.options_for(self, member: Member) -> Text {
+  if not @on_offer.any(outing => can_go(member, outing)) {
+    return "None of the outings on offer would suit."
+  }
+
+  var (with_room, without) = (List<Text>(), List<Text>())
+  for outing in @unchosen().filter(it => can_go(member, it)) {
+    has_seat = going(@members, @chosen + [outing]).has(member)
+    if has_seat { with_room.push(outing.name) } else { without.push(outing.name) }
+  }
+
+  var parts = List<Text>()
+  if not with_room.is_empty() { parts.push("Could go on: {with_room.join(", ")}.") }
+  if not without.is_empty() { parts.push("Too few seats on: {without.join(", ")}.") }
+  if parts.is_empty() {
+    "None of the other outings on offer would suit."
+  } else {
+    parts.join(" ")
+  }
+}
+
+pub fn Plan.story_of(self, move: Move, is_swap: Bool) -> Text {
+  var story = "Brings in {who(@winners(move))}"
+  if @selected.size > 1 {
+    story.add(" ({@with_a_seat(@selected, move.after).size} of the selected)")
+  }
+
+  if not @losers(move).is_empty() {
+    story.add(", but leaves out {who(@losers(move))}")
+  } else if is_swap {
+    story.add(", and loses nobody")
+  }
+
+  "{story}. That makes {@total(move.after)}."
+}
+
+pub fn Plan.why_nothing_is_suggested(self) -> Text {
+  if @left_out().is_empty() { return "There’s nobody left to include." }
+  people = if @selected.is_empty() { @left_out() } else { @selected }
+  if not people.any(member => @on_offer.any(outing => can_go(member, outing))) {
+    return "None of the outings on offer suits them. Changing a day, a price or a walk might."
+  }
+
+  if @chosen.size < @places {
+    expect @on_offer.any(outing => outing.seats is not none)
+    return "No other outing on offer would get them a seat. More seats on one that suits them might."
+  }
+
+  pins = if @pinned.is_empty() { "" } else { "with these pins " }
+  if @selected.is_empty() {
+    "The season is full, and {pins}no single swap reaches more people."
+  } else {
+    "The season is full, and {pins}no swap that includes them raises the total."
+  }
+}
+
+pub fn signed(change: Int) -> Text {
+  "{if change > 0 { "+" } else if change < 0 { "−" } else { "" }}{change.abs()}"
+}
+
+fn who(people: [Member]) -> Text {
+  if people.size > 3 { "{people.size} people" } else { in_a_list(people.map(it => it.name)) }
+}
+
+fn in_a_list(parts: [Text]) -> Text {
+  if parts is [a, b, c] { "{a}, {b} and {c}" } else { parts.join(" and ") }
 }
