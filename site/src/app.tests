@@ -213,3 +213,19 @@ test "a plan that was saved before outings had seats opens with no limits" {
   expect tab.texts(css(".pinned small"))
     == ["Fri · £9 · 80 m", "2 going. Taking it out would cost 2 people."]
 }
+
+test "a saved plan opens as it is, and is saved again in the same layout" {
+  outing = `{"id":9007199254740991,"name":"Picnic","interest":"food","day":"friday",`
+    + `"price":9.50,"walk":80,"seats":1}`
+  reply = `"interests":["food"],"free_days":["friday"],"budget":9.50,"longest_walk":80`
+  layout = `{"members":[{"name":"Ann",REPLY},{"name":"Bob",REPLY}],"outings":[OUTING],`
+    + `"season":{"places":7,"outings":[OUTING],"pins":[9007199254740991]}}`
+  saved = layout.replace("OUTING", outing).replace("REPLY", reply)
+  tab = open_saved(saved)
+  expect tab.count(css("main .alert")) == 0 and tab.is_visible("7 outings")
+  expect tab.texts(css(".headline h2")) == ["1 of 2 members has an outing"]
+  expect tab.texts(css(".pinned h3, .pinned .tally"))
+    == ["Picnic", "1 going, 1 waiting. Taking it out would cost 1 person."]
+  tab.click("One outing more")
+  expect saved_text(tab) == saved.replace(`"places":7`, `"places":8`)
+}

@@ -224,6 +224,13 @@ test "a fault in a row is named before a later line that isn't CSV" {
     == "On line 2, “Golf” isn’t one of the interests."
 }
 
+test "a fault's line counts the breaks inside earlier notes, unless lines end in CR alone" {
+  (line_end, line) = each(("\n", 4), ("\r\n", 4), ("\r", 3))
+  text = "Notes,{headings}\"Aisle\nseat\",Al,Art,Mon,5,50\n,Bob,Golf,Mon,5,50\n"
+  expect complaint(text.replace("\n", line_end))
+    == "On line {line}, “Golf” isn’t one of the interests."
+}
+
 fn late_complaint(rows: Str, earlier: [Member]) -> Text {
   _ = read_late("{headings}{rows}", earlier) catch e { return e.message }
   "It was read."

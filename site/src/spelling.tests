@@ -41,6 +41,8 @@ test "names that differ in a letter, a stop or another script's mark are differe
     ("J. Lee", "J Lee"),
     ("Smith-Ray", "Smith Ray"),
     ("Søren", "Soren"),
+    ("Michał", "Michal"),
+    ("Sæther", "Saether"),
     ("Андрей", "Андреи"),
     ("राम", "रोम"),
     ("Lee かき", "Lee がき"),

@@ -67,6 +67,22 @@ test "a file that only just fits isn't opened unless its download would fit too"
   expect tab.count(css(".replies .alert")) == 0
 }
 
+test "a file of 1 MB is refused for its download, and a byte more for its own size" {
+  set_time_limit(120s)
+  too_large = "It’s too large to be a list of replies."
+  (length, late_reason) = each(
+    (999_936, "With it, the replies’ download would be too large to open again."),
+    (999_937, too_large),
+  )
+  file = "{headings}{"a".repeat(length)},Theatre,Wed,48,800"
+  expect file.size == 1_000_000 + length - 999_936
+  tab = open_tab("/")
+  give_file(tab, :open_button, file.bytes)
+  expect file_outcome(tab) == ["96 replies", "c.csv wasn’t opened. {too_large}"]
+  give_file(tab, :late_button, file.bytes)
+  expect file_outcome(tab) == ["96 replies", "c.csv wasn’t added. {late_reason}"]
+}
+
 const with_notes = headings.replace("\n", ",Notes\n")
 
 fn quote_complaint(line: Int) -> Text {

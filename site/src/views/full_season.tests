@@ -28,6 +28,36 @@ test "a full season offers each way to make room, with its total" {
   expect total(tab) == "57" and tab.count(css("dialog")) == 0
 }
 
+test "ways that tie keep the season's order, and leaving the outing out changes nothing" {
+  tab = open_tab("/")
+  for _ in 0..2 { tab.click("One outing fewer") }
+  tab.click("Cathedral and old town")
+  expect tab.texts(css(".way")) == [
+    "Take out Harcombe House gardens 30 reached +0",
+    "Take out Castle ramparts tour 30 reached +0",
+    "Take out West End matinée 29 reached −1",
+    "Allow one more outing 30 reached +0",
+  ]
+  tab.click("Leave it out")
+  tab.click("Change Harcombe House gardens")
+  expect tab.texts(css(".days button")) == ["Mon +2", "Tue 0", "Wed 0", "Thu 0", "Fri +2"]
+}
+
+test "with ten outings that are all pinned, there's no way to make room" {
+  set_time_limit(120s)
+  tab = open_tab("/")
+  for _ in 0..5 { tab.press_in("One outing more", "enter") }
+  first_ten = tab.texts(css(".outing-name"))[..10].list()
+  for name in first_ten[3..] { tab.press_in(name, "enter") }
+  for name in first_ten { tab.press_in("Pin {name}", "enter") }
+  expect total(tab) == "76" and tab.texts(css(".pinned h3")) == first_ten
+  tab.click("Steam railway")
+  expect tab.is_visible("A pinned outing stays until you unpin it.")
+  expect tab.texts(css("dialog button")) == ["Leave it out"]
+  tab.click("Leave it out")
+  expect total(tab) == "76" and tab.count(css("dialog")) == 0
+}
+
 test "the outing can be left out, or given a new place" {
   tab = open_full_season()
   tab.click("Steam railway")

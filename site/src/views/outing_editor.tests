@@ -4,7 +4,7 @@ import ../reach { Member, Outing }
 import ../sample { sample_club }
 import ../tiny_club { ann, castle, roses, season_of }
 import ../typists { respelled }
-import ./readers { saved_club, total }
+import ./readers { bar_of, saved_club, total }
 import ./sample_names { matinee }
 import ./seated_clubs { open_ann_bob_and_cy, open_small_matinee }
 import ./steps { open_club }
@@ -200,6 +200,24 @@ test "seats that aren't a whole number from 1 to 1,000 can't be saved, and the f
 
   tab.type("Seats", "")
   expect not tab.is_disabled("Save") and tab.count(css("dialog .danger")) == 0
+}
+
+test "there are no figures until every field reads, and a free outing with seats can be saved" {
+  tab = open_tab("/")
+  key = css(".key li:nth-child(2)")
+  expect tab.texts(key) == ["Already have an outing"]
+  tab.click("Change Brass band in the park")
+  tab.type("Price in pounds", "0")
+  tab.type("Seats", "x")
+  expect days(tab) == "Mon ?, Tue ?, Wed ?, Thu ?, Fri ?" and tab.count(css(".forecast")) == 0
+  tab.type("Seats", "8")
+  tab.type("Walk in metres", "")
+  expect tab.texts(css(".forecast"))
+    == ["Give a price such as 12.50 and a walk such as 800, to see who could come."]
+  tab.type("Walk in metres", "300")
+  tab.click("Save")
+  expect bar_of(tab, "Brass band in the park") == ["Mon · Free · 300 m · 8 seats", "+8 of 21"]
+  expect tab.texts(key) == ["Others it suits"]
 }
 
 test "a new outing starts with no limit" {

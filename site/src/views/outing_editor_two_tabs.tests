@@ -6,7 +6,7 @@ import ../sample { sample_club }
 import ../seat_limit
 import ../tiny_club { band, castle, lunch, roses }
 import ./other_tab { Elsewhere, club_after, lunch_after, open_tiny_club }
-import ./readers { saved_club, total }
+import ./readers { bar_of, saved_club, total }
 import ./steps { delete_outing, put_on_offer, save_elsewhere, start_again }
 
 with test_tabs
@@ -48,6 +48,22 @@ test "a form that was already open doesn't put back the price that another tab c
   first.type("Walk in metres", "100")
   first.click("Save")
   expect second.texts(css(`[aria-label="Steam railway"] small`))[0].contains("£12")
+}
+
+test "a form says what another tab has made of its outing, and then saves both changes" {
+  (first, second) = (open_tab("/"), open_tab("/"))
+  first.click("Change Steam railway")
+  first.type("Seats", "8")
+  second.click("Change Steam railway")
+  second.type("Price in pounds", "12")
+  second.click("Save")
+  first.click("Save")
+  expect first.texts(css("dialog .alert")) == [
+    "Another tab has changed this to Steam railway (Railways · Fri · £12 · 300 m). "
+      + "The form now has that, with what you typed. Check it, and try again.",
+  ]
+  first.press_in("Save", "enter")
+  expect bar_of(first, "Steam railway") == ["Fri · £12 · 300 m · 8 seats", "+8 of 13"]
 }
 
 type Field = name | interest | day | price | walk | seats

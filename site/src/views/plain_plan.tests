@@ -169,11 +169,7 @@ pub fn Plan.options_for(self, member: Member) -> Text {
   var parts = List<Text>()
   if not with_room.is_empty() { parts.push("Could go on: {with_room.join(", ")}.") }
   if not without.is_empty() { parts.push("Too few seats on: {without.join(", ")}.") }
-  if parts.is_empty() {
-    "None of the other outings on offer would suit."
-  } else {
-    parts.join(" ")
-  }
+  if parts.is_empty() { "None of the other outings on offer would suit." } else { parts.join(" ") }
 }
 
 pub fn Plan.story_of(self, move: Move, is_swap: Bool) -> Text {

@@ -32,3 +32,8 @@ pub fn saved_text(tab: BrowserTab) -> Text {
 pub fn saved_club(tab: BrowserTab) -> Club {
   json.try_decode<Club>(saved_text(tab)) else panic("the saved club can be read")
 }
+
+// An outing's details, and then the figure beside its bar.
+pub fn bar_of(tab: BrowserTab, outing_name: Str) -> List<Text> {
+  tab.texts(css(".bar[aria-label=\"{outing_name}\"] :is(.words small, .figure)"))
+}

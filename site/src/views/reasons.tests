@@ -1,6 +1,7 @@
 import test_tabs { BrowserTab, css, open_tab }
+import ../example_files { headings }
 import ./seated_clubs { open_ann_bob_and_cy, open_small_matinee, with_no_seat }
-import ./steps { give_seats }
+import ./steps { give_file, give_seats }
 
 with test_tabs
 
@@ -33,6 +34,18 @@ test "one person's reasons say by how much each outing misses" {
     "West End matinée: £8 over budget and 600 m too far.",
   ]
   expect tab.texts(css(".options")) == ["Could go on: Canal boat cruise."]
+}
+
+test "someone who gave no interests, days, budget or walk still has a story" {
+  tab = open_tab("/")
+  give_file(tab, :open_button, "{headings}Ann,,,0,0\nBob,theatre,Wed,48,800".bytes)
+  expect tab.is_visible("Opened 2 replies.")
+  tab.click("Plan the season")
+  tab.click("Ann")
+  expect tab.texts(css(".reply li"))
+    == ["No interests given", "No free days", "Up to £0", "Walks 0 m"]
+  expect tab.texts(css(".obstacles li, .options"))
+    == ["Nothing in the season appeals.", "None of the outings on offer would suit."]
 }
 
 test "several people are summed up, and listed one by one" {

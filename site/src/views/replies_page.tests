@@ -38,6 +38,24 @@ test "starting again asks first, and can be undone" {
   expect tab.is_visible("3 replies")
 }
 
+test "a refusal goes on starting again" {
+  set_time_limit(120s)
+  rows = List.filled_by(1001, i => "Member {i},Art,Mon,5,50\n").join("")
+  tab = open_tab("/")
+  give_file(tab, :late_button, "{headings}{rows}".bytes)
+  refused: List<Text> = [
+    "96 replies",
+    "c.csv wasn’t added. There are more than 1,000 replies in it.",
+  ]
+  expect file_outcome(tab) == refused
+  tab.click("Start again")
+  tab.press("escape")
+  expect file_outcome(tab) == refused
+  tab.click("Start again")
+  tab.click("Go back to the made-up club")
+  expect file_outcome(tab) == ["96 replies"]
+}
+
 test "the page says so when everyone has an outing" {
   tab = open_replies_tab()
   give_file(tab, :drop, three_replies.replace("Cyd,,Fri", "Cyd,Music,Mon").bytes)
