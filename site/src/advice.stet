@@ -90,7 +90,7 @@ spec fn is_as_described(before: Season, swap: Suggestion) -> Bool {
   outgoing = swap.outgoing else return false
   before.outings.has(outgoing)
     and swap.season.outings == swapped(before.outings, outgoing.id, swap.incoming)
-    and swap.season.places == before.places
+    and swap.season.max_outings == before.max_outings
 }
 
 // If anyone is `selected`, the addition is the one that reaches the most of them.
@@ -106,7 +106,7 @@ pub fn best_addition(
       and on_offer.has(it.incoming)
       and (selected.is_empty() or included(members, selected, it.season.outings) > 0)
       and keeps_pins(season, it.season)
-      and it.season.places == season.places
+      and it.season.max_outings == season.max_outings
       and it.outgoing is none
   }
 

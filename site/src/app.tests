@@ -42,7 +42,7 @@ test "Undo goes back a hundred changes" {
   expect tab.is_disabled("Undo") and tab.texts(css(".pinned h3")) == ["West End matinée"]
 }
 
-test "the season, its pins and its places last through a reload" {
+test "the season, its pins and its room for outings last through a reload" {
   tab = open_tab("/")
   tab.click("Brass band in the park")
   tab.click("Pin Brass band in the park")

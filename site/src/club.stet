@@ -67,7 +67,7 @@ pub fn Club.toggle_pin(edit self, id: Int) {
     other == id or @season.is_pinned(other) == old @season.is_pinned(other)
   }
 
-  claim @season.outings == old @season.outings and @season.places == old @season.places
+  claim @season.outings == old @season.outings and @season.max_outings == old @season.max_outings
 
   @season.toggle_pin(id)
 }
@@ -80,7 +80,7 @@ pub fn Club.save_outing(edit self, seen: Outing, outing: Outing) {
   claim every other in old @outings { other == seen or @outings.has(other) }
   claim every other in @outings { other == outing or (old @outings).has(other) }
   claim @season.outings == swapped(old @season.outings, outing.id, outing)
-  claim @season.places == old @season.places
+  claim @season.max_outings == old @season.max_outings
 
   @outings = @outings.map(it => if it.id == outing.id { outing } else { it })
   @season.revise(outing)
@@ -98,7 +98,7 @@ pub fn Club.offer(edit self, outing: Outing, new_id: Int) {
 // The outing has to be just as the secretary has `seen` it. A pinned one stays.
 pub fn Club.delete_outing(edit self, seen: Outing) {
   require @outings.has(seen)
-  claim keeps_pins(old @season, @season) and @season.places == old @season.places
+  claim keeps_pins(old @season, @season) and @season.max_outings == old @season.max_outings
   claim every other in old @outings { other == seen or @outings.has(other) }
   claim if old @season.is_pinned(seen.id) {
     identical(self, old self)

@@ -5,8 +5,8 @@ import ./bottlenecks {
 }
 import ./reach { Member, Outing, has_outing, headcount, suits }
 
-pub spec fn is_choice(mix: [Outing], options: [Outing], places: Int) -> Bool {
-  mix.size <= places and every outing in mix { options.has(outing) }
+pub spec fn is_choice(mix: [Outing], options: [Outing], max_outings: Int) -> Bool {
+  mix.size <= max_outings and every outing in mix { options.has(outing) }
 }
 
 pub spec fn without(outings: [Outing], unwanted: Outing) -> [Outing] {
@@ -33,8 +33,8 @@ spec fn is_ranked(members: [Member], outings: [Outing]) -> Bool {
   }
 }
 
-pub spec fn turnout_of_first(members: [Member], ranked: [Outing], places: Size) -> Int {
-  ranked[..min(places, ranked.size)].sum(outing => turnout(members, outing))
+pub spec fn turnout_of_first(members: [Member], ranked: [Outing], max_outings: Size) -> Int {
+  ranked[..min(max_outings, ranked.size)].sum(outing => turnout(members, outing))
 }
 
 pub proof fn more_outings_reach_no_fewer(members: [Member], fewer: [Outing], more: [Outing]) {
@@ -188,9 +188,9 @@ pub proof fn reach_in_two_parts(
     <= members.count(member => suits_another(member, chosen + more, whole))
 }
 
-pub proof fn choice_without_first(rival: [Outing], options: [Outing], places: Int) {
-  require is_choice(rival, options, places), options.size > 0, rival.has(options[0])
-  claim is_choice(without(rival, options[0]), options[1..], places - 1)
+pub proof fn choice_without_first(rival: [Outing], options: [Outing], max_outings: Int) {
+  require is_choice(rival, options, max_outings), options.size > 0, rival.has(options[0])
+  claim is_choice(without(rival, options[0]), options[1..], max_outings - 1)
 }
 
 // This is why the search may skip a branch. An outing adds no more than its turnout, and a rival
@@ -199,20 +199,20 @@ pub proof fn no_choice_beats_the_ceiling(
   members: [Member],
   full: [Outing],
   ranked: [Outing],
-  places: Size,
+  max_outings: Size,
   rival: [Outing],
 ) {
-  require is_ranked(members, ranked), is_choice(rival, ranked, places)
+  require is_ranked(members, ranked), is_choice(rival, ranked, max_outings)
   claim headcount(members, full + rival)
-    <= headcount(members, full) + turnout_of_first(members, ranked, places)
+    <= headcount(members, full) + turnout_of_first(members, ranked, max_outings)
 
   if rival.is_empty() { return }
   if rival.has(ranked[0]) {
     rest = without(rival, ranked[0])
-    no_choice_beats_the_ceiling(members, full, ranked[1..], places - 1, rest)
+    no_choice_beats_the_ceiling(members, full, ranked[1..], max_outings - 1, rest)
     no_outing_adds_more_than_its_turnout(members, full + rest, ranked[0])
     more_outings_reach_no_fewer(members, full + rival, full + rest + [ranked[0]])
   } else {
-    no_choice_beats_the_ceiling(members, full, ranked[1..], places, rival)
+    no_choice_beats_the_ceiling(members, full, ranked[1..], max_outings, rival)
   }
 }

@@ -10,7 +10,7 @@ fn in_words(people: [Member], outings: [Outing]) -> List<Text> {
   })
 }
 
-fn names_at(people: [Member], places: [Int]) -> List<Text> { places.map(at => people[at].name) }
+fn names_at(people: [Member], chosen: [Int]) -> List<Text> { chosen.map(at => people[at].name) }
 
 test "with no limits, everyone goes on all that suits them" {
   expect in_words(members, [roses, castle]) == ["Roses: Ann Bob Cyd | ", "Castle: Ann Bob | "]

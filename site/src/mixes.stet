@@ -1,4 +1,4 @@
-// Whole seasons to compare with. Each keeps what's pinned, and fills the other places.
+// Whole seasons to compare with. Each keeps what's pinned, and fills the rest of the season.
 import ./bars { most_popular_first }
 import ./bottlenecks
 import ./club { Club }
@@ -21,13 +21,13 @@ pub fn best_mix(
 ) -> BestMix {
   require has_distinct_ids(on_offer), every outing in season.outings { on_offer.has(outing) }
   spec pinned = season.outings.filter(outing => season.is_pinned(outing.id))
-  claim keeps_pins(season, result.season) and result.season.places == season.places
+  claim keeps_pins(season, result.season) and result.season.max_outings == season.max_outings
   claim every outing in result.season.outings { on_offer.has(outing) }
 
-  // No other way of filling the unpinned places reaches more.
+  // No other way of filling the season around the pins reaches more.
   claim if result.is_certain {
     every rival: List<Outing> {
-      if is_choice(rival, on_offer, season.places - pinned.size) {
+      if is_choice(rival, on_offer, season.max_outings - pinned.size) {
         headcount(members, pinned + rival) <= headcount(members, result.season.outings)
       }
     }
@@ -38,7 +38,7 @@ pub fn best_mix(
   contest = Contest(members, filled.outings)
   options = on_offer.filter(outing => not contest.full.has(outing))
   prove filled.outings == pinned
-  (mix, _) = search(contest, options, filled.places - filled.outings.size, 0, edit effort_left)
+  (mix, _) = search(contest, options, filled.max_outings - filled.outings.size, 0, edit effort_left)
   for at, outing in mix {
     invariant filled.outings.size <= pinned.size + at
     invariant every it in filled.outings { on_offer.has(it) }
@@ -53,12 +53,12 @@ pub fn best_mix(
 
   // A rival gains nothing by naming a pinned outing again.
   prove every rival: List<Outing> {
-    if effort_left > 0 and is_choice(rival, on_offer, season.places - pinned.size) {
+    if effort_left > 0 and is_choice(rival, on_offer, season.max_outings - pinned.size) {
       headcount(members, pinned + rival) <= headcount(members, pinned + mix)
     }
   } by {
     rest = lemmas.apart_from(rival, contest.full)
-    prove is_choice(rest, options, season.places - pinned.size)
+    prove is_choice(rest, options, season.max_outings - pinned.size)
     more_outings_reach_no_fewer(members, pinned + rival, pinned + rest)
     prove headcount(contest.members, contest.full + rest)
       <= max(0, headcount(contest.members, contest.full + mix))
@@ -78,10 +78,10 @@ spec fn has_none_below(members: [Member], season: Season, rival: Outing) -> Bool
 
 // What a show of hands would choose.
 pub fn popular_mix(members: [Member], on_offer: [Outing], season: Season) -> Season {
-  claim keeps_pins(season, result) and result.places == season.places
+  claim keeps_pins(season, result) and result.max_outings == season.max_outings
   claim every outing in result.outings { season.outings.has(outing) or on_offer.has(outing) }
 
-  // An outing is only passed over if the places went to pins, or to ones that are as popular.
+  // An outing is only passed over if the season is full of pins, or of ones that are as popular.
   claim every passed_over in on_offer {
     result.has(passed_over.id)
       or not result.has_room() and has_none_below(members, result, passed_over)
@@ -104,7 +104,7 @@ pub fn popular_mix(members: [Member], on_offer: [Outing], season: Season) -> Sea
 
 // This is all of a season that the mixes depend on.
 pub fn only_pins(take season: Season) -> Season {
-  claim result.places == old season.places and result.pins == old season.pins
+  claim result.max_outings == old season.max_outings and result.pins == old season.pins
   claim result.outings == old season.outings.filter(outing => season.is_pinned(outing.id))
 
   season.clear()

@@ -5,11 +5,16 @@ import ./sample { sample_club }
 import ./tiny_club { ann, band, castle, lunch, members, outings, roses, season_of }
 
 // Tries every combination, with no cleverness.
-fn most_by_trying_all(people: [Member], chosen: [Outing], options: [Outing], places: Int) -> Int {
-  if places == 0 or options.is_empty() { return reach(people, chosen) }
+fn most_by_trying_all(
+  people: [Member],
+  chosen: [Outing],
+  options: [Outing],
+  max_outings: Int,
+) -> Int {
+  if max_outings == 0 or options.is_empty() { return reach(people, chosen) }
   max(
-    most_by_trying_all(people, chosen + [options[0]], options[1..], places - 1),
-    most_by_trying_all(people, chosen, options[1..], places),
+    most_by_trying_all(people, chosen + [options[0]], options[1..], max_outings - 1),
+    most_by_trying_all(people, chosen, options[1..], max_outings),
   )
 }
 
@@ -25,13 +30,13 @@ test "both mixes replace everything but the pins" {
   expect best_mix(members, outings, season_with_castle).season.outings == [castle, band]
 }
 
-test "a place is left open if no outing would add anyone" {
+test "the season is left with room if no outing would add anyone" {
   expect best_mix(members, outings, Season(4)).season.outings == [roses, lunch]
   expect best_mix([], outings, Season(4)).season.outings == []
   expect best_mix(members, [], Season(4)).is_certain
 }
 
-test "the sample club's best mix is certain for any number of places" {
+test "the sample club's best mix is certain for any number of outings" {
   club = sample_club
   mixes = List.filled_by(10, i => best_mix(club.members, club.outings, Season(i + 1)))
   expect mixes.all(mix => mix.is_certain)
@@ -45,25 +50,26 @@ test "with no effort to spare, the longest bar is taken each time, and that isn'
   expect reach(club.members, hasty.season.outings) == 73 and not hasty.is_certain
 }
 
-type FewPlaces = Int where 1 <= it <= 4
+type FewOutings = Int where 1 <= it <= 4
 
 test "the best mix matches a search of every combination" (
   tastes: List<List<Interest>>,
-  places: FewPlaces,
+  max_outings: FewOutings,
 ) {
   people = tastes.map(interests => Member { ..ann, interests })
   on_offer = Interest.all.map(interest => Outing { ..roses, id: Int(interest), interest })
-  found = best_mix(people, on_offer, Season(places))
-  expect reach(people, found.season.outings) == most_by_trying_all(people, [], on_offer, places)
+  found = best_mix(people, on_offer, Season(max_outings))
+  expect reach(people, found.season.outings)
+    == most_by_trying_all(people, [], on_offer, max_outings)
 }
 
 test "with seats and pins too, the best mix matches a search of every combination" {
   set_time_limit(120s)
   for seed in 0..300 {
     (people, on_offer) = crowded_club(seed, members: 5 + seed % 23, outings: 8)
-    (places, pinned) = (2 + seed % 4, on_offer[..seed % 3])
-    found = best_mix(people, on_offer, season_of(places, pinned, pinned: pinned))
-    most = most_by_trying_all(people, pinned, on_offer[pinned.size..], places - pinned.size)
+    (max_outings, pinned) = (2 + seed % 4, on_offer[..seed % 3])
+    found = best_mix(people, on_offer, season_of(max_outings, pinned, pinned: pinned))
+    most = most_by_trying_all(people, pinned, on_offer[pinned.size..], max_outings - pinned.size)
     expect found.is_certain and reach(people, found.season.outings) == most
   }
 }

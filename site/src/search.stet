@@ -32,23 +32,23 @@ pub fn Contest.new(members: [Member], chosen: [Outing]) -> Contest {
   Contest { members: unsettled, full }
 }
 
-// Returns the best choice of up to `places` options, as long as that reaches more than `to_beat`,
-// and how many it reaches along with the full outings. Each comparison of a member with an outing
-// uses up some `effort`. Once that's gone, the search finishes the combination that it's on, and
-// returns the best so far.
+// Returns the best choice of up to `max_outings` options, as long as that reaches more than
+// `to_beat`, and how many it reaches along with the full outings. Each comparison of a member with
+// an outing uses up some `effort`. Once that's gone, the search finishes the combination that it's
+// on, and returns the best so far.
 pub fn search(
   contest: Contest,
   options: [Outing],
-  places: Size,
+  max_outings: Size,
   to_beat: Int,
   edit effort: Int,
 ) -> (List<Outing>, Int) {
-  claim is_choice(result.0, options, places)
+  claim is_choice(result.0, options, max_outings)
   claim result.1 == headcount(contest.members, contest.full + result.0)
   claim effort <= old effort
   claim if effort > 0 {
     every rival: List<Outing> {
-      if is_choice(rival, options, places) {
+      if is_choice(rival, options, max_outings) {
         headcount(contest.members, contest.full + rival) <= max(to_beat, result.1)
       }
     }
@@ -56,29 +56,31 @@ pub fn search(
 
   (members, full) = (contest.members, contest.full)
   seated = seats_on(full)
-  if places == 0 { return ([], seated) }
+  if max_outings == 0 { return ([], seated) }
   effort -= members.size * options.size
   ranked = options.sorted_by(outing => -most_going(members, outing))
   var best = List<Outing>(), most = seated
   for at, first in ranked {
-    invariant is_choice(best, options, places) and most == headcount(members, full + best)
+    invariant is_choice(best, options, max_outings) and most == headcount(members, full + best)
 
     // Any rival that could still win is made of the options that haven't been tried.
     invariant if effort > 0 {
       every rival: List<Outing> {
-        if is_choice(rival, options, places)
+        if is_choice(rival, options, max_outings)
             and headcount(members, full + rival) > max(to_beat, most) {
-          is_choice(rival, ranked[at..], places)
+          is_choice(rival, ranked[at..], max_outings)
         }
       }
     }
 
     target = max(to_beat, most)
-    if seated + ceiling(members, ranked[at..], places) <= target {
+    if seated + ceiling(members, ranked[at..], max_outings) <= target {
       prove every rival: List<Outing> {
-        if is_choice(rival, ranked[at..], places) { headcount(members, full + rival) <= target }
+        if is_choice(rival, ranked[at..], max_outings) {
+          headcount(members, full + rival) <= target
+        }
       } by {
-        lemmas.no_choice_beats_the_ceiling(members, full, ranked[at..], places, rival)
+        lemmas.no_choice_beats_the_ceiling(members, full, ranked[at..], max_outings, rival)
       }
 
       break
@@ -88,15 +90,15 @@ pub fn search(
     effort -= members.size * chosen.count(outing => outing.seats is not none)
     next = Contest(members, chosen)
     settled = members.size - next.members.size
-    (rest, reached) = search(next, ranked[at + 1..], places - 1, target - settled, edit effort)
+    (rest, reached) = search(next, ranked[at + 1..], max_outings - 1, target - settled, edit effort)
 
     // The search above has dealt with every rival that has `first` in it.
     prove every rival: List<Outing> {
-      if effort > 0 and is_choice(rival, ranked[at..], places) and rival.has(first) {
+      if effort > 0 and is_choice(rival, ranked[at..], max_outings) and rival.has(first) {
         headcount(members, full + rival) <= max(target, settled + reached)
       }
     } by {
-      lemmas.choice_without_first(rival, ranked[at..], places)
+      lemmas.choice_without_first(rival, ranked[at..], max_outings)
       lemmas.more_outings_reach_no_fewer(members, full + rival, chosen + without(rival, first))
     }
 
@@ -108,10 +110,10 @@ pub fn search(
 }
 
 // What the first few outings would add if no two of them pleased the same person.
-fn ceiling(members: [Member], ranked: [Outing], places: Size) -> Int {
-  claim result == lemmas.turnout_of_first(members, ranked, places)
+fn ceiling(members: [Member], ranked: [Outing], max_outings: Size) -> Int {
+  claim result == lemmas.turnout_of_first(members, ranked, max_outings)
 
-  ranked[..min(places, ranked.size)].sum(outing => most_going(members, outing))
+  ranked[..min(max_outings, ranked.size)].sum(outing => most_going(members, outing))
 }
 
 fn most_going(members: [Member], outing: Outing) -> Int {

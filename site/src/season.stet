@@ -2,21 +2,23 @@
 import json { Json }
 import ./reach { Outing }
 
-pub const max_places = 10
+pub const longest_season = 10
 
-pub type Places = Int where 1 <= it <= max_places
+// How many outings a season has room for.
+pub type MaxOutings = Int where 1 <= it <= longest_season
 
 pub type Season {
-  pub readonly places: Places,
+  pub readonly max_outings: MaxOutings,
   pub readonly outings: List<Outing>,
   pub readonly pins: List<Int>,  // These are the ids of the pinned outings.
 }
-  claim @outings.size <= @places
+  claim @outings.size <= @max_outings
   claim has_distinct_ids(@outings)
   // allow(slow-guard): a season has at most ten outings.
   claim every id in @pins { @outings.any(outing => outing.id == id) }
 
-pub Season is Json
+// Plans that are already saved call this field "places", so that stays its name there.
+pub Season is Json { max_outings as "places" }
 
 pub fn has_distinct_ids(outings: [Outing]) -> Bool {
   every later in 0..outings.size {
@@ -47,7 +49,9 @@ pub proof fn no_outing_is_there_twice(season: Season, outing: Outing) {
   claim season.outings.count(other => other.id == outing.id) <= 1
 }
 
-pub fn Season.new(places: Places) -> Season { Season { places, outings: [], pins: [] } }
+pub fn Season.new(max_outings: MaxOutings) -> Season {
+  Season { max_outings, outings: [], pins: [] }
+}
 
 // Other claims are worded with these four, so a slip in one would be in both the code and its
 // claim.
@@ -64,9 +68,9 @@ pub fn Season.is_pinned(self, id: Int) -> Bool {
 }
 
 pub fn Season.has_room(self) -> Bool {
-  claim result == (@outings.size != @places)
+  claim result == (@outings.size != @max_outings)
 
-  @outings.size < @places
+  @outings.size < @max_outings
 }
 
 // The outings in the season, apart from the one with this id.
@@ -81,7 +85,7 @@ pub fn Season.others(self, id: Int) -> List<Outing> {
 pub fn Season.add(edit self, outing: Outing) -> ignorable Bool {
   claim result == (old @has_room() and not old @has(outing.id))
   claim if result { @outings == old @outings + [outing] } else { identical(self, old self) }
-  claim keeps_pins(old self, self) and @places == old @places
+  claim keeps_pins(old self, self) and @max_outings == old @max_outings
 
   if not @has_room() or @has(outing.id) { return false }
   @outings.push(outing)
@@ -90,7 +94,7 @@ pub fn Season.add(edit self, outing: Outing) -> ignorable Bool {
 
 // A pinned outing stays.
 pub fn Season.remove(edit self, id: Int) {
-  claim keeps_pins(old self, self) and @places == old @places
+  claim keeps_pins(old self, self) and @max_outings == old @max_outings
   claim @outings == if @is_pinned(id) { old @outings } else { old @others(id) }
 
   if not @is_pinned(id) { @outings = @others(id) }
@@ -103,7 +107,7 @@ pub fn Season.swap(edit self, outgoing_id: Int, incoming: Outing) -> ignorable B
   claim if not result { identical(self, old self) }
   claim if result { @outings == swapped(old @outings, outgoing_id, incoming) }
 
-  claim keeps_pins(old self, self) and @places == old @places
+  claim keeps_pins(old self, self) and @max_outings == old @max_outings
 
   if @is_pinned(outgoing_id) or @has(incoming.id) { return false }
   at = @outings.find_where(outing => outing.id == outgoing_id) else return false
@@ -114,14 +118,14 @@ pub fn Season.swap(edit self, outgoing_id: Int, incoming: Outing) -> ignorable B
 // Brings an outing's details up to date, if it's in the season.
 pub fn Season.revise(edit self, outing: Outing) {
   claim @outings == swapped(old @outings, outing.id, outing)
-  claim @pins == old @pins and @places == old @places
+  claim @pins == old @pins and @max_outings == old @max_outings
 
   @outings = @outings.map(it => if it.id == outing.id { outing } else { it })
 }
 
 // Takes out everything that isn't pinned.
 pub fn Season.clear(edit self) {
-  claim keeps_pins(old self, self) and @places == old @places
+  claim keeps_pins(old self, self) and @max_outings == old @max_outings
   claim @outings == (old @outings).filter(outing => @pins.has(outing.id))
 
   @outings = @outings.filter(outing => @pins.has(outing.id))
@@ -131,21 +135,21 @@ pub fn Season.clear(edit self) {
 pub fn Season.toggle_pin(edit self, id: Int) {
   claim @is_pinned(id) == (@has(id) and not old @is_pinned(id))
   claim every other: Int { other == id or @is_pinned(other) == old @is_pinned(other) }
-  claim @outings == old @outings and @places == old @places
+  claim @outings == old @outings and @max_outings == old @max_outings
 
   if @is_pinned(id) { @pins.retain(other => other != id) } else if @has(id) { @pins.push(id) }
 }
 
-pub fn Season.can_resize(self, places: Int) -> Bool {
-  claim result == (1 <= places <= 10 and @outings.size <= places)
+pub fn Season.can_resize(self, max_outings: Int) -> Bool {
+  claim result == (1 <= max_outings <= 10 and @outings.size <= max_outings)
 
-  max(1, @outings.size) <= places <= max_places
+  max(1, @outings.size) <= max_outings <= longest_season
 }
 
 // The season never shrinks so far that an outing would have to go.
-pub fn Season.resize(edit self, places: Int) {
-  claim @places == if old @can_resize(places) { places } else { old @places }
+pub fn Season.resize(edit self, max_outings: Int) {
+  claim @max_outings == if old @can_resize(max_outings) { max_outings } else { old @max_outings }
   claim @outings == old @outings and @pins == old @pins
 
-  if @can_resize(places) { @places = places }
+  if @can_resize(max_outings) { @max_outings = max_outings }
 }

@@ -33,7 +33,7 @@ test "a season can't shrink below what's in it, or grow past the limit" {
   var season = season_of(3, [roses, band])
   for (asked, expected) in [(2, 2), (1, 2), (10, 10), (11, 10)] {
     season.resize(asked)
-    expect season.places == expected
+    expect season.max_outings == expected
   }
 
   expect not Season(1).can_resize(0)

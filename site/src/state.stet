@@ -41,9 +41,9 @@ pub live was_save_unreadable = @saved.is_unreadable
 
 pub fn add(outing: Outing) { change_season(it => it.add(outing)) }
 
-pub fn add_with_new_place(outing: Outing) {
+pub fn grow_and_add(outing: Outing) {
   change_season(it => {
-    it.resize(it.places + 1)
+    it.resize(it.max_outings + 1)
     it.add(outing)
   })
 }
@@ -54,7 +54,7 @@ pub fn toggle_pin(id: Int) {
   if confirm_up_to_date() { change_club(club => club.toggle_pin(id)) }
 }
 
-pub fn resize(places: Int) { change_season(it => it.resize(places)) }
+pub fn resize(max_outings: Int) { change_season(it => it.resize(max_outings)) }
 
 pub fn clear() { change_season(it => it.clear()) }
 

@@ -8,7 +8,7 @@
 //
 // Fay would like the roses, but can't afford them or walk that far.
 import ./reach { Member, Outing }
-import ./season { Places, Season }
+import ./season { MaxOutings, Season }
 
 pub const roses = Outing {
   id: 1,
@@ -81,8 +81,8 @@ pub const members: List<Member> = [ann, bob, cyd, dot, eve, fay]
 
 pub fn names(people: [Member]) -> Text { people.map(member => member.name).join(" ") }
 
-pub fn season_of(places: Places, chosen: [Outing], pinned: [Outing] = []) -> Season {
-  var season = Season(places)
+pub fn season_of(max_outings: MaxOutings, chosen: [Outing], pinned: [Outing] = []) -> Season {
+  var season = Season(max_outings)
   for outing in chosen { season.add(outing) }
   for outing in pinned { season.toggle_pin(outing.id) }
   season

@@ -7,7 +7,7 @@ import ../words
 import ./preview_button { PreviewButton }
 
 pub view Comparison() {
-  // The mixes only depend on the pins and the places, so most clicks don't start a new search.
+  // The mixes only depend on the pins and `max_outings`, so most clicks don't start a new search.
   live start = only_pins(state.season)
   live popular = popular_mix(state.members, state.on_offer, @start)
   live best = best_mix(state.members, state.on_offer, @start)

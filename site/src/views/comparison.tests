@@ -19,7 +19,7 @@ test "the five most popular reach 30, and the best five reach 74" {
   expect totals(tab) == "30 30 74" and tab.is_visible("Most popular: in use")
 }
 
-test "the best mix follows the places, and keeps the pins" {
+test "the best mix follows the number of outings, and keeps the pins" {
   tab = open_tab("/")
   tab.click("One outing more")
   expect totals(tab) == "30 30 79"

@@ -4,7 +4,7 @@ import test_tabs { BrowserTab, css, open_tab }
 import ../club { Club }
 import ../plain_seats { going, is_fair_list }
 import ../reach { Interest, Member, Outing, Pounds, Weekday }
-import ../season { Places, Season }
+import ../season { MaxOutings, Season }
 import ./plain_plan { Move, Plan, goers, signed }
 import ./readers { names_going, names_left_out, names_waiting }
 import ./steps { open_club }
@@ -13,7 +13,7 @@ with test_tabs
 
 // The limits come in a few steps, so that a price often equals a budget. From seed 8 on, most
 // outings have only a few seats.
-fn random_club(seed: u8, members: Size, outings: Size, places: Places) -> Club {
+fn random_club(seed: u8, members: Size, outings: Size, max_outings: MaxOutings) -> Club {
   var dice = random.new(seed)
   people = List.filled_by(members, i => Member {
     name: "Member {i}",
@@ -33,7 +33,7 @@ fn random_club(seed: u8, members: Size, outings: Size, places: Places) -> Club {
     seats: if seed >= 8 and dice.below(5) > 0 { some(1 + dice.below(6)) } else { none },
   })
 
-  Club(people, on_offer, Season(places))
+  Club(people, on_offer, Season(max_outings))
 }
 
 fn number(tab: BrowserTab, selector: Str) -> Int {
@@ -59,7 +59,7 @@ fn expect_figures_to_match(tab: BrowserTab, club: Club) {
 
 test "in any club, the figures are right, and each swap adds what it says and keeps the pin" {
   set_time_limit(240s)
-  club = random_club(u8(each(0..16)), members: 25, outings: 7, places: 3)
+  club = random_club(u8(each(0..16)), members: 25, outings: 7, max_outings: 3)
   tab = open_club(club)
   for name in ["Outing 0", "Outing 1", "Outing 2"] {
     expect_figures_to_match(tab, club)
@@ -123,9 +123,9 @@ fn expect_advice_to_match(tab: BrowserTab, plan: Plan) {
 
 test "in any club, the reasons and both suggestions follow whoever is selected" {
   set_time_limit(240s)
-  club = random_club(u8(each(0..16)), members: 25, outings: 7, places: 3)
+  club = random_club(u8(each(0..16)), members: 25, outings: 7, max_outings: 3)
   tab = open_club(club)
-  var plan = Plan { members: club.members, on_offer: club.outings, places: 3 }
+  var plan = Plan { members: club.members, on_offer: club.outings, max_outings: 3 }
   for outing in club.outings[..2] {
     expect_advice_to_match(tab, plan)
     press(tab, labelled(outing.name))
@@ -144,7 +144,7 @@ test "in any club, the reasons and both suggestions follow whoever is selected" 
 fn expect_season_to_match(tab: BrowserTab, plan: Plan) {
   expect tab.texts(css(".ticket h3")) == plan.chosen.map(outing => outing.name)
   expect tab.texts(css(".pinned h3")) == plan.kept().map(outing => outing.name)
-  expect tab.count(css(".blank")) == plan.places - plan.chosen.size
+  expect tab.count(css(".blank")) == plan.max_outings - plan.chosen.size
   expect tab.texts(css(".tally")) == plan.chosen.map(outing => plan.tally(outing))
   totals = [plan.total(plan.popular_mix()), plan.total(plan.chosen), plan.best_total()]
   expect tab.texts(css(".mix b")) == totals.map(total => "{total}")
@@ -155,7 +155,7 @@ fn press_bar(tab: BrowserTab, edit plan: Plan, outing: Outing, pick: Size) {
   press(tab, labelled(outing.name))
   if plan.pinned.has(outing) { return }
   if plan.chosen.has(outing) { return plan.choose(plan.chosen.filter(it => it != outing)) }
-  if plan.chosen.size < plan.places { return plan.choose(plan.chosen + [outing]) }
+  if plan.chosen.size < plan.max_outings { return plan.choose(plan.chosen + [outing]) }
 
   swaps =
     plan.unpinned().map(it => Move { title: "Take out {it.name}", after: plan.swapped(it, outing) })
@@ -169,7 +169,7 @@ fn press_bar(tab: BrowserTab, edit plan: Plan, outing: Outing, pick: Size) {
   way = ways[pick % ways.size]
   press(tab, ".way", showing: way.title)
   plan.choose(way.after)
-  plan.places = max(plan.places, way.after.size)
+  plan.max_outings = max(plan.max_outings, way.after.size)
 }
 
 // Several mixes may tie, so this reads which one the page chose.
@@ -224,9 +224,9 @@ fn use_control(tab: BrowserTab, edit plan: Plan, control: Control, pick: Size) {
       press(tab, ".controls > button")
       plan.choose(plan.kept())
     }
-    :fewer if plan.places > max(1, plan.chosen.size) => {
+    :fewer if plan.max_outings > max(1, plan.chosen.size) => {
       press(tab, labelled("One outing fewer"))
-      plan.places -= 1
+      plan.max_outings -= 1
     }
     else => {}
   }
@@ -235,9 +235,9 @@ fn use_control(tab: BrowserTab, edit plan: Plan, control: Control, pick: Size) {
 test "in any club, the whole dashboard agrees with a plain model after each press" {
   set_time_limit(240s)
   seed = u8(each(0..16))
-  club = random_club(seed, members: 25, outings: 7, places: 3)
+  club = random_club(seed, members: 25, outings: 7, max_outings: 3)
   tab = open_club(club)
-  var plan = Plan { members: club.members, on_offer: club.outings, places: 3 }
+  var plan = Plan { members: club.members, on_offer: club.outings, max_outings: 3 }
   var dice = random.new(seed)
   var controls =
     Control.all.flat_map(it => List.filled(if it is :bar | :person { 5 } else { 2 }, it))
@@ -252,7 +252,7 @@ test "in any club, the whole dashboard agrees with a plain model after each pres
 
 test "in any club, the lists are fair, and agree with the dots" {
   set_time_limit(120s)
-  club = random_club(u8(each(8..16)), members: 25, outings: 7, places: 5)
+  club = random_club(u8(each(8..16)), members: 25, outings: 7, max_outings: 5)
   tab = open_club(club)
   chosen = club.outings[..5]
   for outing in chosen { press(tab, labelled(outing.name)) }
@@ -275,9 +275,9 @@ test "in any club, the lists are fair, and agree with the dots" {
 test "in any club, each day in the form gives just what saving on it does to the total" {
   set_time_limit(240s)
   seed = u8(each(0..16))
-  club = random_club(seed, members: 25, outings: 7, places: 3)
+  club = random_club(seed, members: 25, outings: 7, max_outings: 3)
   tab = open_club(club)
-  var plan = Plan { members: club.members, on_offer: club.outings, places: 3 }
+  var plan = Plan { members: club.members, on_offer: club.outings, max_outings: 3 }
   var dice = random.new(seed)
   for outing in club.outings[..3] { press_bar(tab, edit plan, outing, 0) }
   press(tab, labelled("Pin Outing 0"))
@@ -310,12 +310,12 @@ test "in any club, each day in the form gives just what saving on it does to the
 
 test "a search that's cut short doesn't call its answer the best" {
   set_time_limit(120s)
-  tab = open_club(random_club(1, members: 300, outings: 40, places: 10))
+  tab = open_club(random_club(1, members: 300, outings: 40, max_outings: 10))
   expect tab.is_visible("Best mix found: use it") and not tab.is_visible("Best mix: use it")
 }
 
 test "a club with nothing on offer says so" {
-  tab = open_club(random_club(1, members: 1, outings: 0, places: 1))
+  tab = open_club(random_club(1, members: 1, outings: 0, max_outings: 1))
   expect tab.is_visible("Nothing is on offer yet.")
   expect tab.texts(css(".headline p"))
     == ["1 is still left out, including 1 whom nothing on offer suits."]

@@ -30,12 +30,12 @@ pub view FullSeason(incoming: Outing, on.close) {
           }
         />
       }
-      if state.season.can_resize(state.season.places + 1) {
+      if state.season.can_resize(state.season.max_outings + 1) {
         <Way
           label="Allow one more outing"
           outcome={state.season.outings + [incoming]}
           on.choose={
-            state.add_with_new_place(incoming)
+            state.grow_and_add(incoming)
             on.close()
           }
         />

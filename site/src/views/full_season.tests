@@ -5,7 +5,7 @@ import ./steps { save_elsewhere }
 
 with test_tabs
 
-// The season has the brass band, the matinée and the castle, which reach 51, and no more places.
+// The season has the brass band, the matinée and the castle, which reach 51, and room for no more.
 fn open_full_season() -> BrowserTab {
   tab = open_tab("/")
   tab.click("Swap them")
@@ -58,7 +58,7 @@ test "with ten outings that are all pinned, there's no way to make room" {
   expect total(tab) == "76" and tab.count(css("dialog")) == 0
 }
 
-test "the outing can be left out, or given a new place" {
+test "the outing can be left out, or allowed as one more" {
   tab = open_full_season()
   tab.click("Steam railway")
   tab.press("escape")

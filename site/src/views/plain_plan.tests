@@ -7,7 +7,7 @@ import ../reach { Member, Outing }
 pub data Plan {
   members: List<Member>,
   on_offer: List<Outing>,
-  places: Int,
+  max_outings: Int,
   chosen: List<Outing> = [],
   pinned: List<Outing> = [],
   selected: List<Member> = [],
@@ -60,7 +60,7 @@ pub fn Plan.reasons(self) -> List<List<Member>> {
 }
 
 pub fn Plan.additions(self) -> List<Move> {
-  if @chosen.size == @places { return [] }
+  if @chosen.size == @max_outings { return [] }
   @unchosen().map(outing => Move { title: "Add {outing.name}", after: @chosen + [outing] })
 }
 
@@ -96,14 +96,14 @@ pub fn Plan.swapped(self, outgoing: Outing, incoming: Outing) -> List<Outing> {
 // The pins, and then the outings with the most fans. A tie goes to the one that was offered first.
 pub fn Plan.popular_mix(self) -> List<Outing> {
   ranked = @on_offer.filter(it => not @pinned.has(it)).sorted_by(it => -@fans(it))
-  @kept() + ranked[..min(ranked.size, @places - @pinned.size)]
+  @kept() + ranked[..min(ranked.size, @max_outings - @pinned.size)]
 }
 
 // This tries every mix that keeps the pins.
 pub fn Plan.best_total(self) -> Int {
   var mixes: List<List<Outing>> = [@kept()]
   for outing in @on_offer.filter(it => not @pinned.has(it)) {
-    with_room = mixes.filter(mix => mix.size < @places)
+    with_room = mixes.filter(mix => mix.size < @max_outings)
     mixes.append(with_room.map(mix => mix + [outing]))
   }
 
@@ -194,7 +194,7 @@ pub fn Plan.why_nothing_is_suggested(self) -> Text {
     return "None of the outings on offer suits them. Changing a day, a price or a walk might."
   }
 
-  if @chosen.size < @places {
+  if @chosen.size < @max_outings {
     expect @on_offer.any(outing => outing.seats is not none)
     return "No other outing on offer would get them a seat. More seats on one that suits them might."
   }

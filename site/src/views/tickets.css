@@ -26,10 +26,10 @@
 .stub { flex: none; display: grid; place-content: space-evenly center; width: 2rem; border-inline-start: 1.5px dashed #c4bba8 }
 .stub [aria-pressed="true"] { background: #25221c; color: #ffe9b8 }
 
-/* These stay at the top, so that a place which starts a new row doesn't move them. */
+/* These stay at the top, so that a blank which starts a new row doesn't move them. */
 .controls { display: grid; gap: 0.3rem; padding-top: 0.8rem }
-.places { display: flex; align-items: center; justify-content: space-between; gap: 0.4rem }
-.places span { min-width: 5.2rem; text-align: center; font-weight: 600 }
+.max-outings { display: flex; align-items: center; justify-content: space-between; gap: 0.4rem }
+.max-outings span { min-width: 5.2rem; text-align: center; font-weight: 600 }
 
 @keyframes arrive { from { opacity: 0; transform: translateY(0.7rem) rotate(-2deg) } }
 

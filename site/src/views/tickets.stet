@@ -1,4 +1,4 @@
-// The season as a row of tickets, with a blank for each place that's still open.
+// The season as a row of tickets, with a blank for each outing that it still has room for.
 import icons { Icon }
 import ../bars { bar_for }
 import ../lists { list_of }
@@ -13,26 +13,26 @@ pub view Tickets() {
   <div class="season">
     <ol class="tickets" aria-label="Outings in the season" tabindex="-1">
       for outing in @season.outings { <Ticket outing={outing}/> }
-      for _ in @season.outings.size..@season.places {
+      for _ in @season.outings.size..@season.max_outings {
         <li class="blank">"Room for an outing"</li>
       }
     </ol>
     <div class="controls">
-      <div class="places">
+      <div class="max-outings">
         <button
           class="icon small"
           aria-label="One outing fewer"
-          disabled={not @season.can_resize(@season.places - 1)}
-          on.click={state.resize(@season.places - 1)}
+          disabled={not @season.can_resize(@season.max_outings - 1)}
+          on.click={state.resize(@season.max_outings - 1)}
         >
           <Icon name={icons.minus}/>
         </button>
-        <span>{@season.places.with_noun("outing", "outings")}</span>
+        <span>{@season.max_outings.with_noun("outing", "outings")}</span>
         <button
           class="icon small"
           aria-label="One outing more"
-          disabled={not @season.can_resize(@season.places + 1)}
-          on.click={state.resize(@season.places + 1)}
+          disabled={not @season.can_resize(@season.max_outings + 1)}
+          on.click={state.resize(@season.max_outings + 1)}
         >
           <Icon name={icons.plus}/>
         </button>

@@ -36,7 +36,7 @@ test "a pinned outing stays through a click on its bar, and through clearing" {
   expect tab.texts(css(".headline h2")) == ["0 of 96 members have an outing"]
 }
 
-test "the places go no lower than the outings chosen, and no higher than ten" {
+test "a season has room for no fewer than the outings chosen, and no more than ten" {
   tab = open_tab("/")
   for _ in 0..2 { tab.click("One outing fewer") }
   expect tab.is_visible("3 outings") and tab.is_disabled("One outing fewer")
@@ -51,7 +51,7 @@ test "a double click takes out one ticket, and not its neighbour too" {
   expect tickets(tab) == ["West End matinée", "Castle ramparts tour"]
 }
 
-test "the button for more places stays put as the tickets wrap" {
+test "the button for one more outing stays put as the tickets wrap" {
   tab = open_tab("/")
   tab.resize(each(1000, 1400), 800)
   before = tab.bounding_box("One outing more").y
