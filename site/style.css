@@ -36,8 +36,8 @@
     --picked-soft: #2d2c4d;
     --outline: #6b675e;
     --paper: #0f1211;
-    --waiting-coat: #625e57;
-    --waiting-head: #a5a199;
+    --left-out-coat: #625e57;
+    --left-out-head: #a5a199;
   }
 }
 

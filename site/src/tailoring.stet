@@ -1,4 +1,4 @@
-// Ways to fit an outing to the people who are waiting for one.
+// Ways to fit an outing to the people who are left out.
 import ./lemmas
 import ./reach {
   Interest, Member, Metres, Outing, Pounds, Price, Weekday, headcount, popularity, reach, suits,

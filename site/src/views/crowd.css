@@ -13,8 +13,8 @@
 .left-out button { display: block; width: 100%; min-height: 0; padding: 1px 1px 0; border-radius: 0.4rem }
 .left-out button:hover { background: var(--accent) }
 .left-out [aria-pressed="true"], .left-out [aria-pressed="true"]:hover {
-  --waiting-coat: var(--picked);
-  --waiting-head: #fbefd9;
+  --left-out-coat: var(--picked);
+  --left-out-head: #fbefd9;
   background: var(--picked-soft);
   box-shadow: inset 0 0 0 1.5px var(--picked);
 }

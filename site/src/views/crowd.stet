@@ -101,6 +101,6 @@ fn mood_of(member: Member) -> Mood {
     (true, true) => :going
     (false, true) => :gaining
     (true, false) => :losing
-    (false, false) => :waiting
+    (false, false) => :left_out
   }
 }

@@ -4,7 +4,7 @@ with test_tabs
 
 test "each member is drawn once, however many outings they have" {
   tab = open_tab("/")
-  expect tab.count(css(".reached .going")) == 30 and tab.count(css(".left-out .waiting")) == 66
+  expect tab.count(css(".reached .going")) == 30 and tab.count(css(".left-out .left_out")) == 66
   expect tab.texts(css(".crowd .count")) == ["30", "66"]
   expect tab.count(css(".dots i")) == 27 + 27 + 26
   expect tab.attribute(css(".reached li:first-child"), "data-tip")

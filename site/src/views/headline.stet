@@ -3,8 +3,8 @@ import ../reach { unsuited }
 import ../state
 
 pub view Headline() {
-  live count = state.reached.size
-  live waiting = state.left_out.size
+  live reached_count = state.reached.size
+  live left_out_count = state.left_out.size
   live beyond_reach = unsuited(state.members, state.on_offer)
 
   fn explain_beyond_reach() {
@@ -14,15 +14,16 @@ pub view Headline() {
 
   <div class="headline" role="status">
     <h2>
-      <strong>"{@count}"</strong>
+      <strong>"{@reached_count}"</strong>
       " of {state.members.size.with_noun("member", "members")} "
-      if @count == 1 { "has an outing" } else { "have an outing" }
+      if @reached_count == 1 { "has an outing" } else { "have an outing" }
     </h2>
     <p>
-      if @waiting == 0 {
+      if @left_out_count == 0 {
         "Nobody is left out."
       } else {
-        "{@waiting.with_commas()} {if @waiting == 1 { "is" } else { "are" }} still left out"
+        verb = if @left_out_count == 1 { "is" } else { "are" }
+        "{@left_out_count.with_commas()} {verb} still left out"
         if not @beyond_reach.is_empty() {
           ", including "
           <button class="link" on.click={explain_beyond_reach()}>

@@ -35,7 +35,7 @@
 
 .figure { grid-area: figure; text-align: end; white-space: nowrap; font-variant-numeric: tabular-nums }
 .figure b { font-size: 1.05rem; color: var(--new-text) }
-.queue { display: block; line-height: 1 }
+.waiting { display: block; line-height: 1 }
 .figure.nobody b { color: var(--muted-foreground); font-weight: 400 }
 
 [aria-pressed="true"] .mark { background: var(--going); color: var(--card) }

@@ -91,7 +91,7 @@ view BarRow(bar: Bar, longest: Int) {
         if @is_chosen {
           <b>"{@list.going.size}"</b><small>" going"</small>
           if not @list.waiting.is_empty() {
-            <small class="queue">" {@list.waiting.size} waiting"</small>
+            <small class="waiting">" {@list.waiting.size} waiting"</small>
           }
         } else {
           <b>"+{bar.worth}"</b><small>" of {bar.fans}"</small>

@@ -278,11 +278,12 @@ view DeleteButton(id: Int, on.delete) {
 
 view Forecast(draft: Outing?, others: [Outing]) {
   // These are the people who'd have nothing without this outing.
-  live waiting = left_out(state.members, others)
+  live otherwise_left_out = left_out(state.members, others)
 
   <p class="forecast" role="status">
     if draft is some(outing) {
-      (with_nothing, added) = (popularity(@waiting, outing), worth(state.members, others, outing))
+      with_nothing = popularity(@otherwise_left_out, outing)
+      added = worth(state.members, others, outing)
       "It suits "
       <b>{popularity(state.members, outing).with_noun("member", "members")}</b>
       ", including "

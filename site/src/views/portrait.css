@@ -3,7 +3,7 @@
 .going { --coat: var(--going); --hat: #d9b866; --head: #fbefd9 }
 .gaining { --coat: var(--new); --hat: var(--new); --head: #fff3dc }
 .losing { --coat: var(--loss); --head: #fbe0da }
-.waiting { --coat: var(--waiting-coat, #aaa69d); --head: var(--waiting-head, #e6e3dc) }
+.left_out { --coat: var(--left-out-coat, #aaa69d); --head: var(--left-out-head, #e6e3dc) }
 
 .coat { fill: var(--coat); transition: fill 0.2s }
 .trim { fill: none; stroke: #ffffffb0; stroke-width: 1.4 }

@@ -1,6 +1,6 @@
 // A little drawing of a member, who puts on a sun hat when there's somewhere to go.
 
-pub type Mood = going | gaining | losing | waiting
+pub type Mood = going | gaining | losing | left_out
 
 pub view Portrait(name: Str, mood: Mood) {
   // The features come from the name, so that a member always looks the same.

@@ -50,7 +50,7 @@ pub view RepliesTable() {
       match field {
         "name" => <span class="member">
           <span>
-            <Portrait name={row.name} mood={if is_left_out { :waiting } else { :going }}/>
+            <Portrait name={row.name} mood={if is_left_out { :left_out } else { :going }}/>
           </span>
           {row.name}
         </span>
