@@ -6,7 +6,7 @@ import widgets/toasts
 import widgets/tooltips
 import ./club { Club }
 import ./reach { Outing }
-import ./replies
+import ./reply_files
 import ./state
 import ./views/dashboard { Dashboard }
 import ./views/lists_page { ListsPage }
@@ -53,12 +53,14 @@ claim before state.save_step(was, now) {
     or Club.set_members called
     or now.outings == was.outings
       and now.season == was.season
-      and any replies.read_late(_, earlier) returned late {
+      and any reply_files.read_late(_, earlier) returned late {
         earlier == was.members and now.members == was.members + late
       }
 }
 
-claim before state.set_members(members) { replies_page.read_file returned members }
+claim before state.set_members(members) { reply_files.read_opened returned members }
+claim before reply_files.read_opened(text) { reply_files.text_of returned text }
+claim before state.add_late_replies(text) { reply_files.text_of returned text }
 claim never uses Club.set_members except [state.set_members]
 
 table Screen | label: Str {

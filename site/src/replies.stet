@@ -1,4 +1,5 @@
-// The members' replies as a CSV file, such as a spreadsheet saves.
+// The members' replies as CSV, such as a spreadsheet saves. reply_files.stet decides whether a file
+// of them is taken in.
 import csv
 import ./reach { Interest, Member, Metres, Pounds, Price, Weekday }
 import ./spelling { as_seen, evenly_spaced, heading_key, key_for }
@@ -6,9 +7,6 @@ import ./walks
 
 // Every member is drawn, and the suggestions are worked out again at each click.
 pub const max_replies = 1000
-
-// This is ten times what the most replies would usually take.
-pub const max_file_bytes = 1_000_000
 
 table Column | heading: Str {
   member     | "Name"
@@ -43,32 +41,7 @@ pub fn read(text: Str, earlier: [Member] = []) -> List<Member> fails Unreadable 
   members
 }
 
-// The replies in a file that's to go after the `earlier` ones.
-pub fn read_late(text: Str, earlier: [Member]) -> List<Member> fails Unreadable {
-  claim if succeeds {
-    1 <= result.size <= 1000 - earlier.size and are_all_new(result, earlier)
-  }
-
-  // The download of all the replies is still small enough to open.
-  claim if succeeds { write(earlier + result).size <= max_file_bytes }
-
-  late = read(text, earlier: earlier)
-  together = earlier + late
-  if together.size > max_replies {
-    fail Unreadable {
-      message: "That would make {together.size.with_commas()} replies, "
-        + "and the limit is {max_replies.with_commas()}.",
-    }
-  }
-
-  if write(together).size > max_file_bytes {
-    fail Unreadable { message: "With it, the replies’ download would be too large to open again." }
-  }
-
-  late
-}
-
-spec fn are_all_new(late: [Member], earlier: [Member]) -> Bool {
+pub spec fn are_all_new(late: [Member], earlier: [Member]) -> Bool {
   every latecomer in late {
     every member in earlier { key_for(latecomer.name) != key_for(member.name) }
   }

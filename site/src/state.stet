@@ -6,7 +6,7 @@ import widgets/toasts
 import ./club { Club }
 import ./lists { draw_up, trips_by_name }
 import ./reach { Member, Outing }
-import ./replies
+import ./reply_files
 import ./sample { sample_club }
 import ./season { Season }
 
@@ -78,7 +78,7 @@ pub fn set_members(members: [Member]) { change_club(club => club.set_members(mem
 pub fn add_late_replies(text: Str) -> Int {
   var added = 0
   change_club(club => {
-    late = replies.read_late(text, club.members)
+    late = reply_files.read_late(text, club.members)
     club.add_members(late)
     added = late.size
   })

@@ -4,15 +4,14 @@ import icons { Icon }
 import uploads
 import widgets/dialog
 import widgets/toasts
-import ../reach { Interest, Member }
-import ../replies { max_file_bytes }
+import ../reach { Interest }
+import ../replies { Unreadable }
+import ../reply_files { Purpose }
 import ../sample { sample_club }
 import ../state
 import ../walks
 import ../words
 import ./replies_table { RepliesTable }
-
-const one_file_please = "Put all the replies in one file, and try again."
 
 pub view RepliesPage() {
   var problem: Text? = none
@@ -23,20 +22,11 @@ pub view RepliesPage() {
 
     claim never uses Storage.set except [state.set_members]
 
-    if files.size > 1 {
-      @problem = "Those {files.size} files weren’t opened. {one_file_please}"
-      return
-    }
-
-    file = files.first() else return
-    members = await read_file(file) catch e {
-      @problem = "{Files.name(file)} wasn’t opened. {e.message}"
-      return
-    }
-
-    @problem = none
-    state.set_members(members)
-    toasts.show("Opened {members.size.with_noun("reply", "replies")}.", kind: :success)
+    await take_in(files, :opened, text => {
+      members = reply_files.read_opened(text)
+      state.set_members(members)
+      "Opened {members.size.with_noun("reply", "replies")}."
+    })
   }
 
   // Each batch has to go in, and in the order that they were chosen.
@@ -47,22 +37,22 @@ pub view RepliesPage() {
 
     // The button is disabled while a file is being opened, but it can still be dropped on.
     await until not open.running
-    if files.size > 1 {
-      @problem = "Those {files.size} files weren’t added. {one_file_please}"
-      return
-    }
+    await take_in(files, :added, text => {
+      added = state.add_late_replies(text)
+      "Added {added.with_noun("reply", "replies")}, making {state.members.size.with_commas()}."
+    })
+  }
 
-    file = files.first() else return
-    added = state.add_late_replies(await read_text(file)) catch e {
-      @problem = "{Files.name(file)} wasn’t added. {e.message}"
+  // `use_text` changes the replies, and says what it has done.
+  fn take_in(files: [File], purpose: Purpose, use_text: fn(Str) -> Text fails Unreadable) {
+    if files.is_empty() { return }
+    news = use_text(await reply_files.text_of(files)) catch fault {
+      @problem = reply_files.refusal(files, purpose, fault)
       return
     }
 
     @problem = none
-    toasts.show(
-      "Added {added.with_noun("reply", "replies")}, making {state.members.size.with_commas()}.",
-      kind: :success,
-    )
+    toasts.show(news, kind: :success)
   }
 
   action start_again() {
@@ -154,25 +144,4 @@ view LateRepliesButton(is_disabled: Bool, on.files: List<File>) {
       <Icon name={icons.user_plus}/>"Add late replies"
     </uploads.FileButton>
   </uploads.DropZone>
-}
-
-fn read_file(file: File) -> List<Member> {
-  // Whatever is opened has a download that's small enough to open too.
-  claim if succeeds { replies.write(result).size <= max_file_bytes }
-
-  members = replies.read(await read_text(file))
-  check_size(replies.write(members).size)
-  members
-}
-
-fn read_text(file: File) -> Text {
-  check_size(Files.size(file))
-  await Files.read_text(file)
-    else fail replies.Unreadable { message: "Save it as “CSV UTF-8”, and try again." }
-}
-
-fn check_size(bytes: Int) {
-  if bytes > max_file_bytes {
-    fail replies.Unreadable { message: "It’s too large to be a list of replies." }
-  }
 }
