@@ -1,0 +1,1 @@
+p { max-width: 48rem }
