@@ -3,11 +3,11 @@ import icons { Icon }
 import unicode
 import widgets/dialog
 import widgets/toasts
+import ../outing_names
 import ../reach {
   Interest, Member, Metres, Outing, Price, Weekday, left_out, max_seats, popularity, worth,
 }
 import ../seat_limit
-import ../spelling { key_for }
 import ../state
 import ../tailoring { change_in_total, cheaper, made_for, shorter }
 import ../words
@@ -61,13 +61,9 @@ view OutingForm(start: Outing, on.close) {
     none
   }
 
-  live name_key = key_for(@name)
-
-  // An outing may always keep its name, since an old plan can have two that count as the same.
-  live is_name_taken = (@is_new or unicode.trim(@name) != @seen.name)
-    and state.on_offer.any(other => other.id != @seen.id and key_for(other.name) == @name_key)
-
-  live can_save = @draft is not none and not @name_key.is_empty() and not @is_name_taken
+  live verdict = outing_names.judge(@name, if @is_new { none } else { some(@seen) }, state.on_offer)
+  live is_name_taken = @verdict == :taken
+  live can_save = @draft is not none and @verdict == :allowed
 
   live others = state.season.others(@seen.id)
   live is_new = @seen.id == draft_id
