@@ -61,7 +61,7 @@ spec fn brings_in_more(members: [Member], others: [Outing], cut: Outing, outing:
 }
 
 // A price is cut by the penny, and a walk by the metre.
-type Demand = price | walk
+pub type Demand = price | walk
 type Amount = Int where 0 <= it
 
 // A deeper cut never reaches fewer, so this halves the gap between an amount that's low enough and

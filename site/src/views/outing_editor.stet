@@ -1,13 +1,14 @@
-// A form for a new outing or a changed one, which says as it's filled in who would come.
+// The form that saves a new outing or a changed one, or deletes one.
 import icons { Icon }
 import widgets/dialog
 import widgets/toasts
 import ../draft { Draft, Interference }
 import ../outing_names
-import ../reach { Interest, Outing, Weekday, left_out, max_seats, popularity, worth }
+import ../reach { Outing }
 import ../state
-import ../tailoring { change_in_total, cheaper, shorter }
+import ../tailoring { change_in_total }
 import ../words
+import ./outing_fields { OutingFields }
 
 // The draft that the form starts from. It's kept apart from the rows and the suggestions, since
 // another tab's save can take those away while the form is being filled in.
@@ -37,8 +38,6 @@ view OutingForm(start: Draft, on.close) {
   live verdict = outing_names.judge(@name, @seen, state.on_offer)
   live can_save = @outing is not none and @verdict == :allowed
 
-  live others = state.season.others(@draft.id())
-  live is_in_season = state.season.has(@draft.id())
   live change = @outing.map(it => change_in_total(state.members, state.season, it))
   live title = if @seen is none { "A new outing" } else { "Change this outing" }
 
@@ -52,7 +51,7 @@ view OutingForm(start: Draft, on.close) {
 
   fn save() {
     // A frozen tab only now takes in the saves that it missed, and they may change the figure.
-    (was_in_season, promised) = (@is_in_season, copy @change)
+    (was_in_season, promised) = (state.season.has(@draft.id()), copy @change)
     if not confirm_as_seen() or not @can_save { return }
     if was_in_season and @change != promised {
       @news = news_of_another_total
@@ -79,58 +78,7 @@ view OutingForm(start: Draft, on.close) {
   <dialog.AlertDialog class="editor" aria-label={@title} on.close={on.close()}>
     <h2>{@title}</h2>
     <form on.submit={save()}>
-      <div class="fields">
-        <label>
-          "Name"
-          <input
-            aria-label="Name"
-            autofocus
-            maxlength="50"
-            autocomplete="off"
-            aria-invalid={@verdict == :taken}
-            value={edit @draft.name}
-          />
-          if @verdict == :taken {
-            <small class="danger">"Another outing has that name."</small>
-          }
-        </label>
-        <label>
-          "Interest"
-          <select value={edit @draft.interest}>
-            for choice in Interest.all { <option value={choice.name}>{choice.label}</option> }
-          </select>
-        </label>
-      </div>
-      <DayChooser
-        day={edit @draft.day}
-        outing={@outing}
-        others={@others}
-        is_in_season={@is_in_season}
-      />
-      <div class="fields">
-        <div>
-          <label>"Price in pounds" <input inputmode="decimal" value={edit @draft.price}/></label>
-          if @outing is some(outing) and cheaper(state.members, @others, outing) is some(cut) {
-            <Hint
-              amount={words.money(cut.price)}
-              more={added_by(cut, outing, @others)}
-              on.accept={@draft.price = cut.price}
-            />
-          }
-        </div>
-        <div>
-          <label>"Walk in metres" <input inputmode="numeric" value={edit @draft.walk}/></label>
-          if @outing is some(outing) and shorter(state.members, @others, outing) is some(cut) {
-            <Hint
-              amount={words.distance(cut.walk)}
-              more={added_by(cut, outing, @others)}
-              on.accept={@draft.walk = cut.walk}
-            />
-          }
-        </div>
-      </div>
-      <SeatsField seats={edit @draft.seats} is_mistyped={@draft.are_seats_mistyped()}/>
-      if not @draft.are_seats_mistyped() { <Forecast outing={@outing} others={@others}/> }
+      <OutingFields draft={edit @draft} is_name_taken={@verdict == :taken}/>
       if @news is some(news) { <p class="alert warning" role="alert">{news}</p> }
       <footer>
         if @seen is some(seen) { <DeleteButton id={seen.id} on.delete={delete()}/> }
@@ -155,78 +103,6 @@ fn news_of(interference: Interference) -> Text {
   }
 }
 
-view DayChooser(edit day: Weekday, outing: Outing?, others: [Outing], is_in_season: Bool) {
-  <fieldset>
-    <legend>
-      if is_in_season {
-        "Day, and how saving would change the season’s total"
-      } else {
-        "Day, and the new people it would reach"
-      }
-    </legend>
-    <div class="days">
-      for choice in Weekday.all {
-        moved = outing.map(it => Outing { ..it, day: choice })
-        change = if is_in_season {
-          moved.map(it => change_in_total(state.members, state.season, it))
-        } else {
-          none
-        }
-
-        <button
-          type="button"
-          class.loss={change is some(it) and it < 0}
-          class.no-change={change == 0}
-          aria-pressed={choice == @day}
-          on.click={@day = choice}
-        >
-          "{choice.short} "
-          <b>
-            if change is some(it) {
-              {words.signed(it)}
-            } else if moved is some(it) {
-              "+{worth(state.members, others, it)}"
-            } else {
-              "?"
-            }
-          </b>
-        </button>
-      }
-    </div>
-  </fieldset>
-}
-
-view SeatsField(edit seats: Text, is_mistyped: Bool) {
-  <label class="seats">
-    "Seats"
-    <input
-      aria-label="Seats"
-      aria-describedby="seats-help"
-      aria-invalid={is_mistyped}
-      inputmode="numeric"
-      autocomplete="off"
-      value={edit @seats}
-    />
-    <small id="seats-help" class.danger={is_mistyped} aria-live="polite">
-      if is_mistyped {
-        "Seats must be a whole number from 1 to {max_seats.with_commas()}, or blank for no limit."
-      } else {
-        "Leave it blank for no limit."
-      }
-    </small>
-  </label>
-}
-
-fn added_by(cut: Outing, outing: Outing, others: [Outing]) -> Int {
-  worth(state.members, others, cut) - worth(state.members, others, outing)
-}
-
-view Hint(amount: Str, more: Int, on.accept) {
-  <button type="button" class="link hint" on.click={on.accept()}>
-    "At {amount}, {more} more could come"
-  </button>
-}
-
 view DeleteButton(id: Int, on.delete) {
   live is_pinned = state.season.is_pinned(id)
 
@@ -234,25 +110,4 @@ view DeleteButton(id: Int, on.delete) {
     <Icon name={icons.trash_2}/>
     if @is_pinned { "Unpin to delete" } else { "Delete" }
   </button>
-}
-
-view Forecast(outing: Outing?, others: [Outing]) {
-  // These are the people who'd have nothing without this outing.
-  live otherwise_left_out = left_out(state.members, others)
-
-  <p class="forecast" role="status">
-    if outing is some(typed) {
-      with_nothing = popularity(@otherwise_left_out, typed)
-      added = worth(state.members, others, typed)
-      "It suits "
-      <b>{popularity(state.members, typed).with_noun("member", "members")}</b>
-      ", including "
-      <b>"{with_nothing}"</b> " with nothing else in the season."
-      if added != with_nothing {
-        " Counting seats, it adds " <b>"{added}"</b> " to the total."
-      }
-    } else {
-      "Give a price such as 12.50 and a walk such as 800, to see who could come."
-    }
-  </p>
 }
