@@ -44,10 +44,6 @@ pub proof fn gains_and_losses_add_up(members: [Member], before: [Outing], after:
     == headcount(members, before) + losses(members, after, before)
 }
 
-spec fn total_after(members: [Member], season: Season, suggestion: Suggestion?) -> Int {
-  headcount(members, if suggestion is some(it) { it.season.outings } else { season.outings })
-}
-
 // Whether the season could do better than `suggestion` by changing to `rival`. To count at all, a
 // rival has to raise the total, and to reach one of the selected if there are any. It then wins by
 // reaching more of the selected, or else more members, or else by leaving fewer without their
@@ -69,6 +65,23 @@ spec fn beats(
   } else {
     losses(members, season.outings, rival) < losses(members, season.outings, chosen)
   }
+}
+
+// This would catch a slip in the wording of `beats`, which each claim that none does better rests
+// on. With nobody selected, a rival that reaches more than the season and the suggestion always
+// wins.
+pub proof fn a_higher_total_wins(
+  rival: [Outing],
+  suggestion: Suggestion?,
+  members: [Member],
+  season: Season,
+) {
+  require headcount(members, rival) > headcount(members, season.outings)
+  require if suggestion is some(it) {
+    headcount(members, rival) > headcount(members, it.season.outings)
+  }
+
+  claim beats(rival, suggestion, members, season, [])
 }
 
 spec fn losses(members: [Member], before: [Outing], after: [Outing]) -> Int {
@@ -111,14 +124,6 @@ pub fn best_addition(
   }
 
   // No addition does better, and there's a suggestion whenever one would help.
-  claim if selected.is_empty() and season.has_room() {
-    every outing in on_offer {
-      season.has(outing.id)
-        or headcount(members, season.outings + [outing]) <= total_after(members, season, result)
-    }
-  }
-
-  // The same goes for any selection.
   claim if season.has_room() {
     every outing in on_offer {
       season.has(outing.id)
@@ -146,18 +151,6 @@ pub fn best_swap(
   }
 
   // No swap does better, and there's a suggestion whenever one would help.
-  claim if selected.is_empty() {
-    every incoming in on_offer {
-      every outgoing in season.outings {
-        season.has(incoming.id)
-          or season.is_pinned(outgoing.id)
-          or headcount(members, swapped(season.outings, outgoing.id, incoming))
-            <= total_after(members, season, result)
-      }
-    }
-  }
-
-  // The same goes for any selection.
   claim every incoming in on_offer {
     every outgoing in season.outings {
       rival = swapped(season.outings, outgoing.id, incoming)
@@ -226,12 +219,6 @@ fn best_of(
     choices.has(it)
       and headcount(members, it.season.outings) > headcount(members, season.outings)
       and (selected.is_empty() or included(members, selected, it.season.outings) > 0)
-  }
-
-  claim if selected.is_empty() {
-    every it in choices {
-      headcount(members, it.season.outings) <= total_after(members, season, result)
-    }
   }
 
   claim every it in choices {
