@@ -59,6 +59,12 @@ test "gains and losses are named" {
   expect names(lost(members, [roses], [band])) == "Ann Bob"
 }
 
+test "those who already have an outing aren't among the gains" {
+  expect names(gained(members, [roses], [roses, castle])) == ""
+  expect names(gained(members, [roses], [roses, band])) == "Dot"
+  expect names(gained(members, [roses], [roses, lunch])) == "Dot Eve"
+}
+
 test "a suggestion only includes a selected member who'd have a seat" {
   lunch_for_one = Outing { ..lunch, seats: 1 }
   expect in_words(best_addition(members, [lunch_for_one], season_of(3, []), [dot])) == "Lunch"

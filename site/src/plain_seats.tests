@@ -1,5 +1,5 @@
-// The ticket's rules for seats, worked out slowly. This shares only types with the page's own code,
-// so that a slip there isn't repeated here.
+// The rules under "Seats and lists" in README.md, worked out slowly. This shares only types with
+// the page's own code, so that a slip there isn't repeated here.
 import random
 import ./reach { Interest, Member, Outing }
 import ./tiny_club { ann, roses }

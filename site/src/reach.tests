@@ -1,4 +1,3 @@
-import ./advice { gained }
 import ./tiny_club { ann, band, castle, lunch, members, names, roses }
 
 test "any one of the four needs is enough to keep a member away" {
@@ -26,10 +25,7 @@ test "a member with two outings counts once" {
   expect names(left_out(members, [roses, band])) == "Eve Fay"
 }
 
-test "an outing's newcomers leave out those who already have one" {
-  expect names(gained(members, [roses], [roses, castle])) == ""
-  expect names(gained(members, [roses], [roses, band])) == "Dot"
-  expect names(gained(members, [roses], [roses, lunch])) == "Dot Eve"
+test "an outing's worth leaves out those who already have one" {
   expect [castle, band, lunch].map(outing => worth(members, [roses], outing)) == [0, 1, 2]
 }
 

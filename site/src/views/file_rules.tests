@@ -38,7 +38,7 @@ test "two files that are dropped together are refused" {
   ]
 }
 
-test "every member who's dropped on the page is counted, or else nothing changes and it says why" {
+test "every member of one dropped file is counted, and several files change nothing" {
   (file_count, rows_each) = (each(1, 2, 3), each(1, 2))
   tab = open_replies_tab()
   files = List.filled_by(file_count, file => {
@@ -47,10 +47,14 @@ test "every member who's dropped on the page is counted, or else nothing changes
   })
 
   give_files(tab, :drop, files)
-  if file_count > 1 and tab.count(css(".replies .alert")) == 1 {
-    expect tab.is_visible("96 replies") and tab.is_disabled("Undo")
+  if file_count == 1 {
+    expect tab.count(css("tbody tr")) == rows_each and tab.count(css(".replies .alert")) == 0
   } else {
-    expect tab.count(css("tbody tr")) == file_count * rows_each
+    expect file_outcome(tab) == [
+      "96 replies",
+      "Those {file_count} files weren’t opened. Put all the replies in one file, and try again.",
+    ]
+    expect tab.is_disabled("Undo")
   }
 }
 
