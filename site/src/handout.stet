@@ -1,8 +1,8 @@
 // The lists that get handed round. They hold nothing of a member but the name.
-import csv
 import ./bars { most_popular_first }
 import ./lists { OutingList }
 import ./reach { Member, Outing }
+import ./spreadsheet
 
 pub data Handout { sheets: List<Sheet>, left_out: List<Text> }
 pub data Sheet { outing: Outing, going: List<Text>, waiting: List<Text> }
@@ -27,15 +27,13 @@ pub fn Handout.new(
 }
 
 pub fn Handout.csv_text(self) -> Text {
-  var writer = csv.Writer.for_people(',')
-  writer.write_row(["Outing", "Name", "Status"])
-  for sheet in @sheets {
-    for name in sheet.going { writer.write_row([sheet.outing.name, name, "Going"]) }
-    for name in sheet.waiting { writer.write_row([sheet.outing.name, name, "Waiting"]) }
-  }
+  spreadsheet.csv_text(writer => {
+    writer.write_row(["Outing", "Name", "Status"])
+    for sheet in @sheets {
+      for name in sheet.going { writer.write_row([sheet.outing.name, name, "Going"]) }
+      for name in sheet.waiting { writer.write_row([sheet.outing.name, name, "Waiting"]) }
+    }
 
-  for name in @left_out { writer.write_row(["", name, "Left out"]) }
-
-  // Excel needs this mark to read the file as UTF-8.
-  "\u{feff}{writer.take_text()}"
+    for name in @left_out { writer.write_row(["", name, "Left out"]) }
+  })
 }

@@ -1,3 +1,4 @@
+import csv
 import ./tiny_club { roses }
 
 test "a name with a comma or a quote stays in its cell, and none is taken for a formula" {

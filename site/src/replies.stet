@@ -3,6 +3,7 @@
 import csv
 import ./reach { Interest, Member, Metres, Pounds, Price, Weekday }
 import ./spelling { as_seen, evenly_spaced, heading_key, key_for }
+import ./spreadsheet
 import ./walks
 
 // Every member is drawn, and the suggestions are worked out again at each click.
@@ -48,20 +49,18 @@ pub spec fn are_all_new(late: [Member], earlier: [Member]) -> Bool {
 }
 
 pub fn write(members: [Member]) -> Text {
-  var writer = csv.Writer.for_people(',')
-  writer.write_row(Column.all.map(column => Text(column.heading)))
-  for member in members {
-    writer.write_row([
-      member.name,
-      member.interests.map(interest => interest.label).join(" "),
-      member.free_days.map(day => day.short).join(" "),
-      "{member.budget}",
-      walks.write(member.longest_walk),
-    ])
-  }
-
-  // Excel needs this mark to read the file as UTF-8.
-  "\u{feff}{writer.take_text()}"
+  spreadsheet.csv_text(writer => {
+    writer.write_row(Column.all.map(column => Text(column.heading)))
+    for member in members {
+      writer.write_row([
+        member.name,
+        member.interests.map(interest => interest.label).join(" "),
+        member.free_days.map(day => day.short).join(" "),
+        "{member.budget}",
+        walks.write(member.longest_walk),
+      ])
+    }
+  })
 }
 
 fn read_rows(text: Str, earlier: [Member]) -> List<Member> {
