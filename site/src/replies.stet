@@ -26,12 +26,7 @@ pub fn read(text: Str, earlier: [Member] = []) -> List<Member> fails Unreadable 
   claim if succeeds { 1 <= result.size <= 1000 }
 
   // Nobody gets in twice.
-  claim if succeeds {
-    every later in 0..result.size {
-      every first in 0..later { key_for(result[first].name) != key_for(result[later].name) }
-    }
-  }
-
+  claim if succeeds { are_all_different(result) }
   claim if succeeds { are_all_new(result, earlier) }
 
   members = read_rows(text, earlier) catch csv.ParseError(problem) {
@@ -40,6 +35,12 @@ pub fn read(text: Str, earlier: [Member] = []) -> List<Member> fails Unreadable 
 
   if members.is_empty() { fail Unreadable { message: "There are no replies in it." } }
   members
+}
+
+pub spec fn are_all_different(members: [Member]) -> Bool {
+  every later in 0..members.size {
+    every first in 0..later { key_for(members[first].name) != key_for(members[later].name) }
+  }
 }
 
 pub spec fn are_all_new(late: [Member], earlier: [Member]) -> Bool {

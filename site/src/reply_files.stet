@@ -2,7 +2,7 @@
 // by replies.stet, and a fault in any of them refuses the file too.
 import browser
 import ./reach { Member }
-import ./replies { Unreadable, are_all_new, max_replies }
+import ./replies { Unreadable, are_all_different, are_all_new, max_replies }
 
 // This is ten times what the most replies would usually take.
 const max_file_bytes = 1_000_000
@@ -23,6 +23,7 @@ pub fn text_of(files: [File]) -> Text fails Unreadable {
 
 // The replies in a file that's to take the place of all the others.
 pub fn read_opened(text: Str) -> List<Member> fails Unreadable {
+  claim if succeeds { 1 <= result.size <= 1000 and are_all_different(result) }
   claim if succeeds { replies.write(result).size <= max_file_bytes }
 
   members = replies.read(text)
@@ -32,10 +33,8 @@ pub fn read_opened(text: Str) -> List<Member> fails Unreadable {
 
 // The replies in a file that's to go after the `earlier` ones.
 pub fn read_late(text: Str, earlier: [Member]) -> List<Member> fails Unreadable {
-  claim if succeeds {
-    1 <= result.size <= 1000 - earlier.size and are_all_new(result, earlier)
-  }
-
+  claim if succeeds { 1 <= result.size <= 1000 - earlier.size }
+  claim if succeeds { are_all_different(result) and are_all_new(result, earlier) }
   claim if succeeds { replies.write(earlier + result).size <= max_file_bytes }
 
   late = replies.read(text, earlier: earlier)
