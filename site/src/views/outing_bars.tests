@@ -1,6 +1,6 @@
 // The sample club's figures in the page tests were worked out apart from this program.
 import test_tabs { BrowserTab, css, open_tab }
-import ./readers { total }
+import ./readers { bar_of, total }
 import ./sample_names { harcombe, matinee, ramparts }
 import ./seated_clubs { open_ann_bob_and_cy, open_small_matinee }
 import ./steps { give_seats }
@@ -35,13 +35,10 @@ test "a fourth favourite adds nobody" {
   expect tab.texts(css(".headline h2")) == ["30 of 96 members have an outing"]
 }
 
-fn figure(tab: BrowserTab, outing_name: Str) -> Text {
-  tab.texts(css("[aria-label=\"{outing_name}\"] .figure")).join("")
-}
-
 test "a bar counts seats, and keeps its place by how many it suits" {
   tab = open_small_matinee()
-  expect figure(tab, harcombe) == "+11 of 27" and figure(tab, matinee) == "12 going 15 waiting"
+  expect bar_of(tab, harcombe)[1] == "+11 of 27"
+    and bar_of(tab, matinee)[1] == "12 going 15 waiting"
   expect tab.texts(css(".outing-name"))[..3] == [harcombe, matinee, ramparts]
   expect tab.attribute(css("[aria-label=\"{matinee}\"] .fill"), "style") == "width: 44%;"
 }
@@ -52,7 +49,7 @@ test "thirty seats go to thirty people, and a bar adds no more than its seats" {
   expect total(tab) == "30" and tab.count(css(".dots i")) == 30
   expect tab.count(css(".dots i:only-child")) == 30
   give_seats(tab, "Brass band in the park", 8)
-  expect figure(tab, "Brass band in the park") == "+8 of 21"
+  expect bar_of(tab, "Brass band in the park")[1] == "+8 of 21"
 }
 
 test "a bar may bring in someone it doesn't suit, by freeing a seat" {
@@ -60,7 +57,7 @@ test "a bar may bring in someone it doesn't suit, by freeing a seat" {
   expect total(tab) == "2"
   tab.click("Take out {matinee}")
   expect tab.attribute(css(".reached > li"), "data-tip") == "Ann: {harcombe}"
-  expect figure(tab, matinee) == "+1 of 1"
+  expect bar_of(tab, matinee)[1] == "+1 of 1"
   tab.hover(matinee)
   expect tab.count(css(".gaining")) == 1 and tab.count(css(`[aria-label="Bob"] .gaining`)) == 1
   expect tab.texts(css(".previewed")) == ["→ 2"]
