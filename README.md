@@ -19,9 +19,9 @@ club.csv.
     Dot,music gardens,Mon,12,400
     Eve,theatre,Wed Fri,20,800
 
-1. On the **Replies** tab, press **Open your own**, and choose club.csv. The page says "Opened 5
-   replies." If you've used the page before, press **Start again** first.
-2. Go to **Plan the season**. With the three made-up favourites in it, "2 of 5 members have an
+1. Go to the **Replies** tab, and press **Start again** if you've used the page before. Press **Open
+   your own**, and choose club.csv. The page says "Opened 5 replies."
+2. Go to **Plan the season**. With its three made-up favourites, "2 of 5 members have an
    outing". The other bars show the new people that they'd reach, and pointing at one shows who. The
    brass band has "+2 of 2", and the walled garden has "+1 of 1".
 3. Click **Brass band in the park** into the season. The total is now 4. The walled garden drops to
@@ -213,8 +213,8 @@ to them. Neither asks first, since one Undo takes back the whole file.
 - Late replies go after the others, and leave the outings, the season and the pins alone. No earlier
   member is left out because of them, and none who was left out gets in. An earlier member can still
   be moved, or lose one of several seats.
-- A walk is never read as longer than what's in its cell, nor a whole metre shorter. A mile is
-  1,609.344 m.
+- A walk is never read as longer than what's in its cell, nor a whole metre shorter. So km and
+  miles are rounded down to a metre, and a mile is 1,609.344 m.
 - A walk from 1 to 19, with no unit or just "m", is refused, since it could be metres or miles.
 - The text that Download writes for a walk, such as "2 metres", reads back as the same walk.
 
