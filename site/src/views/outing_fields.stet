@@ -44,7 +44,9 @@ view NameField(edit name: Text, is_taken: Bool) {
       aria-invalid={is_taken}
       value={edit @name}
     />
-    if is_taken { <small class="danger">"Another outing has that name."</small> }
+    if is_taken {
+      <small class="danger">"Another outing has that name."</small>
+    }
   </label>
 }
 
